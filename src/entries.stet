@@ -1,0 +1,43 @@
+// Reads the file of entries, which has a line such as `The Lighthouse | A quiet ghost story` for
+// each. The note is optional.
+import unicode
+
+const byte_order_mark = "\u{feff}"
+
+pub data Entry { name: Text, note: Text = "" }
+
+pub type EntriesError = no_entries | no_name(line: Int) | repeated_name(line: Int, first_line: Int)
+
+pub EntriesError is Shown {
+  fn text(self) -> LogLine {
+    match self {
+      :no_entries => "it has no entries"
+      :no_name(line) => "line {line} has a note but no name"
+      :repeated_name(line, first_line) => "line {line} repeats the name on line {first_line}"
+    }
+  }
+}
+
+// Names have to differ by more than their case, since answers are shown and saved by name.
+pub fn parse(text: Str) -> List<Entry> {
+  var entries = List<Entry>(), line_by_name = Map<Text, Int>()
+  for index, line in text.trim_prefix(byte_order_mark).lines() {
+    if unicode.trim(line).is_empty() { continue }
+
+    entry = parse_line(line)
+    key = unicode.name_key(entry.name)
+    if entry.name.is_empty() { fail EntriesError.no_name(index + 1) }
+    if line_by_name.get(key) is some(first) { fail EntriesError.repeated_name(index + 1, first) }
+
+    line_by_name[key] = index + 1
+    entries.push(entry)
+  }
+
+  if entries.is_empty() { fail EntriesError.no_entries }
+  entries
+}
+
+fn parse_line(line: Str) -> Entry {
+  (name, note) = line.cut('|')
+  Entry { name: unicode.trim(name), note: unicode.trim(note else "") }
+}

@@ -1,0 +1,32 @@
+test "each line has a name, and may have a note" {
+  expect parse("Rain | Wet, but hopeful\nSalt\nTide |") == [
+    Entry { name: "Rain", note: "Wet, but hopeful" },
+    Entry { name: "Salt" },
+    Entry { name: "Tide" },
+  ]
+}
+
+test "only the first bar ends the name" {
+  expect parse("Rain | this | that") == [Entry { name: "Rain", note: "this | that" }]
+}
+
+test "no line is a comment" { expect parse("#1 Fan") == [Entry { name: "#1 Fan" }] }
+
+test "blank lines, Windows line endings and a byte-order mark are ignored" {
+  expect parse("\u{feff}Rain\r\n\r\n \u{a0}\t\r\n  Salt  \r\n")
+    == [Entry { name: "Rain" }, Entry { name: "Salt" }]
+}
+
+test "a file with no entries is refused" { expect parse(each("", "\n \n")) fails :no_entries }
+
+test "a note needs a name" { expect parse("Rain\n\n | lost") fails :no_name(3) }
+
+test "a name can't be used twice, however it's typed" {
+  again = each("Café", "CAFÉ | another", "Cafe\u{301}")
+  expect parse("Café\nSalt\n{again}") fails :repeated_name(3, 1)
+}
+
+test "any text is either refused or has named entries" (text: Text) {
+  entries = parse(text) catch _ { return }
+  expect not entries.is_empty() and entries.all(entry => not entry.name.is_empty())
+}
