@@ -1,0 +1,107 @@
+// One judge's work on one set of entries: the pair to show, or else the final ranking.
+import random
+import ./answers { Answer, Answers, chain_is_known, fits_answers, is_chain }
+import ./entries { Entry }
+import ./merge_insertion { Pair, Stage, is_right_stage, stage_after }
+
+pub type Side = left | right
+
+pub type Judging {
+  // An entry's number is its position here, which is drawn by lot.
+  pub readonly entries: List<Entry>,
+  // This decides which side each entry is shown on.
+  pub readonly seed: u32,
+  pub readonly answers: Answers,
+  // The first of a pair is shown on the left.
+  pub readonly stage: Stage,
+}
+  claim @answers.entry_count == @entries.size
+  claim is_right_stage(@answers, @stage)
+
+// No chain of answers leads from one entry of the pair to the other.
+pub proof fn never_asks_what_is_settled(judging: Judging, chain: [Size]) {
+  claim if judging.stage is :asking(pair) and is_chain(judging.answers.given, chain) {
+    ends = (chain[0], chain[chain.size - 1])
+    ends != (pair.first, pair.second) and ends != (pair.second, pair.first)
+  }
+
+  chain_is_known(judging.answers, chain)
+}
+
+// The ranking has every entry once, and each answer's winner is above its loser.
+pub proof fn ranking_agrees_with_answers(judging: Judging) {
+  claim if judging.stage is :ranked(ranking) {
+    ranking.size == judging.entries.size
+      and every entry in 0..judging.entries.size { ranking.has(entry) }
+  }
+
+  claim if judging.stage is :ranked(ranking) {
+    every answer in judging.answers.given {
+      every above in 0..ranking.size {
+        every below in 0..ranking.size {
+          if ranking[above] == answer.winner and ranking[below] == answer.loser { above < below }
+        }
+      }
+    }
+  }
+}
+
+// Any way of scoring the entries that agrees with the answers gives this same ranking.
+pub proof fn ranking_is_never_a_guess(judging: Judging, scores: List<Int>) {
+  require scores.size == judging.entries.size and fits_answers(scores, judging.answers.given)
+  claim if judging.stage is :ranked(ranking) {
+    every place in 1..ranking.size { scores[ranking[place - 1]] > scores[ranking[place]] }
+  }
+}
+
+// Shuffles the entries, so that their order in the file doesn't decide who meets whom.
+pub fn Judging.new(take entries: List<Entry>, seed: u32) -> Judging {
+  claim is_permutation(result.entries, old entries) and result.answers.given.is_empty()
+
+  var lots = random.stream(seed, 0)
+  lots.shuffle(edit entries)
+  answers = Answers.new(entries.size)
+  Judging { entries, seed, stage: stage_to_show(answers, seed), answers }
+}
+
+// Each question has a coin toss of its own, which comes out the same if it's asked again.
+fn stage_to_show(answers: Answers, seed: u32) -> Stage {
+  claim is_right_stage(answers, result)
+
+  stage = stage_after(answers)
+  var coin = random.stream(seed, answers.given.size + 1)
+  if stage is :asking(pair) and coin.below(2) == 1 {
+    return :asking(Pair { first: pair.second, second: pair.first })
+  }
+
+  stage
+}
+
+pub fn Judging.pick(edit self, side: Side) {
+  require @stage is :asking(_)
+  claim @entries == old @entries and @seed == old @seed
+  claim old @stage is :asking(pair)
+    and @answers.given
+      == old @answers.given + [
+        match side {
+          :left => Answer { winner: pair.first, loser: pair.second }
+          :right => Answer { winner: pair.second, loser: pair.first }
+        },
+      ]
+
+  :asking(Pair { first, second }) = @stage else panic("there's no pair to pick from")
+  (winner, loser) = if side is :left { (first, second) } else { (second, first) }
+  @answers.add(Answer { winner, loser })
+  @stage = stage_to_show(@answers, @seed)
+}
+
+pub fn Judging.take_back(edit self) {
+  require not @answers.given.is_empty()
+  claim @entries == old @entries and @seed == old @seed
+  claim @answers.given == (old @answers.given)[..old @answers.given.size - 1]
+
+  @answers.take_back()
+  @stage = stage_to_show(@answers, @seed)
+}
+
+pub fn Judging.name_of(self, entry: Size) -> Str { @entries[entry].name }
