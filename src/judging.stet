@@ -105,3 +105,16 @@ pub fn Judging.take_back(edit self) {
 }
 
 pub fn Judging.name_of(self, entry: Size) -> Str { @entries[entry].name }
+
+// An estimate. Each answer about halves the number of rankings that are still possible, and there
+// are n! of those at the start.
+pub fn Judging.questions_left(self) -> Size {
+  claim (result == 0) == (@stage is :ranked(_))
+
+  if @stage is :ranked(_) { return 0 }
+
+  var halvings = 0.0
+  for factor in 2..=@entries.size { halvings += F64(factor).log2() }
+  expected = halvings.ceil().to_int() else panic("the logarithm of n! is finite")
+  max(expected - @answers.given.size, 1)
+}

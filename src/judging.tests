@@ -56,3 +56,14 @@ test "the side says nothing about which entry is better, or which one is being p
   expect (left_is_better - questions / 2).abs() <= 2 * questions.isqrt()
   expect (stays_on_its_side - repeats / 2).abs() <= 2 * repeats.isqrt()
 }
+
+test "for forty entries, the estimate is within a few questions of the truth" {
+  var judging = Judging.new(numbered_entries(40), u32(each(0..200))), estimates = List<Size>()
+  while judging.stage is :asking(_) {
+    estimates.push(judging.questions_left())
+    judging.pick(better_side(judging))
+  }
+
+  expect estimates[0] == 160 and judging.questions_left() == 0
+  for asked, estimate in estimates { expect (estimate - (estimates.size - asked)).abs() <= 5 }
+}

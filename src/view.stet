@@ -39,6 +39,8 @@ fn question_screen(edit app: App, pair: Pair) {
     entry_card("Right →", app.judging.entries[pair.second])
   })
 
+  gauge(app.judging)
+
   if ui.is_pressed(:left, help: "pick left") { app.pick(:left) }
   if ui.is_pressed(:right, help: "pick right") { app.pick(:right) }
 }
@@ -48,6 +50,16 @@ fn entry_card(title: Str, entry: Entry) {
   ui.panel(title, width: :fill, height: :fill, gap: 1, padding: (1, 0), () => {
     ui.text(entry.name, style: Style { bold: true, color: :cyan })
     ui.text(entry.note)
+  })
+}
+
+fn gauge(judging: Judging) {
+  answered = judging.answers.given.size
+  left = judging.questions_left()
+  ui.row(gap: 2, () => {
+    ui.label("{answered} answered")
+    ui.progress_bar(answered, answered + left, style: Style { color: :green })
+    ui.label("about {left} to go")
   })
 }
 

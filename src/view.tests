@@ -58,6 +58,13 @@ test "it says so if there's nothing to take back" {
   expect screen.press("u").contains("There's no answer to take back")
 }
 
+test "the gauge follows answers and undos" {
+  var screen = screen_for(numbered_entries(40))
+  expect has_row(screen.press(), "0 answered", "about 160 to go")
+  expect has_row(screen.press(left.repeat(80)), "80 answered", "about 80 to go")
+  expect has_row(screen.press("u"), "79 answered", "about 81 to go")
+}
+
 test "an entry can't send commands to the terminal" {
   var screen = screen_for(entries.parse("Rain\x1b[2J | \x1b[31m\nSalt"))
   expect not screen.press().contains("\x1b") and not screen.press(left).contains("\x1b")
