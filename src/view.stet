@@ -1,12 +1,15 @@
 // What the screen shows, and what each key does. This runs again after every key, so the state
 // changes only inside a handler.
 import extra/term_ui as ui
-import extra/tui { Style }
+import extra/tui { Run, Style }
 import ./answers { Answer }
 import ./app { App, Notice }
 import ./entries { Entry }
 import ./judging { Judging }
 import ./merge_insertion { Pair }
+
+const left_title = "← Left"
+const right_title = "Right →"
 
 const strong = Style { bold: true }
 const muted = Style { dim: true }
@@ -18,10 +21,8 @@ pub fn show(edit app: App) {
       :ranked(ranking) => ranking_screen(edit app, ranking)
     }
 
-    if ui.is_pressed(:char('u'), help: "undo") or ui.is_pressed(:backspace) { app.take_back() }
-    if ui.is_pressed(:char('q'), help: "quit") { ui.quit() }
-    notice_line(app)
-    ui.key_help()
+    if ui.is_pressed(:char('u')) or ui.is_pressed(:backspace) { app.take_back() }
+    if ui.is_pressed(:char('q')) { ui.quit() }
   })
 }
 
@@ -34,23 +35,32 @@ fn heading(text: Str, app: App) {
 
 fn question_screen(edit app: App, pair: Pair) {
   heading("Which is better?", app)
-  ui.row(gap: 1, () => {
-    entry_card("← Left", app.judging.entries[pair.first])
-    entry_card("Right →", app.judging.entries[pair.second])
-  })
+
+  // Naming this after the pair starts each question's notes from the top.
+  ui.component("{pair}", () => ui.row(gap: 2, () => {
+    entry_card(left_title, app.judging.entries[pair.first])
+    entry_card(right_title, app.judging.entries[pair.second])
+    if ui.is_pressed(:up) { scroll_cards(-1) }
+    if ui.is_pressed(:down) { scroll_cards(1) }
+  }))
 
   gauge(app.judging)
-
-  if ui.is_pressed(:left, help: "pick left") { app.pick(:left) }
-  if ui.is_pressed(:right, help: "pick right") { app.pick(:right) }
+  notice_line(app)
+  key_line([("← →", "pick the better"), ("↑ ↓", "scroll notes"), ("u", "undo"), ("q", "quit")])
+  if ui.is_pressed(:left) { app.pick(:left) }
+  if ui.is_pressed(:right) { app.pick(:right) }
 }
 
 // Both cards have the same style, so that neither draws the eye.
 fn entry_card(title: Str, entry: Entry) {
   ui.panel(title, width: :fill, height: :fill, gap: 1, padding: (1, 0), () => {
     ui.text(entry.name, style: Style { bold: true, color: :cyan })
-    ui.text(entry.note)
+    ui.scroll(title, takes_focus: false, () => ui.text(entry.note))
   })
+}
+
+fn scroll_cards(rows: Int) {
+  for title in [left_title, right_title] { ui.scroll_by(title, rows) }
 }
 
 fn gauge(judging: Judging) {
@@ -70,6 +80,20 @@ fn ranking_screen(edit app: App, ranking: [Size]) {
       ui.label("{place + 1}. {app.judging.name_of(ranking[place])}")
     })
   })
+
+  notice_line(app)
+  key_line([("↑ ↓", "browse"), ("u", "undo"), ("q", "quit")])
+}
+
+// `ui.key_help` would spell the arrows out, as in "left pick left".
+fn key_line(keys: [(Str, Str)]) {
+  var runs = List<Run>()
+  for (key, action) in keys {
+    runs.push(Run { text: key, style: strong })
+    runs.push(Run { text: " {action}   ", style: muted })
+  }
+
+  ui.styled_text(runs)
 }
 
 fn notice_line(app: App) {

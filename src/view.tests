@@ -1,6 +1,8 @@
 // A Session runs the view with no terminal.
 import ./helpers { finish, numbered_entries, shown_names }
 
+const up = "\x1b[A"
+const down = "\x1b[B"
 const left = "\x1b[D"
 const right = "\x1b[C"
 
@@ -27,6 +29,15 @@ test "the pair is shown side by side, with its notes" {
   (first, second) = shown_names(screen.app.judging)
   text = screen.press()
   expect has_row(text, first, second) and has_row(text, "about {first}", "about {second}")
+}
+
+test "long notes scroll, and the next pair starts from the top" {
+  note = "Beginning {"and so on ".repeat(100)} End"
+  var screen = screen_for(numbered_entries(4).map(entry => Entry { ..entry, note }))
+  expect not screen.press().contains("End")
+  expect screen.press(down.repeat(50)).count("End") == 2
+  expect has_row(screen.press(up.repeat(50)), "Beginning", "Beginning")
+  expect has_row(screen.press(down.repeat(50) + left), "Beginning", "Beginning")
 }
 
 test "each arrow picks the entry on its own side" {
