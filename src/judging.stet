@@ -54,14 +54,25 @@ pub proof fn ranking_is_never_a_guess(judging: Judging, scores: List<Int>) {
   }
 }
 
-// Shuffles the entries, so that their order in the file doesn't decide who meets whom.
-pub fn Judging.new(take entries: List<Entry>, seed: u32) -> Judging {
-  claim is_permutation(result.entries, old entries) and result.answers.given.is_empty()
+pub fn Judging.new(entries: [Entry], seed: u32) -> Judging {
+  claim is_permutation(result.entries, entries) and result.answers.given.is_empty()
 
-  var lots = random.stream(seed, 0)
-  lots.shuffle(edit entries)
-  answers = Answers.new(entries.size)
+  Judging.resume(shuffled(entries, seed), seed, Answers.new(entries.size))
+}
+
+pub fn Judging.resume(take entries: List<Entry>, seed: u32, take answers: Answers) -> Judging {
+  require answers.entry_count == entries.size
+
   Judging { entries, seed, stage: stage_to_show(answers, seed), answers }
+}
+
+// The entries' order in the file shouldn't decide who meets whom.
+pub fn shuffled(entries: [Entry], seed: u32) -> List<Entry> {
+  claim is_permutation(result, entries)
+
+  var drawn = copy entries, lots = random.stream(seed, 0)
+  lots.shuffle(edit drawn)
+  drawn
 }
 
 // Each question has a coin toss of its own, which comes out the same if it's asked again.
