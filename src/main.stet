@@ -8,14 +8,17 @@ import terminal
 import extra/term_ui as ui
 import ./app { App }
 import ./entries { EntriesError }
-import ./judging { Judging }
+import ./progress { ProgressError }
+import ./storage
 import ./view
 
 // Ranks the entries in FILE, by asking which of two is better. Each line of FILE has a name, and
-// may go on with | and a note.
+// may go on with | and a note. Every answer is saved at once, in FILE.progress.json.
 data Options { file: cli.File }
 
 Options is cli.Cli { file as "FILE" }
+
+type Failure { message: LogLine }
 
 // How long the program has to finish after a signal such as SIGTERM.
 const time_to_stop = 5s
@@ -36,19 +39,44 @@ fn run_on_screen(edit app: App) -> ui.Ending {
   ending
 }
 
-fn main() -> u8 {
-  options = cli.read<Options>("pairrank") catch e { return cli.report(e) }
-  listed = entries.parse(io.read_text(options.file.path())) catch e {
-    return match e {
-      io.Error(problem) => io.report(1, "pairrank: {problem}")
-      EntriesError(problem) => io.report(1, "pairrank: {options.file}: {problem}")
+fn judge(path: Path) -> ui.Ending fails Failure {
+  listed = storage.read_entries(path) catch e {
+    fail match e {
+      io.Error(problem) => Failure { message: "{problem}" }
+      EntriesError(problem) => Failure { message: "{path}: {problem}" }
     }
   }
 
-  seed = u32(Random.below(1 << 32))
-  var app = App { title: options.file.text(), judging: Judging.new(listed, seed) }
-  ending = run_on_screen(edit app) catch e {
-    return io.report(1, "pairrank: can't use the terminal: {e}")
+  _lock = storage.lock(path) catch e {
+    if e.reason is :busy {
+      fail Failure { message: "{path} is being judged in another window" }
+    }
+
+    fail Failure { message: "can't save progress: {e}" }
+  }
+
+  judging = storage.load_progress(path, listed) catch e {
+    fail match e {
+      io.Error(problem) => Failure { message: "can't read progress: {problem}" }
+      ProgressError(problem) => Failure {
+        message: "{storage.progress_path(path)}: {problem}. Put that right, or remove this file to start again",
+      }
+    }
+  }
+
+  // The draw is saved now, so that even a judge who quits without answering gets the same pair.
+  storage.save_progress(path, judging) catch e {
+    fail Failure { message: "can't save progress: {e}" }
+  }
+
+  var app = App.new(path, judging)
+  run_on_screen(edit app) catch e { fail Failure { message: "can't use the terminal: {e}" } }
+}
+
+fn main() -> u8 {
+  options = cli.read<Options>("pairrank") catch e { return cli.report(e) }
+  ending = judge(options.file.path()) catch failure {
+    return io.report(1, "pairrank: {failure.message}")
   }
 
   match ending {

@@ -1,7 +1,9 @@
 // These tests run the real main on a simulated machine, and type into its terminal.
+import tasks
 import extra/tui
 import server/scenarios {
-  CommandResult, HostProcess, becomes_true, run_command, start_command, write_file,
+  CommandResult, HostProcess, becomes_true, power_loss, read_file, run_command, set_disk_fault,
+  start_command, write_file,
 }
 
 const left = "\x1b[D"
@@ -28,6 +30,11 @@ fn open_stories() -> HostProcess {
 fn quit(program: HostProcess) {
   program.type_text("q")
   expect program.wait_for_exit(1s) == 0
+}
+
+// Returns the part of the screen that has the two entries.
+fn shown_pair(program: HostProcess) -> Text {
+  screen(program).lines().filter(line => line.contains("│")).join("\n")
 }
 
 fn refusal(message: Str) -> CommandResult {
@@ -69,7 +76,7 @@ test "a file that's missing or wrong is reported" with scenarios {
     expect run_command("poems.txt", has_terminal: true)
       == refusal(`"poems.txt": no such file or folder`)
     expect run_command("twice.txt", has_terminal: true)
-      == refusal("twice.txt: line 2 repeats the name on line 1")
+      == refusal(`"twice.txt": line 2 repeats the name on line 1`)
     expect run_command("latin1.txt", has_terminal: true)
       == refusal(`"latin1.txt": it isn't UTF-8 text`)
   })
@@ -79,5 +86,93 @@ test "it says so if there's no terminal" with scenarios {
   with_stories(() => {
     outcome = run_command("stories.txt")
     expect outcome.exit_code == 1 and outcome.stderr.contains("can't use the terminal")
+  })
+}
+
+test "however it's stopped, the judge comes back to the same pair" with scenarios {
+  (keys, count) =
+    each(("", "0 answered"), (left.repeat(3), "3 answered"), (left.repeat(3) + "u", "2 answered"))
+  stop = each("quit", "hang up", "kill", "power cut")
+  with_stories(() => {
+    program = open_stories()
+    press(program, keys, count)
+    _ = tasks.sleep(1s)
+    pair = shown_pair(program)
+    match stop {
+      "quit" => quit(program)
+      "hang up" => program.signal(:hup)
+      "kill" => program.signal(:kill)
+      else => power_loss()
+    }
+
+    _ = program.wait_for_exit(1s)
+    again = open_stories()
+    expect shown_pair(again) == pair and screen(again).contains(count)
+    quit(again)
+    expect read_file("stories.txt") == stories
+  })
+}
+
+test "an answer that can't be saved doesn't count, and can be given again" with scenarios {
+  with_stories(() => {
+    program = open_stories()
+    press(program, left, "1 answered")
+    pair = shown_pair(program)
+    set_disk_fault(:full)
+    press(program, each(left, "u"), "couldn't be saved, so it didn't count")
+    expect shown_pair(program) == pair and screen(program).contains("1 answered")
+
+    set_disk_fault(:ok)
+    press(program, left, "2 answered")
+    quit(program)
+  })
+}
+
+test "a second window on the same entries is turned away" with scenarios {
+  with_stories(() => {
+    first = open_stories()
+    first.type_text(left)
+    expect run_command("stories.txt", has_terminal: true)
+      == refusal(`"stories.txt" is being judged in another window`)
+    press(first, left, "2 answered")
+    quit(first)
+  })
+}
+
+test "progress that can't be used is left as it is" with scenarios {
+  (saved, reason) = each(
+    ("shopping list", "it can't be read as progress"),
+    (`{"seed":1,"order":[],"answers":[{"winner":"Rain","loser":"Snow"}]}`, "answers about Snow"),
+  )
+  with_stories(() => {
+    write_file("stories.txt.progress.json", saved)
+    outcome = run_command("stories.txt", has_terminal: true)
+    expect outcome.exit_code == 1 and outcome.stderr.contains(reason)
+    expect read_file("stories.txt.progress.json") == saved
+  })
+}
+
+fn answered_on(program: HostProcess) -> Int? {
+  screen(program).lines().first_where(line => line.contains(" answered"))?.words().first()?.to_int()
+}
+
+// A save can reach the disk and still be cut off or reported as failed, so the file may be one
+// answer ahead of the screen. It's never behind.
+test "a crash or a bad disk in the middle of a save loses no answer that was shown" with scenarios {
+  with_stories(() => {
+    program = open_stories()
+    var shown = 0
+    simulate(
+      () => for _ in 0..3 {
+        program.type_text(left)
+        _ = tasks.sleep(1s)
+        shown = answered_on(program) else shown
+      }
+    )
+
+    power_loss()
+    again = open_stories()
+    expect answered_on(again) is some(kept) and shown <= kept <= min(shown + 1, 3)
+    quit(again)
   })
 }

@@ -13,6 +13,8 @@ const right_title = "Right →"
 
 const strong = Style { bold: true }
 const muted = Style { dim: true }
+const caution = Style { color: :yellow }
+const alarm = Style { color: :red, bold: true }
 
 pub fn show(edit app: App) {
   ui.column(padding: (1, 0), () => {
@@ -29,7 +31,7 @@ pub fn show(edit app: App) {
 fn heading(text: Str, app: App) {
   ui.row(gap: 2, () => {
     ui.label(text, style: strong)
-    ui.label(app.title, style: muted, align: :right, width: :fill)
+    ui.label(app.entries_path.display(), style: muted, align: :right, width: :fill)
   })
 }
 
@@ -100,10 +102,10 @@ fn notice_line(app: App) {
   notice = app.notice else return ui.label("")
   match notice {
     :picked(answer) => ui.label("You picked {describe(app.judging, answer)}", style: muted)
-    :took_back(answer) =>
-      ui.label("Took back {describe(app.judging, answer)}", style: Style { color: :yellow })
-    :nothing_to_take_back =>
-      ui.label("There's no answer to take back", style: Style { color: :yellow })
+    :took_back(answer) => ui.label("Took back {describe(app.judging, answer)}", style: caution)
+    :nothing_to_take_back => ui.label("There's no answer to take back", style: caution)
+    :not_saved(reason) =>
+      ui.text("That couldn't be saved, so it didn't count: {reason}", style: alarm)
   }
 }
 

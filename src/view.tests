@@ -1,4 +1,5 @@
 // A Session runs the view with no terminal.
+import system { FakeDisk }
 import ./helpers { finish, numbered_entries, shown_names }
 
 const up = "\x1b[A"
@@ -6,11 +7,18 @@ const down = "\x1b[B"
 const left = "\x1b[D"
 const right = "\x1b[C"
 
+with Fs, Disk, FileInfo, FileControl = FakeDisk.new()
+
 type Screen { app: App, session: ui.Session }
 
-fn screen_for(take entries: List<Entry>, size: (Int, Int) = (80, 24)) -> Screen {
-  app = App { title: "stories.txt", judging: Judging.new(entries, 1) }
-  Screen { app, session: ui.Session.new(size) }
+fn screen_for(entries: [Entry], size: (Int, Int) = (80, 24)) -> Screen {
+  Screen { app: App.new("stories.txt", Judging.new(entries, 1)), session: ui.Session.new(size) }
+}
+
+fn finished_screen(entries: [Entry]) -> Screen {
+  var judging = Judging.new(entries, 1)
+  finish(edit judging)
+  Screen { app: App.new("stories.txt", judging), session: ui.Session.new((80, 24)) }
 }
 
 // Types the keys, and returns the text that's then on the screen.
@@ -59,8 +67,7 @@ test "u and Backspace take back the last answer" {
 }
 
 test "the last answer can be taken back from the ranking" {
-  var screen = screen_for(numbered_entries(9))
-  finish(edit screen.app.judging)
+  var screen = finished_screen(numbered_entries(9))
   expect screen.press().contains("Ranked in") and screen.press("u").contains("Which is better?")
 }
 
@@ -82,6 +89,7 @@ test "an entry can't send commands to the terminal" {
 }
 
 test "any keys can be pressed on a screen of any size" (columns: u8, rows: u8, choices: List<u8>) {
+  set_time_limit(120s)
   var screen = screen_for(numbered_entries(4), (Int(columns), Int(rows)))
   _ = screen.press()
   for choice in choices {

@@ -1,0 +1,28 @@
+// The files that are kept beside the entries file. They're named after it, so none of them can be
+// that file itself.
+import io
+import ./entries { Entry }
+import ./judging { Judging }
+import ./progress
+
+pub fn progress_path(entries_path: Path) -> Path { "{entries_path}.progress.json" }
+
+pub fn read_entries(entries_path: Path) -> List<Entry> { entries.parse(io.read_text(entries_path)) }
+
+// Two windows on the same entries would overwrite each other's answers. The lock has a file of its
+// own, because saving either of the others replaces it.
+pub fn lock(entries_path: Path) -> io.Lock { io.lock("{entries_path}.lock", 0s) }
+
+// Carries on from the saved progress, or starts afresh if there's none.
+pub fn load_progress(entries_path: Path, listed: [Entry]) -> Judging {
+  saved = io.read(progress_path(entries_path)) catch io.Error { reason: :missing, .. } {
+    return Judging.new(listed, u32(Random.below(1 << 32)))
+  }
+
+  progress.restore(saved, listed)
+}
+
+// A signal that arrives just after a key doesn't stop this.
+pub fn save_progress(entries_path: Path, judging: Judging) {
+  as_cleanup(() => io.save(progress_path(entries_path), progress.encode(judging)))
+}
