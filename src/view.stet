@@ -1,16 +1,19 @@
 // What the screen shows, and what each key does. This runs again after every key, so the state
 // changes only inside a handler.
 import extra/term_ui as ui
-import extra/tui { Run, Style }
+import extra/tui { Color, Run, Style }
 import ./answers { Answer }
 import ./app { App, Notice }
 import ./entries { Entry }
+import ./evidence { Evidence }
 import ./judging { Judging }
 import ./merge_insertion { Pair }
 
 const left_title = "← Left"
 const right_title = "Right →"
+const decisive_mark = "▸"
 
+const entry_name = Style { color: :cyan, bold: true }
 const strong = Style { bold: true }
 const muted = Style { dim: true }
 const caution = Style { color: :yellow }
@@ -56,7 +59,7 @@ fn question_screen(edit app: App, pair: Pair) {
 // Both cards have the same style, so that neither draws the eye.
 fn entry_card(title: Str, entry: Entry) {
   ui.panel(title, width: :fill, height: :fill, gap: 1, padding: (1, 0), () => {
-    ui.text(entry.name, style: Style { bold: true, color: :cyan })
+    ui.text(entry.name, style: entry_name)
     ui.scroll(title, takes_focus: false, () => ui.text(entry.note))
   })
 }
@@ -77,14 +80,60 @@ fn gauge(judging: Judging) {
 
 fn ranking_screen(edit app: App, ranking: [Size]) {
   heading("Ranked in {app.judging.answers.given.size.with_noun("answer", "answers")}", app)
-  ui.panel("Ranking", () => {
-    app.selected = ui.list("ranking", ranking.size, app.selected, place => {
-      ui.label("{place + 1}. {app.judging.name_of(ranking[place])}")
+  ui.row(gap: 1, () => {
+    ui.panel("Ranking", width: :percent(40), () => {
+      app.selected = ui.list("ranking", ranking.size, app.selected, place => {
+        ui.label(placed_name(app.judging, ranking, place))
+      })
     })
+
+    // Naming this after the place starts each entry's answers from the top.
+    ui.component("{app.selected}", () => place_panel(app.judging, ranking, app.selected))
   })
 
   notice_line(app)
-  key_line([("↑ ↓", "browse"), ("u", "undo"), ("q", "quit")])
+  key_line([("↑ ↓", "browse"), ("Tab", "switch panel"), ("u", "undo"), ("q", "quit")])
+}
+
+fn place_panel(judging: Judging, ranking: [Size], place: Size) {
+  entry = judging.entries[ranking[place]]
+  ui.panel(
+    "Why it's number {place + 1}",
+    width: :fill,
+    padding: (1, 0),
+    () => ui.scroll("why", () => {
+      ui.column(gap: 1, () => {
+        ui.text(entry.name, style: entry_name)
+        if ranking.size == 1 {
+          ui.text("It's the only entry.")
+        } else {
+          ui.column(
+            () => for found in evidence.for_place(judging.answers.given, ranking, place) {
+              evidence_row(found, placed_name(judging, ranking, found.opponent_place))
+            }
+          )
+          ui.text("{decisive_mark} fixes its place, next to a neighbor", style: muted)
+        }
+
+        if not entry.note.is_empty() { ui.text(entry.note) }
+      })
+    }),
+  )
+}
+
+fn evidence_row(found: Evidence, opponent: Str) {
+  (verb, color) = if found.is_win { ("Beat   ", Color.green) } else { ("Lost to", Color.red) }
+  ui.row(gap: 1, style: Style { bold: found.is_decisive }, () => {
+    ui.label(if found.is_decisive { decisive_mark } else { " " })
+    ui.label(verb, style: Style { color })
+    ui.label(opponent, width: :fill)
+    ui.label("answer {found.number}", style: muted)
+  })
+}
+
+fn placed_name(judging: Judging, ranking: [Size], place: Size) -> Text {
+  number = "{place + 1}".pad_start("{ranking.size}".size)
+  "{number}. {judging.name_of(ranking[place])}"
 }
 
 // `ui.key_help` would spell the arrows out, as in "left pick left".

@@ -83,6 +83,31 @@ test "the gauge follows answers and undos" {
   expect has_row(screen.press("u"), "79 answered", "about 81 to go")
 }
 
+test "browsing the ranking shows the answers behind each place" {
+  var screen = finished_screen(numbered_entries(40))
+  first = screen.press()
+  expect first.contains("Why it's number 1") and has_row(first, "▸ Beat", "2. Story 002")
+  expect not first.contains("Lost to")
+
+  last = screen.press(down.repeat(50))
+  expect last.contains("Why it's number 40") and has_row(last, "▸ Lost to", "39. Story 039")
+  expect not last.contains("Beat")
+}
+
+test "Tab moves to the answers, which scroll down to the note" {
+  note = "{"and so on ".repeat(100)} End"
+  var screen = finished_screen(numbered_entries(4).map(entry => Entry { ..entry, note }))
+  expect not screen.press().contains("End")
+  text = screen.press("\t" + down.repeat(50))
+  expect text.contains("End") and text.contains("Why it's number 1")
+  expect has_row(screen.press("\t" + down), "▸ Lost to", "1. Story 001")
+}
+
+test "a single entry goes straight to the ranking" {
+  var screen = screen_for(numbered_entries(1))
+  expect screen.press().contains("It's the only entry.")
+}
+
 test "an entry can't send commands to the terminal" {
   var screen = screen_for(entries.parse("Rain\x1b[2J | \x1b[31m\nSalt"))
   expect not screen.press().contains("\x1b") and not screen.press(left).contains("\x1b")

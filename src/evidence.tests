@@ -1,0 +1,30 @@
+import ./helpers { finish, numbered_entries }
+import ./judging { Judging }
+
+test "an entry's answers are listed by the opponent's place" {
+  pairs: List<(Size, Size)> = [(3, 1), (2, 0), (3, 0), (2, 3), (0, 1)]
+  given = pairs.map(((winner, loser)) => Answer { winner, loser })
+  expect for_place(given, [2, 3, 0, 1], 1) == [
+    Evidence { number: 4, is_win: false, opponent_place: 0, is_decisive: true },
+    Evidence { number: 3, is_win: true, opponent_place: 2, is_decisive: true },
+    Evidence { number: 1, is_win: true, opponent_place: 3, is_decisive: false },
+  ]
+}
+
+test "every place is fixed by answers against its neighbors, and no answer is left out" (
+  seed: u32,
+) {
+  var judging = Judging.new(numbered_entries(12), seed), listed = 0
+  finish(edit judging)
+  :ranked(ranking) = judging.stage else panic("it has finished")
+  for place in 0..12 {
+    found = for_place(judging.answers.given, ranking, place)
+    decisive =
+      found.filter(evidence => evidence.is_decisive).map(evidence => Int(evidence.opponent_place))
+    expect decisive == [place - 1, place + 1].filter(neighbor => 0 <= neighbor < 12)
+    expect found.all(evidence => evidence.is_win == (place < evidence.opponent_place))
+    listed += found.size
+  }
+
+  expect listed == 2 * judging.answers.given.size
+}
