@@ -1,6 +1,7 @@
 // The state of the interface, and what the judge can do to it.
 import ./answers { Answer }
 import ./judging { Judging, Side }
+import ./results
 import ./storage
 
 // What the last key did.
@@ -9,6 +10,8 @@ pub type Notice =
   | took_back(Answer)
   | nothing_to_take_back
   | not_saved(reason: Text)
+  | results_saved
+  | results_not_saved(reason: Text)
 
 pub type App {
   pub readonly entries_path: Path,
@@ -42,6 +45,16 @@ pub fn App.take_back(edit self) {
   var next = copy @judging
   next.take_back()
   @move_on(next, :took_back(answer))
+}
+
+pub fn App.save_results(edit self) {
+  :ranked(ranking) = @judging.stage else panic("there are no results yet")
+  storage.save_results(@entries_path, results.report(@judging, ranking)) catch e {
+    @notice = :results_not_saved("{e.reason}")
+    return
+  }
+
+  @notice = :results_saved
 }
 
 // A change is shown only once it's on the disk, so there's never anything to save on the way out.

@@ -7,6 +7,7 @@ import server/scenarios {
 }
 
 const left = "\x1b[D"
+const right = "\x1b[C"
 const stories = "Rain | Wet, but hopeful\nSalt\nTide\nFog\nMoss\n"
 
 fn screen(program: HostProcess) -> Text {
@@ -49,6 +50,33 @@ test "a file of entries is judged to the end" with scenarios {
   with_stories(() => {
     program = open_stories()
     press(program, left.repeat(7), "Ranked in")
+    quit(program)
+  })
+}
+
+test "s saves the results, but only once there are some" with scenarios {
+  with_stories(() => {
+    write_file("stories.txt", "Rain\nSalt")
+    program = open_stories()
+    press(program, "s" + left, "Ranked in 1 answer")
+    expect read_file("stories.txt.ranking.txt") is none
+
+    press(program, "s", "Saved the results in stories.txt.ranking.txt")
+    first = read_file("stories.txt.ranking.txt") else ""
+    press(program, "u" + right, "You picked")
+    press(program, "s", "Saved the results")
+    second = read_file("stories.txt.ranking.txt") else ""
+    expect [first.lines()[1], second.lines()[1]].sorted() == ["1. Rain", "1. Salt"]
+    quit(program)
+  })
+}
+
+test "it says so if the results can't be saved" with scenarios {
+  with_stories(() => {
+    program = open_stories()
+    press(program, left.repeat(7), "Ranked in")
+    set_disk_fault(:full)
+    press(program, "s", "The results couldn't be saved")
     quit(program)
   })
 }

@@ -7,10 +7,12 @@ import ./progress
 
 pub fn progress_path(entries_path: Path) -> Path { "{entries_path}.progress.json" }
 
+pub fn results_path(entries_path: Path) -> Path { "{entries_path}.ranking.txt" }
+
 pub fn read_entries(entries_path: Path) -> List<Entry> { entries.parse(io.read_text(entries_path)) }
 
 // Two windows on the same entries would overwrite each other's answers. The lock has a file of its
-// own, because saving either of the others replaces it.
+// own, because saving any of the others replaces it.
 pub fn lock(entries_path: Path) -> io.Lock { io.lock("{entries_path}.lock", 0s) }
 
 // Carries on from the saved progress, or starts afresh if there's none.
@@ -25,4 +27,8 @@ pub fn load_progress(entries_path: Path, listed: [Entry]) -> Judging {
 // A signal that arrives just after a key doesn't stop this.
 pub fn save_progress(entries_path: Path, judging: Judging) {
   as_cleanup(() => io.save(progress_path(entries_path), progress.encode(judging)))
+}
+
+pub fn save_results(entries_path: Path, report: Str) {
+  as_cleanup(() => io.save(results_path(entries_path), report))
 }

@@ -2,12 +2,13 @@
 // changes only inside a handler.
 import extra/term_ui as ui
 import extra/tui { Color, Run, Style }
-import ./answers { Answer }
 import ./app { App, Notice }
 import ./entries { Entry }
 import ./evidence { Evidence }
 import ./judging { Judging }
 import ./merge_insertion { Pair }
+import ./results { describe_answer, describe_place }
+import ./storage
 
 const left_title = "← Left"
 const right_title = "Right →"
@@ -16,6 +17,7 @@ const decisive_mark = "▸"
 const entry_name = Style { color: :cyan, bold: true }
 const strong = Style { bold: true }
 const muted = Style { dim: true }
+const success = Style { color: :green }
 const caution = Style { color: :yellow }
 const alarm = Style { color: :red, bold: true }
 
@@ -73,7 +75,7 @@ fn gauge(judging: Judging) {
   left = judging.questions_left()
   ui.row(gap: 2, () => {
     ui.label("{answered} answered")
-    ui.progress_bar(answered, answered + left, style: Style { color: :green })
+    ui.progress_bar(answered, answered + left, style: success)
     ui.label("about {left} to go")
   })
 }
@@ -83,7 +85,7 @@ fn ranking_screen(edit app: App, ranking: [Size]) {
   ui.row(gap: 1, () => {
     ui.panel("Ranking", width: :percent(40), () => {
       app.selected = ui.list("ranking", ranking.size, app.selected, place => {
-        ui.label(placed_name(app.judging, ranking, place))
+        ui.label(describe_place(app.judging, ranking, place))
       })
     })
 
@@ -92,7 +94,14 @@ fn ranking_screen(edit app: App, ranking: [Size]) {
   })
 
   notice_line(app)
-  key_line([("↑ ↓", "browse"), ("Tab", "switch panel"), ("u", "undo"), ("q", "quit")])
+  key_line([
+    ("↑ ↓", "browse"),
+    ("Tab", "switch panel"),
+    ("s", "save results"),
+    ("u", "undo"),
+    ("q", "quit"),
+  ])
+  if ui.is_pressed(:char('s')) { app.save_results() }
 }
 
 fn place_panel(judging: Judging, ranking: [Size], place: Size) {
@@ -109,7 +118,7 @@ fn place_panel(judging: Judging, ranking: [Size], place: Size) {
         } else {
           ui.column(
             () => for found in evidence.for_place(judging.answers.given, ranking, place) {
-              evidence_row(found, placed_name(judging, ranking, found.opponent_place))
+              evidence_row(found, describe_place(judging, ranking, found.opponent_place))
             }
           )
           ui.text("{decisive_mark} fixes its place, next to a neighbor", style: muted)
@@ -131,11 +140,6 @@ fn evidence_row(found: Evidence, opponent: Str) {
   })
 }
 
-fn placed_name(judging: Judging, ranking: [Size], place: Size) -> Text {
-  number = "{place + 1}".pad_start("{ranking.size}".size)
-  "{number}. {judging.name_of(ranking[place])}"
-}
-
 // `ui.key_help` would spell the arrows out, as in "left pick left".
 fn key_line(keys: [(Str, Str)]) {
   var runs = List<Run>()
@@ -150,14 +154,16 @@ fn key_line(keys: [(Str, Str)]) {
 fn notice_line(app: App) {
   notice = app.notice else return ui.label("")
   match notice {
-    :picked(answer) => ui.label("You picked {describe(app.judging, answer)}", style: muted)
-    :took_back(answer) => ui.label("Took back {describe(app.judging, answer)}", style: caution)
+    :picked(answer) => ui.label("You picked {describe_answer(app.judging, answer)}", style: muted)
+    :took_back(answer) =>
+      ui.label("Took back {describe_answer(app.judging, answer)}", style: caution)
     :nothing_to_take_back => ui.label("There's no answer to take back", style: caution)
+    :results_saved => ui.text(
+      "Saved the results in {storage.results_path(app.entries_path).display()}",
+      style: success,
+    )
+    :results_not_saved(reason) => ui.text("The results couldn't be saved: {reason}", style: alarm)
     :not_saved(reason) =>
       ui.text("That couldn't be saved, so it didn't count: {reason}", style: alarm)
   }
-}
-
-fn describe(judging: Judging, answer: Answer) -> Text {
-  "“{judging.name_of(answer.winner)}” over “{judging.name_of(answer.loser)}”"
 }

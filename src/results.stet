@@ -1,0 +1,33 @@
+// How places and answers are worded, on the screen and in the results file.
+import ./answers { Answer }
+import ./judging { Judging }
+
+// Places count from 0 here, and from 1 for the judge.
+pub fn describe_place(judging: Judging, ranking: [Size], place: Size) -> Text {
+  "{list_number(place, ranking.size)} {judging.name_of(ranking[place])}"
+}
+
+pub fn describe_answer(judging: Judging, answer: Answer) -> Text {
+  "“{judging.name_of(answer.winner)}” over “{judging.name_of(answer.loser)}”"
+}
+
+// Returns the results file, which has the ranking and then the answers that it rests on.
+pub fn report(judging: Judging, ranking: [Size]) -> Text {
+  var text = "Ranking, best first\n"
+  for place, entry in ranking {
+    text.add(describe_place(judging, ranking, place))
+    note = judging.entries[entry].note
+    text.add(if note.is_empty() { "\n" } else { " | {note}\n" })
+  }
+
+  text.add("\nAnswers, in the order given\n")
+  given = judging.answers.given
+  for at, answer in given {
+    text.add("{list_number(at, given.size)} {describe_answer(judging, answer)}\n")
+  }
+
+  text
+}
+
+// Pads the number, so that the items of a list this long line up.
+fn list_number(at: Size, count: Size) -> Text { "{at + 1}".pad_start("{count}".size) + "." }

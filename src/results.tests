@@ -1,0 +1,23 @@
+import ./answers { Answers }
+import ./entries
+
+test "the report has the ranking with its notes, and then the answers" {
+  var answers = Answers.new(3)
+  for (winner, loser) in [(1, 0), (2, 0), (2, 1)] { answers.add(Answer { winner, loser }) }
+  judging = Judging.resume(entries.parse("Rain | Wet, but hopeful\nSalt\nTide"), 0, answers)
+  :ranked(ranking) = judging.stage else panic("it has finished")
+  expect report(judging, ranking) == """
+    Ranking, best first
+    1. Tide
+    2. Salt
+    3. Rain | Wet, but hopeful
+
+    Answers, in the order given
+    1. “Salt” over “Rain”
+    2. “Tide” over “Rain”
+    3. “Tide” over “Salt”
+
+    """
+}
+
+expect list_number(8, 9) == "9." and list_number(8, 10) == " 9."
