@@ -106,28 +106,25 @@ fn ranking_screen(edit app: App, ranking: [Size]) {
 
 fn place_panel(judging: Judging, ranking: [Size], place: Size) {
   entry = judging.entries[ranking[place]]
-  ui.panel(
-    "Why it's number {place + 1}",
-    width: :fill,
-    padding: (1, 0),
-    () => ui.scroll("why", () => {
-      ui.column(gap: 1, () => {
-        ui.text(entry.name, style: entry_name)
-        if ranking.size == 1 {
-          ui.text("It's the only entry.")
-        } else {
-          ui.column(
-            () => for found in evidence.for_place(judging.answers.given, ranking, place) {
-              evidence_row(found, describe_place(judging, ranking, found.opponent_place))
-            }
-          )
-          ui.text("{decisive_mark} fixes its place, next to a neighbor", style: muted)
-        }
+  ui.panel("Why it's number {place + 1}", width: :fill, padding: (1, 0), () => {
+    ui.scroll("why", () => ui.column(gap: 1, () => {
+      ui.text(entry.name, style: entry_name)
+      evidence_list(judging, ranking, place)
+      if not entry.note.is_empty() { ui.text(entry.note) }
+    }))
+  })
+}
 
-        if not entry.note.is_empty() { ui.text(entry.note) }
-      })
-    }),
-  )
+fn evidence_list(judging: Judging, ranking: [Size], place: Size) {
+  if ranking.size == 1 { return ui.text("It's the only entry.") }
+
+  ui.column(() => {
+    for found in evidence.for_place(judging.answers.given, ranking, place) {
+      evidence_row(found, describe_place(judging, ranking, found.opponent_place))
+    }
+  })
+
+  ui.text("The answers marked {decisive_mark} fix its place.", style: muted)
 }
 
 fn evidence_row(found: Evidence, opponent: Str) {
