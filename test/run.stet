@@ -1,22 +1,20 @@
-// Types into the built program, PROGRAM, on a terminal of its own, and checks what it draws.
-//
-// Keep this to starting, a key or two and quitting. Test whole screens with a ui.Session.
+// Judges a large competition with the built program, PROGRAM, on a real terminal and a real disk.
+// It reads each pair off the screen, and is killed halfway through.
 import exec
 import io
-import net
 import settings
 import tasks
 import extra/tui
 
-// Plays the program's output on `screen`, which is a terminal emulator, until that shows `text`.
-fn wait_for(terminal: net.Conn, edit screen: tui.Pane, text: Str) {
-  while not screen.frame(0).text().contains(text) {
-    output = tasks.limit_waits(10s, () => terminal.next()) catch _ { none }
-    _ = screen.push(output else panic("it didn't show {text}, but {screen.frame(0).text()}"))
-  }
-}
+const entry_count = 200
 
-fn main() {
+// Merge insertion's worst case for that many. No method can promise fewer than 1,246.
+const most_questions = 1264
+
+// `screen` is a terminal emulator, on which the program's output is played.
+type Window { child: exec.Child, screen: tui.Pane }
+
+fn Window.open() -> Window {
   program = settings.program("PROGRAM") else panic("PROGRAM isn't set")
   options = exec.Start {
     input: :terminal,
@@ -26,16 +24,75 @@ fn main() {
     input_permit: exec.any_input(),
   }
 
-  io.save("stories.txt", "Rain | Wet, but hopeful\nSalt\n")
-  :started(child) = exec.start("{program} stories.txt", options) else panic("it didn't start")
-  terminal = Exec.stream(child, :input) else panic("it has no terminal")
-  var screen = tui.Pane.new(80, 24, 0)
-  wait_for(terminal, edit screen, "Wet, but hopeful")
-  terminal.add("\x1b[D".bytes)
-  wait_for(terminal, edit screen, "Ranked in 1 answer")
-  terminal.add("q".bytes)
+  :started(child) =
+    exec.start("{program} contest/stories.txt", options) else panic("it didn't start")
+  Window { child, screen: tui.Pane.new(80, 24, 0) }
+}
+
+fn Window.press(self, keys: Str) {
+  terminal = Exec.stream(@child, :input) else panic("it has no terminal")
+  terminal.add(keys.bytes)
+}
+
+fn Window.next_output(self) -> List<u8>? {
+  terminal = Exec.stream(@child, :input) else panic("it has no terminal")
+  tasks.limit_waits(30s, () => terminal.next())
+}
+
+// Returns the screen's text, once it shows any of these.
+fn Window.wait_for(edit self, texts: [Str]) -> Text {
+  loop {
+    shown = @screen.frame(0).text()
+    if not @screen.is_updating() and texts.any(text => shown.contains(text)) { return shown }
+
+    output = @next_output() catch _ { none }
+    _ = @screen.push(output else panic("it didn't show {texts}, but {shown}"))
+  }
+}
+
+// Returns the numbers of the stories on the left and the right, or none once they're ranked.
+fn Window.pair_after(edit self, answered: Int) -> (Int, Int)? {
+  shown = @wait_for([" {answered} answered", "Ranked in {answered.with_commas()} answers"])
+  if shown.contains("Ranked in") { return none }
+
+  row = shown.lines().first_where(line => line.contains("Story")) else panic("no pair in {shown}")
+  [left, right] = row.words().filter_map(word => word.to_int()) else panic("no pair in {row}")
+  (left, right)
+}
+
+fn Window.quit(edit self) {
+  @press("q")
 
   // Read to the end, since it can't end while the terminal's buffer is full.
-  while tasks.limit_waits(10s, () => terminal.next()) is not none {}
-  if not exec.wait_for_end(child) is :exited(0) { panic("it didn't end cleanly") }
+  while @next_output() is not none {}
+  if not exec.wait_for_end(@child) is :exited(0) { panic("it didn't end cleanly") }
+}
+
+fn main() {
+  io.make_folders("contest")
+  io.save("contest/stories.txt", List.filled_by(entry_count, at => "Story {at + 1}\n").join(""))
+
+  var window = Window.open(), answered = 0
+  while window.pair_after(answered) is some((left, right)) {
+    if answered == most_questions / 2 {
+      if Exec.signal(window.child, :kill, false) is not :done { panic("it couldn't be killed") }
+      _ = exec.wait_for_end(window.child)
+      window = Window.open()
+      if window.pair_after(answered) != (left, right) { panic("it came back to another pair") }
+    }
+
+    window.press(if left < right { "\x1b[D" } else { "\x1b[C" })
+    answered += 1
+  }
+
+  if answered > most_questions { panic("it asked {answered} questions") }
+
+  window.press("s")
+  _ = window.wait_for(["Saved the results"])
+  window.quit()
+
+  results = io.read_text("contest/stories.txt.ranking.txt")
+  for at, line in results.lines()[1..=entry_count] {
+    if line.trim() != "{at + 1}. Story {at + 1}" { panic("the results have {line}") }
+  }
 }
