@@ -132,8 +132,8 @@ fn evidence_row(found: Evidence, opponent: Str) {
   ui.row(gap: 1, style: Style { bold: found.is_decisive }, () => {
     ui.label(if found.is_decisive { decisive_mark } else { " " })
     ui.label(verb, style: Style { color })
-    ui.label(opponent, width: :fill)
-    ui.label("answer {found.number}", style: muted)
+    number = Run { text: " (answer {found.number})", style: muted }
+    ui.styled_text([Run { text: opponent }, number], width: :fill)
   })
 }
 

@@ -103,6 +103,13 @@ test "Tab moves to the answers, which scroll down to the note" {
   expect has_row(screen.press("\t" + down), "▸ Lost to", "1. Story 001")
 }
 
+test "a narrow screen wraps an opponent's name, and doesn't hide it" {
+  var screen = finished_screen(entries.parse("Rain\nThe Very Long Way Round to Ithaca"))
+  screen.session.resize((44, 20))
+  panel = screen.press().lines().filter_map(line => line.cut_text("│ │").1)
+  expect panel.any(row => row.contains("Ithaca"))
+}
+
 test "a single entry goes straight to the ranking" {
   var screen = screen_for(numbered_entries(1))
   expect screen.press().contains("It's the only entry.")
