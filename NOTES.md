@@ -1,8 +1,7 @@
 # Notes
 
 ## Open questions about the spec
-- **Ties** are left to the builder. There are none: the judge always picks one of the two.
-- **May the entries file change once judging has begun?** The spec doesn't say. Notes and the order of the lines may change, and entries may be added. An entry that has been judged can't be removed or renamed, because other entries' places may rest on its answers.
+- **May the entries file change once judging has begun?** The spec doesn't say. Notes and the order of the lines may change, and entries may be added. If an entry that has been judged is removed or renamed, the program refuses to start and names it, because other entries' places may rest on its answers. Should a judge be able to withdraw one?
 
 ## Rules that must always hold
 1. I'm never asked something that my earlier answers already settle, directly or through a chain of them.
@@ -12,3 +11,14 @@
 5. However the program stops, I lose no answer that it has accepted, and I come back to the same pair.
 6. No entry is favored by its place in the file, or by the side that it's shown on.
 7. My entries file is never changed, and progress that can't be read is never overwritten.
+
+## Other rules
+- Adding or removing entries can change which pair comes next, after resuming or after an undo. Late entries can cost a few more questions than if they'd been there from the start.
+- Blank lines are skipped, and no line is a comment. The first `|` ends the name.
+- A file is refused if it has no entries, a note with no name, or two names that differ only in case. One entry goes straight to the ranking.
+- If a pick or an undo can't be saved, the screen says so and stays where it was. If the disk failed only after taking the write, that change is there at the next sitting.
+- The program doesn't start if it can't write beside the entries file.
+- Answers from earlier sittings can be taken back too.
+- The results file changes only when `s` is pressed, which replaces it without asking. An undo leaves it as it was.
+- The gauge shows at least 1 to go until the ranking is finished.
+- The exit code is 0 after `q`, 130 after Ctrl-C, 1 for a problem with a file or the terminal, and 2 for a wrong command line.
