@@ -95,6 +95,8 @@ pub fn Answers.add(edit self, answer: Answer) {
   })
 
   mark_all(edit @beaten, above, below)
+
+  // The winner and all that beat it now beat the loser and all that it beats. Nothing else changes.
   prove every a in 0..@entry_count {
     every b in 0..@entry_count {
       is_marked(@beaten, a, b)
@@ -114,8 +116,6 @@ fn Answers.entries_where(self, is_wanted: fn(Size) -> Bool) -> List<Size> {
 
   var wanted = List<Size>()
   for entry in 0..@entry_count {
-    invariant every other: Size { wanted.has(other) == (other < entry and is_wanted(other)) }
-
     if is_wanted(entry) { wanted.push(entry) }
   }
 
@@ -132,18 +132,7 @@ fn mark_all(edit beaten: List<List<Bool>>, winners: [Size], losers: [Size]) {
     }
   }
 
-  for at, winner in winners {
-    invariant beaten.size == old beaten.size
-    invariant every a in 0..beaten.size { beaten[a].size <= max((old beaten)[a].size, beaten.size) }
-    invariant every a in 0..beaten.size {
-      every b in 0..beaten.size {
-        is_marked(beaten, a, b)
-          == (is_marked(old beaten, a, b) or (winners[..at].has(a) and losers.has(b)))
-      }
-    }
-
-    mark(edit beaten[winner], losers)
-  }
+  for winner in winners { mark(edit beaten[winner], losers) }
 }
 
 fn mark(edit row: List<Bool>, losers: [Size]) {
@@ -152,12 +141,7 @@ fn mark(edit row: List<Bool>, losers: [Size]) {
     (b < row.size and row[b]) == ((b < old row.size and (old row)[b]) or losers.has(b))
   }
 
-  for at, loser in losers {
-    invariant row.size == old row.size or any done in losers { row.size == done + 1 }
-    invariant every b: Size {
-      (b < row.size and row[b]) == ((b < old row.size and (old row)[b]) or losers[..at].has(b))
-    }
-
+  for loser in losers {
     row.grow_to(loser + 1, false)
     row[loser] = true
   }
