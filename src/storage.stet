@@ -17,6 +17,17 @@ pub fn lock(entries_path: Path) -> io.Lock { io.lock("{entries_path}.lock", 0s) 
 
 // Carries on from the saved progress, or starts afresh if there's none.
 pub fn load_progress(entries_path: Path, listed: [Entry]) -> Judging {
+  claim before io.read(path, _) { path == progress_path(entries_path) }
+
+  // It starts afresh only if the file isn't there, and then from a seed that nobody chose.
+  claim if succeeds {
+    (any io.read(_, _) returned saved { result == progress.restore(saved, listed) })
+      or (io.read failed io.Error { reason: :missing, .. }
+        and any Random.below(seeds) returned seed {
+          seeds == 1 << 32 and result == Judging.new(listed, u32(seed))
+        })
+  }
+
   saved = io.read(progress_path(entries_path)) catch io.Error { reason: :missing, .. } {
     return Judging.new(listed, u32(Random.below(1 << 32)))
   }
