@@ -66,11 +66,13 @@ pub fn Judging.resume(take entries: List<Entry>, seed: u32, take answers: Answer
   Judging { entries, seed, stage: stage_to_show(answers, seed), answers }
 }
 
-// The entries' order in the file shouldn't decide who meets whom.
-pub fn shuffled(entries: [Entry], seed: u32) -> List<Entry> {
+// The entries' order in the file shouldn't decide who meets whom. A later draw says how many were
+// drawn before it, and gets lots of its own. With the first draw's lots, a late entry's line would
+// sway which of the earlier ones it meets. The streams above 0 are for the coin tosses.
+pub fn shuffled(entries: [Entry], seed: u32, drawn_before: Size = 0) -> List<Entry> {
   claim is_permutation(result, entries)
 
-  var drawn = copy entries, lots = random.stream(seed, 0)
+  var drawn = copy entries, lots = random.stream(seed, -drawn_before)
   lots.shuffle(edit drawn)
   drawn
 }

@@ -67,7 +67,7 @@ fn in_drawn_order(listed: [Entry], progress: Progress) -> List<Entry> {
   var position_of = Map<Text, Size>()
   for position, name in progress.order { position_of[unicode.name_key(name)] = position }
 
-  shuffled(listed, progress.seed).sorted_by(entry => {
+  shuffled(listed, progress.seed, progress.order.size).sorted_by(entry => {
     position_of.get(unicode.name_key(entry.name)) else progress.order.size
   })
 }

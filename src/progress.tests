@@ -60,6 +60,22 @@ test "late entries are ranked too, for few extra questions" {
   expect after.answers.given.size <= 170
 }
 
+// Counting whole orders also checks that the second draw owes nothing to the first. The bounds are
+// about four standard deviations from an even share.
+test "late entries are drawn fairly, wherever their lines are" {
+  everyone = numbered_entries(6)
+  early_lines: [Size; 3] = each([0, 1, 2], [3, 4, 5], [0, 2, 4])
+  early = early_lines.map(line => copy everyone[line])
+  var orders = Map<List<Text>, Int>()
+  for seed in 0..3600 {
+    after = restore(encode(Judging.new(early, u32(seed))), everyone)
+    orders.increment(after.entries.map(entry => copy entry.name))
+  }
+
+  expect orders.size == 36
+  for _, count in orders { expect 60 <= count <= 140 }
+}
+
 test "an entry can be withdrawn only if it hasn't been judged" {
   saved = saved_with([("Rain", "Tide")])
   expect ranked_names(restore(saved, [three[0], three[2]])) == ["Rain", "Tide"]
