@@ -11,14 +11,38 @@ pub data Evidence {
   is_decisive: Bool,
 }
 
+// The answer with this number was given, and says just what the evidence does.
+spec fn is_true(evidence: Evidence, given: [Answer], ranking: [Size], place: Size) -> Bool {
+  1 <= evidence.number <= given.size
+    and place < ranking.size
+    and evidence.opponent_place < ranking.size
+    and given[evidence.number - 1]
+      == if evidence.is_win {
+        Answer { winner: ranking[place], loser: ranking[evidence.opponent_place] }
+      } else {
+        Answer { winner: ranking[evidence.opponent_place], loser: ranking[place] }
+      }
+}
+
 // Returns every answer about the entry in this place, from its best opponent to its worst. Places
 // count from 0.
 pub fn for_place(given: [Answer], ranking: [Size], place: Size) -> List<Evidence> {
   require place < ranking.size
+  claim every evidence in result { is_true(evidence, given, ranking, place) }
+  claim every at, answer in given {
+    (answer.winner == ranking[place] or answer.loser == ranking[place])
+      == any evidence in result { evidence.number == at + 1 }
+  }
 
   entry = ranking[place]
   var found = List<Evidence>()
   for at, answer in given {
+    invariant every earlier in 0..at {
+      if given[earlier].winner == entry or given[earlier].loser == entry {
+        any evidence in found { evidence.number == earlier + 1 }
+      }
+    }
+
     if answer.winner != entry and answer.loser != entry { continue }
 
     is_win = answer.winner == entry

@@ -1,4 +1,5 @@
 // A Session runs the view with no terminal.
+import io
 import system { FakeDisk }
 import ./helpers { finish, numbered_entries, shown_names }
 
@@ -92,6 +93,39 @@ test "browsing the ranking shows the answers behind each place" {
   last = screen.press(down.repeat(50))
   expect last.contains("Why it's number 40") and has_row(last, "▸ Lost to", "39. Story 039")
   expect not last.contains("Beat")
+}
+
+// Words the answers about one of the `numbered_entries`, from the lines of the results file.
+fn answers_in_report(report: Str, name: Str) -> List<Text> {
+  var rows = List<Text>()
+  for line in report.lines() {
+    [number, winner, _, loser, _] = line.replace("”", "“").split_text("“").list() else continue
+    if winner != name and loser != name { continue }
+
+    (verb, opponent) = if winner == name { ("Beat", loser) } else { ("Lost to", winner) }
+    place = opponent.trim_prefix("Story ").to_int() else panic("{opponent} has no number")
+    rows.push("{verb} {place}. {opponent} (answer {number.trim_chars(ascii_set(" ."))})")
+  }
+
+  rows
+}
+
+fn answers_on_screen(text: Str) -> List<Text> {
+  panel = text.lines().filter_map(line => line.cut_text("│ │").1)
+  panel
+    .filter(row => row.contains("(answer"))
+    .map(row => row.words().filter(word => word != "▸" and word != "│").join(" "))
+}
+
+test "every place shows the same answers as the results file, by the same numbers" {
+  listed = numbered_entries(12)
+  var screen = finished_screen(listed), text = screen.press("s")
+  report = io.read_text("stories.txt.ranking.txt")
+  for entry in listed {
+    expected = answers_in_report(report, entry.name)
+    expect not expected.is_empty() and answers_on_screen(text).sorted() == expected.sorted()
+    text = screen.press(down)
+  }
 }
 
 test "Tab moves to the answers, which scroll down to the note" {
