@@ -13,7 +13,7 @@
 7. My entries file is never changed, and progress that can't be read is never overwritten.
 
 ## Other rules
-- Adding or removing entries can change which pair comes next, after resuming or after an undo. Late entries can cost a few more questions than if they'd been there from the start.
+- Adding or removing entries can change which pair comes next, after resuming or after an undo. Late entries are shuffled among themselves and go after the others in the draw, so they mostly meet each other first.
 - Blank lines are skipped, and no line is a comment. The first `|` ends the name.
 - A file is refused if it has no entries, a note with no name, or two names that differ only in case. One entry goes straight to the ranking.
 - If a pick or an undo can't be saved, the screen says so and stays where it was. If the disk failed only after taking the write, that change is there at the next sitting.

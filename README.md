@@ -1,6 +1,6 @@
 # pairrank
 
-Ranks competition entries by showing a judge two at a time. Forty entries take at most 161 choices, and no method can promise fewer than 160. It uses Ford and Johnson's merge insertion, allows no ties, shuffles the entries first, and tosses a coin for the sides of each pair.
+Ranks competition entries by showing a judge two at a time. Forty entries that are all there from the start take at most 161 choices, and no method can promise fewer than 160. It uses Ford and Johnson's merge insertion, allows no ties, shuffles the entries first, and tosses a coin for the sides of each pair.
 
 ## Running it
 
@@ -26,6 +26,22 @@ It keeps three files beside the entries:
 - `stories.txt.lock` is empty, and keeps a second window off the same entries. It does no harm if it's left behind.
 
 Between sittings you can change notes, reorder lines and add late entries. An entry that has been judged has to stay. To correct its name, change it in the progress file too. For several judges, give each a copy of the entries file.
+
+## How far to trust the gauge
+
+The gauge counts down from the number of questions that no method can promise to beat. So it's out by as much as your own total differs from that, and if you need more, it waits at "about 1 to go" until the end. These totals come from 1,000 or more simulated contests for each row, and aren't guarantees.
+
+| Entries | The gauge expects | Nine contests in ten took | The widest seen |
+|-|-|-|-|
+| 20 | 62 | 60 to 62 | 57 to 62 |
+| 40 | 160 | 158 to 161 | 154 to 161 |
+| 100 | 525 | 523 to 530 | 520 to 533 |
+| 200 | 1,246 | 1,244 to 1,254 | 1,239 to 1,258 |
+| 1 added to a finished 39 | 160 | 157 to 164 | 151 to 170 |
+| 5 added to a finished 35 | 160 | 157 to 167 | 149 to 178 |
+| 15 added to a finished 25 | 160 | 158 to 170 | 150 to 180 |
+
+So after late entries, it's only a rough guide. With 5 added to 35, about 26 questions are left, and it can be out by 18. Forty entries that were added and ranked one at a time took 170 questions on average, and up to 190.
 
 ## What's proved
 

@@ -84,6 +84,16 @@ test "the gauge follows answers and undos" {
   expect has_row(screen.press("u"), "79 answered", "about 81 to go")
 }
 
+test "the gauge's bar fills from the left, in step with the answers" {
+  answered = each(0, 16, 80, 144)
+  var screen = screen_for(numbered_entries(40))
+  text = screen.press(left.repeat(answered))
+  bar = text.words().first_where(word => word.contains("░")) else panic("there's no bar")
+  (filled, width) = (bar.count("█"), bar.char_count())
+  expect bar == "█".repeat(filled) + "░".repeat(width - filled)
+  expect (filled * 160 - width * answered).abs() < 160
+}
+
 test "browsing the ranking shows the answers behind each place" {
   var screen = finished_screen(numbered_entries(40))
   first = screen.press()
