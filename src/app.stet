@@ -1,6 +1,6 @@
 // The state of the interface, and what the judge can do to it.
 import ./answers { Answer }
-import ./judging { Judging, Side }
+import ./judging { Judging, Side, is_pick, is_undo }
 import ./results
 import ./storage
 
@@ -20,13 +20,29 @@ pub type App {
   // The row of the ranking that's being looked at.
   pub selected: Size = 0,
 }
+  claim every method { @entries_path == old @entries_path }
+  claim every method except [pick, take_back, move_on] { @judging == old @judging }
+
+// A change counts exactly when it has been saved, and the judge is told if it couldn't be.
+spec fn shows_what_was_saved(was: App, now: App) -> Bool {
+  (every storage.save_progress(_, saved) returned _ { now.judging == saved })
+    and (storage.save_progress returned _ or now.judging == was.judging)
+    and (storage.save_progress never failed or now.notice is some(:not_saved(_)))
+}
 
 pub fn App.new(take entries_path: Path, take judging: Judging) -> App {
+  claim result.entries_path == entries_path and result.judging == judging
+
   App { entries_path, judging }
 }
 
 pub fn App.pick(edit self, side: Side) {
-  claim @judging == old @judging or last storage.save_progress(_, @judging) returned _
+  claim storage.save_progress.calls.size == 1
+  claim before storage.save_progress(path, next) {
+    path == old @entries_path and is_pick(old @judging, next, side)
+  }
+
+  claim shows_what_was_saved(old self, self)
 
   var next = copy @judging
   next.pick(side)
@@ -35,7 +51,13 @@ pub fn App.pick(edit self, side: Side) {
 }
 
 pub fn App.take_back(edit self) {
-  claim @judging == old @judging or last storage.save_progress(_, @judging) returned _
+  claim storage.save_progress.calls.size
+    == if (old @judging).answers.given.is_empty() { 0 } else { 1 }
+  claim before storage.save_progress(path, next) {
+    path == old @entries_path and is_undo(old @judging, next)
+  }
+
+  claim shows_what_was_saved(old self, self)
 
   answer = @judging.answers.given.last() else {
     @notice = :nothing_to_take_back

@@ -90,17 +90,31 @@ fn stage_to_show(answers: Answers, seed: u32) -> Stage {
   stage
 }
 
-pub fn Judging.pick(edit self, side: Side) {
-  require @stage is :asking(_)
-  claim @entries == old @entries and @seed == old @seed
-  claim old @stage is :asking(pair)
-    and @answers.given
-      == old @answers.given + [
+// All that has changed is one more answer, in which the entry on this side won.
+pub spec fn is_pick(was: Judging, now: Judging, side: Side) -> Bool {
+  now.entries == was.entries
+    and now.seed == was.seed
+    and was.stage is :asking(pair)
+    and now.answers.given
+      == was.answers.given + [
         match side {
           :left => Answer { winner: pair.first, loser: pair.second }
           :right => Answer { winner: pair.second, loser: pair.first }
         },
       ]
+}
+
+// All that has changed is that the last answer is gone.
+pub spec fn is_undo(was: Judging, now: Judging) -> Bool {
+  now.entries == was.entries
+    and now.seed == was.seed
+    and was.answers.given.size > 0
+    and now.answers.given == was.answers.given[..was.answers.given.size - 1]
+}
+
+pub fn Judging.pick(edit self, side: Side) {
+  require @stage is :asking(_)
+  claim is_pick(old self, self, side)
 
   :asking(Pair { first, second }) = @stage else panic("there's no pair to pick from")
   (winner, loser) = if side is :left { (first, second) } else { (second, first) }
@@ -110,8 +124,7 @@ pub fn Judging.pick(edit self, side: Side) {
 
 pub fn Judging.take_back(edit self) {
   require not @answers.given.is_empty()
-  claim @entries == old @entries and @seed == old @seed
-  claim @answers.given == (old @answers.given)[..old @answers.given.size - 1]
+  claim is_undo(old self, self)
 
   @answers.take_back()
   @stage = stage_to_show(@answers, @seed)

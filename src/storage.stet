@@ -37,7 +37,9 @@ pub fn load_progress(entries_path: Path, listed: [Entry]) -> Judging {
 
 // A signal that arrives just after a key doesn't stop this.
 pub fn save_progress(entries_path: Path, judging: Judging) {
-  claim if succeeds { io.save(_, progress.encode(judging).bytes, true) returned _ }
+  claim if succeeds {
+    io.save(progress_path(entries_path), progress.encode(judging).bytes, true) returned _
+  }
 
   as_cleanup(() => io.save(progress_path(entries_path), progress.encode(judging)))
 }
