@@ -56,12 +56,14 @@ pub proof fn ranking_is_never_a_guess(judging: Judging, scores: List<Int>) {
 
 pub fn Judging.new(entries: [Entry], seed: u32) -> Judging {
   claim is_permutation(result.entries, entries) and result.answers.given.is_empty()
+  claim result.seed == seed
 
   Judging.resume(shuffled(entries, seed), seed, Answers.new(entries.size))
 }
 
 pub fn Judging.resume(take entries: List<Entry>, seed: u32, take answers: Answers) -> Judging {
   require answers.entry_count == entries.size
+  claim result.entries == entries and result.seed == seed and result.answers == answers
 
   Judging { entries, seed, stage: stage_to_show(answers, seed), answers }
 }

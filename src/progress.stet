@@ -27,7 +27,30 @@ pub ProgressError is Shown {
   }
 }
 
+// The judging has this progress's seed and all of its answers, in order, and no others.
+spec fn has_answers_of(judging: Judging, progress: Progress) -> Bool {
+  judging.seed == progress.seed
+    and judging.answers.given.size == progress.answers.size
+    and every at, answer in judging.answers.given {
+      is_named(judging.entries, answer.winner, progress.answers[at].winner)
+        and is_named(judging.entries, answer.loser, progress.answers[at].loser)
+    }
+}
+
+// These entries are the ones that the progress lists, in the same order.
+spec fn has_order_of(entries: [Entry], progress: Progress) -> Bool {
+  entries.size == progress.order.size
+    and every number, name in progress.order { is_named(entries, number, name) }
+}
+
+spec fn is_named(entries: [Entry], number: Int, name: Str) -> Bool {
+  0 <= number < entries.size and unicode.name_key(entries[number].name) == unicode.name_key(name)
+}
+
 pub fn encode(judging: Judging) -> Text {
+  claim has_answers_of(judging, json.decode_saved<Progress>(result))
+  claim has_order_of(judging.entries, json.decode_saved<Progress>(result))
+
   progress = Progress {
     seed: judging.seed,
     order: judging.entries.map(entry => copy entry.name),
@@ -42,13 +65,30 @@ pub fn encode(judging: Judging) -> Text {
 
 // Carries on from what was saved, with the entries that the file lists now.
 pub fn restore(saved: [u8], listed: [Entry]) -> Judging {
+  claim if succeeds {
+    is_permutation(result.entries, listed)
+      and has_answers_of(result, json.decode_saved<Progress>(saved))
+  }
+
   progress = json.decode_saved<Progress>(saved) catch e { fail ProgressError.unreadable(e) }
   entries = in_drawn_order(listed, progress)
   var number_of = Map<Text, Size>()
-  for number, entry in entries { number_of[unicode.name_key(entry.name)] = number }
+  for number, entry in entries {
+    invariant every key, found in number_of {
+      found < entries.size and unicode.name_key(entries[found].name) == key
+    }
+
+    number_of[unicode.name_key(entry.name)] = number
+  }
 
   var answers = Answers.new(entries.size)
   for at, named in progress.answers {
+    invariant answers.entry_count == entries.size and answers.given.size == at
+    invariant every i, answer in answers.given {
+      is_named(entries, answer.winner, progress.answers[i].winner)
+        and is_named(entries, answer.loser, progress.answers[i].loser)
+    }
+
     answer = Answer { winner: find(number_of, named.winner), loser: find(number_of, named.loser) }
     if not answers.is_open(answer.winner, answer.loser) {
       fail ProgressError.impossible_answer(at + 1)
