@@ -19,6 +19,13 @@ pub type Answers {
     if scores.size == @entry_count and fits_answers(scores, @given) { fits_marks(scores, @beaten) }
   }
 
+  // The marks depend on the standing answers alone, and not on how the judge came to them.
+  claim every a in 0..@entry_count {
+    every b in 0..@entry_count { is_marked(@beaten, a, b) == follows(@given, a, b) }
+  }
+
+  claim every row in @beaten { is_trimmed(row) }
+
 // These scores, one for each entry, put every answer's winner above its loser.
 pub spec fn fits_answers(scores: [Int], given: [Answer]) -> Bool {
   every answer in given {
@@ -38,6 +45,17 @@ spec fn fits_marks(scores: [Int], beaten: [List<Bool>]) -> Bool {
 
 spec fn is_marked(beaten: [List<Bool>], winner: Int, loser: Int) -> Bool {
   0 <= winner < beaten.size and 0 <= loser < beaten[winner].size and beaten[winner][loser]
+}
+
+spec fn is_trimmed(row: [Bool]) -> Bool { row.size == 0 or row[row.size - 1] }
+
+// It follows from these answers that a beats b, either without the last one or by way of it.
+spec fn follows(given: [Answer], a: Int, b: Int) -> Bool {
+  last = given.last() else return false
+  earlier = given[..given.size - 1]
+  follows(earlier, a, b)
+    or ((a == last.winner or follows(earlier, a, last.winner))
+      and (b == last.loser or follows(earlier, last.loser, b)))
 }
 
 // No entry beats itself, and each beats whatever its losers beat.
@@ -63,6 +81,25 @@ pub proof fn chain_is_known(answers: Answers, chain: [Size]) {
   claim if is_chain(answers.given, chain) { answers.beats(chain[0], chain[chain.size - 1]) }
 
   if chain.size > 2 { chain_is_known(answers, chain[..chain.size - 1]) }
+}
+
+pub proof fn nothing_else_is_kept(one: Answers, other: Answers) {
+  require one.entry_count == other.entry_count and one.given == other.given
+  claim identical(one, other)
+
+  prove every a in 0..one.entry_count { one.beaten[a] == other.beaten[a] } by {
+    prove every b in 0..one.entry_count {
+      is_marked(one.beaten, a, b) == is_marked(other.beaten, a, b)
+    }
+
+    same_row(one.beaten[a], other.beaten[a], one.entry_count)
+  }
+}
+
+proof fn same_row(one: [Bool], other: [Bool], count: Int) {
+  require is_trimmed(one) and is_trimmed(other) and one.size <= count and other.size <= count
+  require every b in 0..count { (b < one.size and one[b]) == (b < other.size and other[b]) }
+  claim one == other
 }
 
 pub fn Answers.new(entry_count: Size) -> Answers {
@@ -125,6 +162,10 @@ fn Answers.entries_where(self, is_wanted: fn(Size) -> Bool) -> List<Size> {
 fn mark_all(edit beaten: List<List<Bool>>, winners: [Size], losers: [Size]) {
   require winners.all(entry => entry < beaten.size), losers.all(entry => entry < beaten.size)
   claim beaten.size == old beaten.size
+  claim every a in 0..beaten.size {
+    if is_trimmed((old beaten)[a]) { is_trimmed(beaten[a]) }
+  }
+
   claim every a in 0..beaten.size { beaten[a].size <= max((old beaten)[a].size, beaten.size) }
   claim every a in 0..beaten.size {
     every b in 0..beaten.size {
@@ -137,6 +178,7 @@ fn mark_all(edit beaten: List<List<Bool>>, winners: [Size], losers: [Size]) {
 
 fn mark(edit row: List<Bool>, losers: [Size]) {
   claim row.size == old row.size or any loser in losers { row.size == loser + 1 }
+  claim if is_trimmed(old row) { is_trimmed(row) }
   claim every b: Size {
     (b < row.size and row[b]) == ((b < old row.size and (old row)[b]) or losers.has(b))
   }

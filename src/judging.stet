@@ -1,6 +1,6 @@
 // One judge's work on one set of entries: the pair to show, or else the final ranking.
 import random
-import ./answers { Answer, Answers, chain_is_known, fits_answers, is_chain }
+import ./answers { Answer, Answers, chain_is_known, fits_answers, is_chain, nothing_else_is_kept }
 import ./entries { Entry }
 import ./merge_insertion { Pair, Stage, is_right_stage, stage_after }
 
@@ -17,6 +17,7 @@ pub type Judging {
 }
   claim @answers.entry_count == @entries.size
   claim is_right_stage(@answers, @stage)
+  claim @stage == stage_to_show(@answers, @seed)
 
 // No chain of answers leads from one entry of the pair to the other.
 pub proof fn never_asks_what_is_settled(judging: Judging, chain: [Size]) {
@@ -52,6 +53,23 @@ pub proof fn ranking_is_never_a_guess(judging: Judging, scores: List<Int>) {
   claim if judging.stage is :ranked(ranking) {
     every place in 1..ranking.size { scores[ranking[place - 1]] > scores[ranking[place]] }
   }
+}
+
+// The pair and its sides depend on nothing but the draw and the standing answers.
+pub proof fn same_answers_same_pair(one: Judging, other: Judging) {
+  require one.entries == other.entries and one.seed == other.seed
+  require one.answers.given == other.answers.given
+  claim one == other
+
+  nothing_else_is_kept(one.answers, other.answers)
+}
+
+// Taking back a pick puts everything as it was, including the pair and its sides.
+pub proof fn undo_leaves_no_trace(was: Judging, picked: Judging, now: Judging, side: Side) {
+  require is_pick(was, picked, side) and is_undo(picked, now)
+  claim now == was
+
+  same_answers_same_pair(now, was)
 }
 
 pub fn Judging.new(entries: [Entry], seed: u32) -> Judging {
