@@ -25,6 +25,7 @@ pub type Answers {
   }
 
   claim every row in @beaten { is_trimmed(row) }
+  claim every at, answer in @given { is_news(@given[..at], answer) }
 
 // These scores, one for each entry, put every answer's winner above its loser.
 pub spec fn fits_answers(scores: [Int], given: [Answer]) -> Bool {
@@ -56,6 +57,13 @@ spec fn follows(given: [Answer], a: Int, b: Int) -> Bool {
   follows(earlier, a, b)
     or ((a == last.winner or follows(earlier, a, last.winner))
       and (b == last.loser or follows(earlier, last.loser, b)))
+}
+
+// The answer neither repeats nor contradicts what follows from the earlier ones.
+spec fn is_news(earlier: [Answer], answer: Answer) -> Bool {
+  answer.winner != answer.loser
+    and not follows(earlier, answer.winner, answer.loser)
+    and not follows(earlier, answer.loser, answer.winner)
 }
 
 // No entry beats itself, and each beats whatever its losers beat.
@@ -94,6 +102,13 @@ pub proof fn nothing_else_is_kept(one: Answers, other: Answers) {
 
     same_row(one.beaten[a], other.beaten[a], one.entry_count)
   }
+}
+
+// Standing answers can always be given again, in the same order.
+pub proof fn next_is_open(all: Answers, so_far: Answers) {
+  require so_far.entry_count == all.entry_count and so_far.given.size < all.given.size
+  require so_far.given == all.given[..so_far.given.size]
+  claim so_far.is_open(all.given[so_far.given.size].winner, all.given[so_far.given.size].loser)
 }
 
 proof fn same_row(one: [Bool], other: [Bool], count: Int) {

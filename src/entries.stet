@@ -19,9 +19,18 @@ pub EntriesError is Shown {
 }
 
 // Names have to differ by more than their case, since answers are shown and saved by name.
+pub spec fn has_distinct_names(entries: [Entry]) -> Bool {
+  entries.all_distinct(entry => unicode.name_key(entry.name))
+}
+
 pub fn parse(text: Str) -> List<Entry> {
+  claim if succeeds { not result.is_empty() and has_distinct_names(result) }
+
   var entries = List<Entry>(), line_by_name = Map<Text, Int>()
   for index, line in text.trim_prefix(byte_order_mark).lines() {
+    invariant has_distinct_names(entries)
+    invariant every entry in entries { line_by_name.has(unicode.name_key(entry.name)) }
+
     if unicode.trim(line).is_empty() { continue }
 
     entry = parse_line(line)

@@ -1,0 +1,69 @@
+// Lemmas for the claim that saved progress comes back the same.
+part of progress
+
+// Since names are distinct, the saved names can stand for no answers but the ones that were saved.
+proof fn names_fix_answers(was: Judging, progress: Progress, listed: [Entry], given: [Answer]) {
+  require is_saved_from(was, progress, listed) and are_first_answers(was.entries, given, progress)
+  claim given == was.answers.given[..given.size]
+
+  permutation_distinct(was.entries, listed, entry => unicode.name_key(entry.name))
+  prove every at in 0..given.size { given[at].winner == was.answers.given[at].winner }
+  prove every at in 0..given.size { given[at].loser == was.answers.given[at].loser }
+}
+
+proof fn saved_answer_is_open(
+  was: Judging,
+  progress: Progress,
+  listed: [Entry],
+  so_far: Answers,
+  next: Answer,
+) {
+  require is_saved_from(was, progress, listed) and so_far.entry_count == was.entries.size
+  require are_first_answers(was.entries, so_far.given + [next], progress)
+  claim so_far.is_open(next.winner, next.loser)
+
+  names_fix_answers(was, progress, listed, so_far.given + [next])
+  prove so_far.given == was.answers.given[..so_far.given.size]
+  prove next == was.answers.given[so_far.given.size]
+  next_is_open(was.answers, so_far)
+}
+
+proof fn saved_judging_is_unique(was: Judging, now: Judging, progress: Progress, listed: [Entry]) {
+  require is_saved_from(was, progress, listed)
+  require now.entries == was.entries and has_answers_of(now, progress)
+  claim now == was
+
+  names_fix_answers(was, progress, listed, now.answers.given)
+  same_answers_same_pair(now, was)
+}
+
+spec fn position(entry: Entry, position_of: Map<Text, Size>, progress: Progress) -> Int {
+  position_of.get(unicode.name_key(entry.name)) else progress.order.size
+}
+
+proof fn sorting_finds_the_draw(
+  drawn: [Entry],
+  ordered: [Entry],
+  progress: Progress,
+  listed: [Entry],
+  position_of: Map<Text, Size>,
+) {
+  require is_draw_of(drawn, progress, listed) and is_permutation(ordered, listed)
+  require is_numbering(position_of, progress.order)
+  require ordered.sorted(
+    (a, b) => position(a, position_of, progress) < position(b, position_of, progress)
+  )
+  claim ordered == drawn
+
+  permutation_distinct(drawn, listed, entry => unicode.name_key(entry.name))
+  prove every at in 0..drawn.size { position(drawn[at], position_of, progress) == at }
+  sorted_by_position(ordered, drawn, entry => position(entry, position_of, progress))
+}
+
+proof fn sorted_by_position<T: Exact>(ordered: [T], drawn: [T], key: fn(T) -> Int) {
+  require is_permutation(ordered, drawn) and ordered.sorted((a, b) => key(a) < key(b))
+  require every at in 0..drawn.size { key(drawn[at]) == at }
+  claim identical(ordered, drawn)
+
+  permutation_sorted(ordered, drawn, (a, b) => key(a) < key(b))
+}
