@@ -37,6 +37,7 @@ pub fn App.new(take entries_path: Path, take judging: Judging) -> App {
 }
 
 pub fn App.pick(edit self, side: Side) {
+  claim never uses files except [storage.save_progress]
   claim storage.save_progress.calls.size == 1
   claim before storage.save_progress(path, next) {
     path == old @entries_path and is_pick(old @judging, next, side)
@@ -51,6 +52,7 @@ pub fn App.pick(edit self, side: Side) {
 }
 
 pub fn App.take_back(edit self) {
+  claim never uses files except [storage.save_progress]
   claim storage.save_progress.calls.size
     == if (old @judging).answers.given.is_empty() { 0 } else { 1 }
   claim before storage.save_progress(path, next) {
@@ -70,6 +72,15 @@ pub fn App.take_back(edit self) {
 }
 
 pub fn App.save_results(edit self) {
+  claim never uses files except [storage.save_results]
+  claim before storage.save_results(path, report) {
+    path == old @entries_path
+      and (old @judging).stage is :ranked(ranking)
+      and report == results.report(old @judging, ranking)
+  }
+
+  claim (@notice is some(:results_saved)) == (storage.save_results returned _)
+
   :ranked(ranking) = @judging.stage else panic("there are no results yet")
   storage.save_results(@entries_path, results.report(@judging, ranking)) catch e {
     @notice = :results_not_saved("{e.reason}")

@@ -26,6 +26,27 @@ const time_to_stop = 5s
 // Without the mouse, the terminal can still select text to copy.
 const screen_options = ui.Options { uses_mouse: false }
 
+// Nothing else writes a file, and each of these says which one it writes.
+claim never uses files except [
+  files.read,
+  storage.lock,
+  storage.save_progress,
+  storage.save_results,
+]
+
+// Progress is read only once the lock is taken, and is never saved unless it could be read.
+claim before storage.load_progress(path, listed) {
+  storage.read_entries(path) returned listed and storage.lock(path) returned _
+}
+
+claim before storage.save_progress(_, _) { storage.load_progress returned _ }
+
+// The judge carries on from just what was loaded, once that has been saved.
+claim before App.new(path, judging) {
+  storage.load_progress(path, _) returned judging
+    and storage.save_progress(path, judging) returned _
+}
+
 // Takes over the terminal, runs the view until it ends, and then puts the terminal back.
 fn run_on_screen(edit app: App) -> ui.Ending {
   (ending, received) = terminal.full_screen(time_to_stop, screen => with ScreenIo = screen.io() {

@@ -13,7 +13,11 @@ pub fn read_entries(entries_path: Path) -> List<Entry> { entries.parse(io.read_t
 
 // Two windows on the same entries would overwrite each other's answers. The lock has a file of its
 // own, because saving any of the others replaces it.
-pub fn lock(entries_path: Path) -> io.Lock { io.lock("{entries_path}.lock", 0s) }
+pub fn lock(entries_path: Path) -> io.Lock {
+  claim never uses files except [io.lock]
+
+  io.lock("{entries_path}.lock", 0s)
+}
 
 // Carries on from the saved progress, or starts afresh if there's none.
 pub fn load_progress(entries_path: Path, listed: [Entry]) -> Judging {
@@ -37,6 +41,11 @@ pub fn load_progress(entries_path: Path, listed: [Entry]) -> Judging {
 
 // A signal that arrives just after a key doesn't stop this.
 pub fn save_progress(entries_path: Path, judging: Judging) {
+  claim never uses files except [io.save]
+  claim before io.save(path, data, _) {
+    path == progress_path(entries_path) and data == progress.encode(judging).bytes
+  }
+
   claim if succeeds {
     io.save(progress_path(entries_path), progress.encode(judging).bytes, true) returned _
   }
@@ -45,5 +54,11 @@ pub fn save_progress(entries_path: Path, judging: Judging) {
 }
 
 pub fn save_results(entries_path: Path, report: Str) {
+  claim never uses files except [files.read, io.save]
+  claim before io.save(path, _, _) { path == results_path(entries_path) }
+  claim if succeeds {
+    io.save(results_path(entries_path), report.bytes, true) returned _
+  }
+
   as_cleanup(() => io.save(results_path(entries_path), report))
 }

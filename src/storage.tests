@@ -12,3 +12,9 @@ test "every contest has a draw of its own, so any line can open against any othe
 
   expect openings.size == 20 and openings.all((_, count) => 60 <= count <= 140)
 }
+
+test "each file has a name of its own, beside the entries" {
+  entries_path: Path = "contest/stories.txt"
+  expect progress_path(entries_path).display() == "contest/stories.txt.progress.json"
+  expect results_path(entries_path).display() == "contest/stories.txt.ranking.txt"
+}

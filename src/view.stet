@@ -22,6 +22,9 @@ const caution = Style { color: :yellow }
 const alarm = Style { color: :red, bold: true }
 
 pub fn show(edit app: App) {
+  claim never uses files except [App.pick, App.take_back, App.save_results]
+  claim never uses App.new
+
   ui.column(padding: (1, 0), () => {
     match copy app.judging.stage {
       :asking(pair) => question_screen(edit app, pair)
