@@ -19,6 +19,6 @@
 - If a pick or an undo can't be saved, the screen says so and stays where it was. If the disk failed only after taking the write, that change is there at the next sitting.
 - The program doesn't start if it can't write beside the entries file.
 - Answers from earlier sittings can be taken back too.
-- The results file changes only when `s` is pressed, which replaces it without asking. An undo leaves it as it was.
+- The results file changes only when `s` is pressed, which replaces it without asking. An undo leaves it as it was. If a link makes it the same file as the entries, the results aren't saved, and the screen says so.
 - The gauge shows at least 1 to go until the ranking is finished.
 - The exit code is 0 after `q`, 130 after Ctrl-C, 1 for a problem with a file or the terminal, and 2 for a wrong command line.

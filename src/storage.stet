@@ -53,12 +53,22 @@ pub fn save_progress(entries_path: Path, judging: Judging) {
   as_cleanup(() => io.save(progress_path(entries_path), progress.encode(judging)))
 }
 
+// A save follows a link, which could lead back to the entries. Progress needs no such check, since
+// it has to be read first.
 pub fn save_results(entries_path: Path, report: Str) {
   claim never uses files except [files.read, io.save]
-  claim before io.save(path, _, _) { path == results_path(entries_path) }
+  claim before io.save(saved_to, _, _) {
+    saved_to == results_path(entries_path)
+      and io.is_same_file(saved_to, entries_path) returned false
+  }
+
   claim if succeeds {
     io.save(results_path(entries_path), report.bytes, true) returned _
   }
 
-  as_cleanup(() => io.save(results_path(entries_path), report))
+  path = results_path(entries_path)
+  as_cleanup(() => {
+    if io.is_same_file(path, entries_path) { fail io.error(path, :link) }
+    io.save(path, report)
+  })
 }

@@ -1,3 +1,4 @@
+import file_details
 import system { FakeDisk }
 import ./helpers { numbered_entries, shown_names }
 
@@ -17,4 +18,13 @@ test "each file has a name of its own, beside the entries" {
   entries_path: Path = "contest/stories.txt"
   expect progress_path(entries_path).display() == "contest/stories.txt.progress.json"
   expect results_path(entries_path).display() == "contest/stories.txt.ranking.txt"
+}
+
+test "the results never replace the entries by way of a link" {
+  (target, link): (Path, Path) =
+    each(("stories.txt", "stories.txt.ranking.txt"), ("stories.txt.ranking.txt", "stories.txt"))
+  io.save(target, "Rain\nSalt\n")
+  file_details.make_symlink(target, link)
+  expect save_results("stories.txt", "Ranking") fails io.Error { reason: :link, .. }
+  expect io.read_text("stories.txt") == "Rain\nSalt\n"
 }
