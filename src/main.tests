@@ -2,8 +2,8 @@
 import tasks
 import extra/tui
 import server/scenarios {
-  CommandResult, HostProcess, becomes_true, power_loss, read_file, run_command, set_disk_fault,
-  start_command, write_file,
+  CommandResult, HostProcess, becomes_true, main_host, power_loss, read_file, run_command,
+  set_disk_fault, start_command, write_file,
 }
 
 const left = "\x1b[D"
@@ -100,13 +100,50 @@ test "the terminal is put back after SIGTERM" with scenarios {
 test "a file that's missing or wrong is reported" with scenarios {
   with_stories(() => {
     write_file("twice.txt", "Rain\nrain")
+    write_file("empty.txt", "\n")
+    write_file("nameless.txt", "Rain\n| lost")
     write_file("latin1.txt", [0x43, 0x61, 0x66, 0xe9])
     expect run_command("poems.txt", has_terminal: true)
       == refusal(`"poems.txt": no such file or folder`)
     expect run_command("twice.txt", has_terminal: true)
       == refusal(`"twice.txt": line 2 repeats the name on line 1`)
+    expect run_command("empty.txt", has_terminal: true) == refusal(`"empty.txt": it has no entries`)
+    expect run_command("nameless.txt", has_terminal: true)
+      == refusal(`"nameless.txt": line 2 has a note but no name`)
     expect run_command("latin1.txt", has_terminal: true)
       == refusal(`"latin1.txt": it isn't UTF-8 text`)
+  })
+}
+
+test "a wrong command line exits with 2" with scenarios {
+  with_stories(() => {
+    expect run_command(each("", "stories.txt poems.txt"), has_terminal: true).exit_code == 2
+  })
+}
+
+test "it doesn't start if it can't read or write beside the entries" with scenarios {
+  (denied, reason) = each(
+    ("stories.txt.lock", "can't save progress"),
+    ("stories.txt.progress.json", "can't read progress"),
+  )
+  with_stories(() => {
+    program = open_stories()
+    press(program, left, "1 answered")
+    quit(program)
+    saved = read_file("stories.txt.progress.json")
+    main_host().edit_disk(disk => { disk.denied = [denied] })
+    outcome = run_command("stories.txt", has_terminal: true)
+    expect outcome.exit_code == 1 and outcome.stderr.contains(reason)
+    expect read_file("stories.txt.progress.json") == saved
+  })
+}
+
+test "it doesn't start if the draw can't be saved" with scenarios {
+  with_stories(() => {
+    quit(open_stories())
+    set_disk_fault(:full)
+    outcome = run_command("stories.txt", has_terminal: true)
+    expect outcome.exit_code == 1 and outcome.stderr.contains("can't save progress")
   })
 }
 
@@ -141,6 +178,29 @@ test "however it's stopped, the judge comes back to the same pair" with scenario
   })
 }
 
+test "a later sitting can add entries, and take back an earlier one's answers" with scenarios {
+  with_stories(() => {
+    first = open_stories()
+    opening = shown_pair(first)
+    press(first, left.repeat(7), "Ranked in")
+    press(first, "s", "Saved the results")
+    results = read_file("stories.txt.ranking.txt")
+    quit(first)
+
+    write_file("stories.txt", "Snow\nHail\n{stories}Dew\n")
+    second = open_stories()
+    pair = shown_pair(second)
+    second.signal(:kill)
+    _ = second.wait_for_exit(1s)
+
+    third = open_stories()
+    expect shown_pair(third) == pair
+    press(third, "u".repeat(8), "There's no answer to take back")
+    expect shown_pair(third) == opening and read_file("stories.txt.ranking.txt") == results
+    quit(third)
+  })
+}
+
 test "an answer that can't be saved doesn't count, and can be given again" with scenarios {
   with_stories(() => {
     program = open_stories()
@@ -167,10 +227,26 @@ test "a second window on the same entries is turned away" with scenarios {
   })
 }
 
+test "of three windows that open at once, just one gets in" with scenarios {
+  with_stories(() => {
+    windows = List.filled_by(3, _ => start_command("stories.txt", has_terminal: true))
+    _ = tasks.sleep(1s)
+    expect windows.count(window => screen(window).contains("Which is better?")) == 1
+    for window in windows {
+      if screen(window).contains("Which is better?") {
+        quit(window)
+      } else {
+        expect window.wait_for_exit(1s) == 1
+      }
+    }
+  })
+}
+
 test "progress that can't be used is left as it is" with scenarios {
   (saved, reason) = each(
     ("shopping list", "it can't be read as progress"),
     (`{"seed":1,"order":[],"answers":[{"winner":"Rain","loser":"Snow"}]}`, "answers about Snow"),
+    (`{"seed":1,"order":[],"answers":[{"winner":"Rain","loser":"Rain"}]}`, "answer 1 repeats"),
   )
   with_stories(() => {
     write_file("stories.txt.progress.json", saved)
