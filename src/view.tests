@@ -40,6 +40,17 @@ test "the pair is shown side by side, with its notes" {
   expect has_row(text, first, second) and has_row(text, "about {first}", "about {second}")
 }
 
+test "the two sides are drawn in the same styles" {
+  var app = App.new("stories.txt", Judging.new(entries.parse("Rain | wet\nSalt | dry"), 1))
+  var session = ui.Session.new((80, 24))
+  frame = session.render((edit provider) => with ui.View = edit provider { show(edit app) })
+  runs = frame.runs().flat_map(row => copy row)
+  (one, other) = each(("Rain", "Salt"), ("wet", "dry"), ("Left", "Right"), ("╭", "╮"))
+  styles =
+    runs.filter(run => run.text.contains(one) or run.text.contains(other)).map(run => run.style)
+  expect not styles.is_empty() and styles.all(style => style == styles[0])
+}
+
 test "long notes scroll, and the next pair starts from the top" {
   note = "Beginning {"and so on ".repeat(100)} End"
   var screen = screen_for(numbered_entries(4).map(entry => Entry { ..entry, note }))
@@ -162,6 +173,62 @@ test "a single entry goes straight to the ranking" {
 test "an entry can't send commands to the terminal" {
   var screen = screen_for(entries.parse("Rain\x1b[2J | \x1b[31m\nSalt"))
   expect not screen.press().contains("\x1b") and not screen.press(left).contains("\x1b")
+}
+
+type Step = pick_left | pick_right | undo | reopen
+type Steps = List<Step> where it.size <= 20
+
+// Returns the numbers of the `numbered_entries` in the pair from left to right, or else in the
+// ranking from top to bottom.
+fn shown_stories(text: Str) -> List<Int> {
+  rows = text.lines().filter(line => line.contains("│")).map(line => line.cut_text("│ │").0)
+  rows.flat_map(row => row.split_text("Story ").filter_map(rest => rest.first_bytes(3).to_int()))
+}
+
+fn leads_down(standing: [(Int, Int)], from: Int, to: Int) -> Bool {
+  standing.any(
+    ((winner, loser)) => winner == from and (loser == to or leads_down(standing, loser, to))
+  )
+}
+
+// The proofs stop short of the screen and the keys, so this judge goes by those alone.
+test "what's on the screen agrees with a plain list of the judge's answers" (steps: Steps) {
+  listed = numbered_entries(4)
+  var screen = screen_for(listed), standing = List<(Int, Int)>(), asked = List<List<Int>>()
+  storage.save_progress("stories.txt", screen.app.judging)
+  for step in steps {
+    pair = shown_stories(screen.press())
+    match step {
+      :pick_left | :pick_right => {
+        _ = screen.press(if step is :pick_left { left } else { right })
+        if pair is [on_left, on_right] {
+          standing.push(if step is :pick_left { (on_left, on_right) } else { (on_right, on_left) })
+          asked.push(pair)
+        }
+      }
+      :undo => {
+        _ = standing.pop()
+        expect shown_stories(screen.press("u")) == (asked.pop() else pair)
+      }
+      :reopen => {
+        screen.app = App.new("stories.txt", storage.load_progress("stories.txt", listed.reversed()))
+        expect shown_stories(screen.press()) == pair
+      }
+    }
+
+    text = screen.press()
+    shown = shown_stories(text)
+    if shown is [a, b] {
+      expect text.contains("{standing.size} answered")
+      expect not leads_down(standing, a, b) and not leads_down(standing, b, a)
+    } else {
+      expect text.contains("Ranked in {standing.size} answers") and shown.sorted() == [1, 2, 3, 4]
+      expect standing.all(
+        ((winner, loser)) => shown.find_where(story => story == winner or story == loser)
+          == shown.find(winner)
+      )
+    }
+  }
 }
 
 test "any keys can be pressed on a screen of any size" (columns: u8, rows: u8, choices: List<u8>) {
