@@ -52,6 +52,25 @@ test "up to 17 entries, the most questions asked is the published number" {
   expect questions.max() == known_worst_cases[count]
 }
 
+// This is Knuth's formula for the same numbers: the sum of log2(3k / 4), each rounded up.
+fn worst_case(count: Size) -> Int {
+  var total = 0
+  for k in 1..=count {
+    var questions = 0
+    while (4 << questions) < 3 * k { questions += 1 }
+    total += questions
+  }
+
+  total
+}
+
+expect worst_case(17) == 50 and worst_case(40) == 161 and worst_case(200) == 1264
+
+test "no number of entries up to 90 takes more than merge insertion should" {
+  count = each(18..=90)
+  expect questions_to_rank(shuffled(count, count)) <= worst_case(count)
+}
+
 test "forty entries take at most 161 questions" (seed: Int) {
   expect questions_to_rank(shuffled(40, seed)) <= 161
 }
