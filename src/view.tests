@@ -192,7 +192,7 @@ fn leads_down(standing: [(Int, Int)], from: Int, to: Int) -> Bool {
 }
 
 // The proofs stop short of the screen and the keys, so this judge goes by those alone.
-test "what's on the screen agrees with a plain list of the judge's answers" (steps: Steps) {
+fn check_against_plain_list(steps: [Step]) {
   listed = numbered_entries(4)
   var screen = screen_for(listed), standing = List<(Int, Int)>(), asked = List<List<Int>>()
   storage.save_progress("stories.txt", screen.app.judging)
@@ -229,6 +229,16 @@ test "what's on the screen agrees with a plain list of the judge's answers" (ste
       )
     }
   }
+}
+
+test "what's on the screen agrees with a plain list of the judge's answers" (steps: Steps) {
+  check_against_plain_list(steps)
+}
+
+// A quick run has only a few generated lists, which may never get as far as the ranking.
+test "it also agrees all the way to the ranking, and back" {
+  picks = List.filled_by(5, _ => each(Step.pick_left, :pick_right))
+  check_against_plain_list(picks + [:reopen] + List.filled(6, Step.undo))
 }
 
 test "any keys can be pressed on a screen of any size" (columns: u8, rows: u8, choices: List<u8>) {
