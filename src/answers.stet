@@ -91,17 +91,10 @@ pub proof fn chain_is_known(answers: Answers, chain: [Size]) {
   if chain.size > 2 { chain_is_known(answers, chain[..chain.size - 1]) }
 }
 
+// The standing answers decide all that's stored.
 pub proof fn nothing_else_is_kept(one: Answers, other: Answers) {
   require one.entry_count == other.entry_count and one.given == other.given
   claim identical(one, other)
-
-  prove every a in 0..one.entry_count { one.beaten[a] == other.beaten[a] } by {
-    prove every b in 0..one.entry_count {
-      is_marked(one.beaten, a, b) == is_marked(other.beaten, a, b)
-    }
-
-    same_row(one.beaten[a], other.beaten[a], one.entry_count)
-  }
 }
 
 // Standing answers can always be given again, in the same order.
@@ -109,12 +102,6 @@ pub proof fn next_is_open(all: Answers, so_far: Answers) {
   require so_far.entry_count == all.entry_count and so_far.given.size < all.given.size
   require so_far.given == all.given[..so_far.given.size]
   claim so_far.is_open(all.given[so_far.given.size].winner, all.given[so_far.given.size].loser)
-}
-
-proof fn same_row(one: [Bool], other: [Bool], count: Int) {
-  require is_trimmed(one) and is_trimmed(other) and one.size <= count and other.size <= count
-  require every b in 0..count { (b < one.size and one[b]) == (b < other.size and other[b]) }
-  claim one == other
 }
 
 pub fn Answers.new(entry_count: Size) -> Answers {

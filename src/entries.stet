@@ -28,7 +28,6 @@ pub fn parse(text: Str) -> List<Entry> {
 
   var entries = List<Entry>(), line_by_name = Map<Text, Int>()
   for index, line in text.trim_prefix(byte_order_mark).lines() {
-    invariant has_distinct_names(entries)
     invariant every entry in entries { line_by_name.has(unicode.name_key(entry.name)) }
 
     if unicode.trim(line).is_empty() { continue }

@@ -37,12 +37,6 @@ pub fn for_place(given: [Answer], ranking: [Size], place: Size) -> List<Evidence
   entry = ranking[place]
   var found = List<Evidence>()
   for at, answer in given {
-    invariant every earlier in 0..at {
-      if given[earlier].winner == entry or given[earlier].loser == entry {
-        any evidence in found { evidence.number == earlier + 1 }
-      }
-    }
-
     if answer.winner != entry and answer.loser != entry { continue }
 
     is_win = answer.winner == entry

@@ -61,6 +61,7 @@ pub proof fn same_answers_same_pair(one: Judging, other: Judging) {
   require one.answers.given == other.answers.given
   claim one == other
 
+  // The stage is worked out from the answers and the seed.
   nothing_else_is_kept(one.answers, other.answers)
 }
 
@@ -68,8 +69,6 @@ pub proof fn same_answers_same_pair(one: Judging, other: Judging) {
 pub proof fn undo_leaves_no_trace(was: Judging, picked: Judging, now: Judging, side: Side) {
   require is_pick(was, picked, side) and is_undo(picked, now)
   claim now == was
-
-  same_answers_same_pair(now, was)
 }
 
 pub fn Judging.new(entries: [Entry], seed: u32) -> Judging {

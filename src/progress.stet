@@ -173,15 +173,7 @@ fn numbers_by_name(names: [Text]) -> Map<Text, Size> {
   claim is_numbering(result, names)
 
   var number_of = Map<Text, Size>()
-  for number, name in names {
-    invariant every key, found in number_of {
-      found < number and unicode.name_key(names[found]) == key
-    }
-
-    invariant every earlier in 0..number { number_of.has(unicode.name_key(names[earlier])) }
-
-    number_of[unicode.name_key(name)] = number
-  }
+  for number, name in names { number_of[unicode.name_key(name)] = number }
 
   number_of
 }

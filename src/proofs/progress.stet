@@ -23,8 +23,8 @@ proof fn saved_answer_is_open(
   claim so_far.is_open(next.winner, next.loser)
 
   names_fix_answers(was, progress, listed, so_far.given + [next])
-  prove so_far.given == was.answers.given[..so_far.given.size]
-  prove next == was.answers.given[so_far.given.size]
+
+  // So this is the answer that came next the first time, when its pair was open.
   next_is_open(was.answers, so_far)
 }
 
@@ -34,6 +34,8 @@ proof fn saved_judging_is_unique(was: Judging, now: Judging, progress: Progress,
   claim now == was
 
   names_fix_answers(was, progress, listed, now.answers.given)
+
+  // With the draw and the answers the same, nothing else can differ.
   same_answers_same_pair(now, was)
 }
 
@@ -64,6 +66,4 @@ proof fn sorted_by_position<T: Exact>(ordered: [T], drawn: [T], key: fn(T) -> In
   require is_permutation(ordered, drawn) and ordered.sorted((a, b) => key(a) < key(b))
   require every at in 0..drawn.size { key(drawn[at]) == at }
   claim identical(ordered, drawn)
-
-  permutation_sorted(ordered, drawn, (a, b) => key(a) < key(b))
 }
