@@ -2,6 +2,7 @@
 
 ## Open questions about the spec
 - **May the entries file change once judging has begun?** The spec doesn't say. Notes and the order of the lines may change, and entries may be added. If an entry that has been judged is removed or renamed, the program refuses to start and names it, because other entries' places may rest on its answers. Should a judge be able to withdraw one?
+- **How many extra questions may late entries cost?** The sort starts again from the standing answers, which usually costs a few more than if everyone had been there from the start, but can cost 20 or 30 more in a contest of forty (README.md has the figures). Is that close enough to the fewest possible? A method just for late entries would change the next pair in contests that are under way.
 
 ## Rules that must always hold
 1. I'm never asked something that my earlier answers already settle, directly or through a chain of them.

@@ -45,15 +45,43 @@ So after late entries, it's only a rough guide. With 5 added to 35, about 26 que
 
 ## What's proved
 
+The questions and the ranking:
+
 - No pair is asked about if a chain of standing answers already leads from one to the other.
 - The final ranking has every entry once and agrees with every standing answer. It's also the only order that does, so none of it is a guess or rests on an answer that was taken back.
-- A pick adds just the answer for that side of the pair, and an undo removes just the last answer.
-- A pick or an undo takes effect only after the new progress has been durably written.
+- The answers found for a place are all of those about its entry and no others, each with its own number, winner and opponent.
+
+Picking and undoing:
+
+- A pick saves just one more answer, for the side that was picked, and an undo saves all but the last answer.
+- The change takes effect exactly when it has been durably written to this contest's progress file. Otherwise the answers stay as they were, with a notice that it wasn't saved.
+- Undoing a pick puts back the same pair on the same sides, unless entries were added or removed in between.
+
+Coming back:
+
+- Progress that the program saved is always accepted, and brings back the same answers and the same pair on the same sides, if the entries and their notes are the same, in any order of lines.
+- Whatever has changed in the entries, progress is either refused, or every saved answer is kept, in order and between entries of the same names.
+- A contest starts afresh only if its progress file is missing, and then from a random seed. No progress is saved unless that file was missing or was read and accepted.
+
+Files:
+
+- The program writes nothing but its lock, the progress and the results. The results are those of the ranking as it stands, and are written only after a check that they aren't the entries file.
+
+### Where the proofs stop
+
+- They end at the calls that the keys make and at the values that the screen is drawn from. Which key makes which call, and what's drawn, are only tested.
+- They rely on the disk giving back what was durably written, and on no other program changing the files meanwhile.
+- They're about calls that return, so they don't rule out a crash or a hang.
 
 ## What's only tested
 
-- The number of questions: every order of up to 8 entries, and samples of 9 to 17, 40 and 200. Also the gauge's estimate, and the fairness of the sides.
-- That saved progress reads back the same, and returns to the same pair after a quit, a kill, a power cut or a failing disk.
-- Reading the entries, drawing the screens, what each key does, the answers shown for a place, and the results file.
+- The number of questions: every order of up to 8 entries, and samples of 9 to 90 and of 200, and of 40 with late entries.
+- That the draw and the sides are fair, for late entries too.
+- The gauge's count and its bar. Of the table above, the tests cover 40 entries, and the rest was measured by hand.
+- Returning to the same pair after a quit, a kill, a power cut or a failing disk, and after changes to notes or capitals.
+- That the three files' names differ from the entries file's and from each other, and that the lock keeps other windows out.
+- Reading the entries, drawing the screens, what each key does, which answers are marked as fixing a place, the wording of the results file, and that the screen agrees with it.
 
-Saved answers are checked as they're loaded, and refused if they contradict each other.
+## What's checked as it runs
+
+The entries file is refused if a name is missing or repeated. Saved answers are checked as they're loaded, and refused if they repeat or contradict each other, or name an entry that has gone.
