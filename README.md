@@ -54,8 +54,8 @@ The questions and the ranking:
 Picking and undoing:
 
 - A pick saves just one more answer, for the side that was picked, and an undo saves all but the last answer.
-- The change takes effect exactly when it has been durably written to this contest's progress file. Otherwise the answers stay as they were, with a notice that it wasn't saved.
-- Undoing a pick puts back the same pair on the same sides, unless entries were added or removed in between.
+- If that save succeeds, the change is durably in this contest's progress file, and takes effect. If it fails, the answers in this sitting stay as they were, with a notice that it wasn't saved.
+- Undoing a pick puts back the same pair on the same sides, if the entries haven't changed in between.
 
 Coming back:
 
@@ -77,7 +77,7 @@ Files:
 
 - The number of questions: every order of up to 8 entries, and samples of 9 to 90 and of 200, and of 40 with late entries.
 - That the draw and the sides are fair, for late entries too.
-- The gauge's count and its bar. Of the table above, the tests cover 40 entries, and the rest was measured by hand.
+- The gauge's count and its bar. Of the table above, the tests sample the rows for 40 entries, and the figures themselves were measured by hand.
 - Returning to the same pair after a quit, a kill, a power cut or a failing disk, and after changes to notes or capitals.
 - That the three files' names differ from the entries file's and from each other, and that the lock keeps other windows out.
 - Reading the entries, drawing the screens, what each key does, which answers are marked as fixing a place, the wording of the results file, and that the screen agrees with it.
