@@ -2,8 +2,8 @@
 import tasks
 import extra/tui
 import server/scenarios {
-  CommandResult, HostProcess, becomes_true, main_host, power_loss, read_file, run_command,
-  set_disk_fault, start_command, write_file,
+  CommandResult, HostProcess, becomes_true, main_host, power_loss, read_file, remove_file,
+  run_command, set_disk_fault, start_command, write_file,
 }
 
 const left = "\x1b[D"
@@ -224,6 +224,23 @@ test "a second window on the same entries is turned away" with scenarios {
       == refusal(`"stories.txt" is being judged in another window`)
     press(first, left, "2 answered")
     quit(first)
+  })
+}
+
+test "a forgotten window can't wipe out answers that were given in another" with scenarios {
+  with_stories(() => {
+    forgotten = open_stories()
+    remove_file("stories.txt.lock")
+    second = open_stories()
+    press(second, left.repeat(4), "4 answered")
+    quit(second)
+    saved = read_file("stories.txt.progress.json")
+
+    forgotten.type_text(right)
+    _ = tasks.sleep(1s)
+    expect read_file("stories.txt.progress.json") == saved
+    expect screen(forgotten).contains("it didn't count") and answered_on(forgotten) == 0
+    quit(forgotten)
   })
 }
 
