@@ -241,6 +241,52 @@ test "it also agrees all the way to the ranking, and back" {
   check_against_plain_list(picks + [:reopen] + List.filled(6, Step.undo))
 }
 
+type Turn { is_second_window: Bool, step: Step }
+type Turns = List<Turn> where it.size <= 20
+
+// No lock is taken here. The other window stands for anything that changes the progress file.
+test "a key counts just when its window has seen all that's saved" (turns: Turns) {
+  listed = numbered_entries(20)
+  var windows = List.filled_by(2, _ => screen_for(listed))
+  storage.save_progress("stories.txt", windows[0].app.judging)
+  for Turn { is_second_window, step } in turns {
+    edit window = windows[if is_second_window { 1 } else { 0 }]
+    var saved = storage.load_progress("stories.txt", listed), shown = copy window.app.judging
+    is_up_to_date = shown == saved
+    match step {
+      :pick_left | :pick_right => {
+        _ = window.press(if step is :pick_left { left } else { right })
+        if is_up_to_date {
+          saved.pick(if step is :pick_left { :left } else { :right })
+        }
+      }
+      :undo => {
+        _ = window.press("u")
+        if is_up_to_date and not saved.answers.given.is_empty() { saved.take_back() }
+      }
+      :reopen => window.app = App.new("stories.txt", saved)
+    }
+
+    if is_up_to_date or step is :reopen { shown = saved }
+    expect storage.load_progress("stories.txt", listed) == saved and window.app.judging == shown
+  }
+}
+
+// A save that fails may still have reached the file, which isn't someone else's change.
+test "whichever of the disk's calls fails, the judge can carry on once it works again" {
+  listed = numbered_entries(9)
+  var screen = screen_for(listed)
+  _ = screen.press(left)
+  for key in [each(left, "u"), right] {
+    Disk.failing_calls = [each(0..25)]
+    _ = screen.press(key)
+  }
+
+  Disk.failing_calls = []
+  expect screen.press(left).contains("You picked")
+  expect storage.load_progress("stories.txt", listed) == screen.app.judging
+}
+
 test "any keys can be pressed on a screen of any size" (columns: u8, rows: u8, choices: List<u8>) {
   set_time_limit(120s)
   var screen = screen_for(numbered_entries(4), (Int(columns), Int(rows)))
