@@ -1,8 +1,11 @@
 // The state of the interface, and what the judge can do to it.
 import ./answers { Answer }
 import ./judging { Judging, Side, is_pick, is_undo }
+import ./progress
 import ./results
 import ./storage
+
+const changed_elsewhere = "progress was changed elsewhere. Quit, and open the entries again"
 
 // What the last key did.
 pub type Notice =
@@ -19,6 +22,9 @@ pub type App {
   pub readonly notice: Notice? = none,
   // The row of the ranking that's being looked at.
   pub selected: Size = 0,
+  // What the progress file may hold if nothing else has changed it: the last good save, and any
+  // that have failed since, as those may still have reached it.
+  own_versions: List<Text>,
 }
   claim every method { @entries_path == old @entries_path }
   claim every method except [pick, take_back, move_on] { @judging == old @judging }
@@ -28,19 +34,26 @@ spec fn shows_what_was_saved(was: App, now: App) -> Bool {
   (every storage.save_progress(_, saved) returned _ { now.judging == saved })
     and (storage.save_progress returned _ or now.judging == was.judging)
     and (storage.save_progress never failed or now.notice is some(:not_saved(_)))
+    and (storage.check_progress_is never failed or now.notice is some(:not_saved(_)))
+}
+
+// The progress file has nothing in it that this window hasn't seen.
+spec fn found_own_progress(app: App) -> Bool {
+  storage.check_progress_is(app.entries_path, app.own_versions) returned _
 }
 
 pub fn App.new(take entries_path: Path, take judging: Judging) -> App {
   claim result.entries_path == entries_path and result.judging == judging
 
-  App { entries_path, judging }
+  App { entries_path, own_versions: [progress.encode(judging)], judging }
 }
 
 pub fn App.pick(edit self, side: Side) {
-  claim never uses files except [storage.save_progress]
-  claim storage.save_progress.calls.size == 1
+  claim never uses files except [storage.check_progress_is, storage.save_progress]
+  claim storage.save_progress.calls.size <= 1
+  claim storage.save_progress called or storage.check_progress_is failed
   claim before storage.save_progress(path, next) {
-    path == old @entries_path and is_pick(old @judging, next, side)
+    path == old @entries_path and is_pick(old @judging, next, side) and found_own_progress(old self)
   }
 
   claim shows_what_was_saved(old self, self)
@@ -52,11 +65,12 @@ pub fn App.pick(edit self, side: Side) {
 }
 
 pub fn App.take_back(edit self) {
-  claim never uses files except [storage.save_progress]
-  claim storage.save_progress.calls.size
-    == if (old @judging).answers.given.is_empty() { 0 } else { 1 }
+  claim never uses files except [storage.check_progress_is, storage.save_progress]
+  claim storage.save_progress.calls.size <= 1
+  claim (storage.save_progress called or storage.check_progress_is failed)
+    == not (old @judging).answers.given.is_empty()
   claim before storage.save_progress(path, next) {
-    path == old @entries_path and is_undo(old @judging, next)
+    path == old @entries_path and is_undo(old @judging, next) and found_own_progress(old self)
   }
 
   claim shows_what_was_saved(old self, self)
@@ -92,11 +106,19 @@ pub fn App.save_results(edit self) {
 
 // A change is shown only once it's on the disk, so there's never anything to save on the way out.
 fn App.move_on(edit self, take next: Judging, take notice: Notice) {
+  storage.check_progress_is(@entries_path, @own_versions) catch e {
+    @notice = :not_saved(if e.reason is :changed { changed_elsewhere } else { "{e.reason}" })
+    return
+  }
+
+  version = progress.encode(next)
   storage.save_progress(@entries_path, next) catch e {
+    @own_versions.push_unique(version)
     @notice = :not_saved("{e.reason}")
     return
   }
 
+  @own_versions = [version]
   @judging = next
   @notice = notice
   @selected = 0

@@ -39,6 +39,21 @@ pub fn load_progress(entries_path: Path, listed: [Entry]) -> Judging {
   progress.restore(saved, listed)
 }
 
+// The lock can be removed, and doesn't keep an editor out. So this fails with `changed` if the
+// progress file holds anything but one of these versions. A missing file has nothing to lose.
+pub fn check_progress_is(entries_path: Path, versions: [Text]) {
+  claim before io.read(path, _) { path == progress_path(entries_path) }
+  claim succeeds
+    == (io.read failed io.Error { reason: :missing, .. }
+      or any io.read(_, _) returned saved { versions.any(version => version.bytes == saved) })
+
+  path = progress_path(entries_path)
+  as_cleanup(() => {
+    saved = io.read(path) catch io.Error { reason: :missing, .. } { return }
+    if not versions.any(version => version.bytes == saved) { fail io.error(path, :changed) }
+  })
+}
+
 // A signal that arrives just after a key doesn't stop this.
 pub fn save_progress(entries_path: Path, judging: Judging) {
   claim never uses files except [io.save]
