@@ -28,3 +28,11 @@ test "the results never replace the entries by way of a link" {
   expect save_results("stories.txt", "Ranking") fails io.Error { reason: :link, .. }
   expect io.read_text("stories.txt") == "Rain\nSalt\n"
 }
+
+test "the results never replace the progress by way of a link" {
+  judging = Judging.new(numbered_entries(3), 1)
+  save_progress("stories.txt", judging)
+  file_details.make_symlink("stories.txt.progress.json", "stories.txt.ranking.txt")
+  expect save_results("stories.txt", "Ranking") fails io.Error { reason: :link, .. }
+  expect load_progress("stories.txt", numbered_entries(3)) == judging
+}
