@@ -9,14 +9,17 @@ pub fn progress_path(entries_path: Path) -> Path { "{entries_path}.progress.json
 
 pub fn results_path(entries_path: Path) -> Path { "{entries_path}.ranking.txt" }
 
+fn lock_path(entries_path: Path) -> Path { "{entries_path}.lock" }
+
 pub fn read_entries(entries_path: Path) -> List<Entry> { entries.parse(io.read_text(entries_path)) }
 
 // Two windows on the same entries would overwrite each other's answers. The lock has a file of its
 // own, because saving any of the others replaces it.
 pub fn lock(entries_path: Path) -> io.Lock {
   claim never uses files except [io.lock]
+  claim before io.lock(path, _, _) { path == lock_path(entries_path) }
 
-  io.lock("{entries_path}.lock", 0s)
+  io.lock(lock_path(entries_path), 0s)
 }
 
 // Carries on from the saved progress, or starts afresh if there's none.
@@ -75,6 +78,8 @@ pub fn save_results(entries_path: Path, report: Str) {
   claim before io.save(saved_to, _, _) {
     saved_to == results_path(entries_path)
       and io.is_same_file(saved_to, entries_path) returned false
+      and io.is_same_file(saved_to, progress_path(entries_path)) returned false
+      and io.is_same_file(saved_to, lock_path(entries_path)) returned false
   }
 
   claim if succeeds {

@@ -36,3 +36,15 @@ test "the results never replace the progress by way of a link" {
   expect save_results("stories.txt", "Ranking") fails io.Error { reason: :link, .. }
   expect load_progress("stories.txt", numbered_entries(3)) == judging
 }
+
+test "whichever of the contest's files is linked to another, saving the results changes no other" {
+  others: [Path; 3] = ["stories.txt", "stories.txt.progress.json", "stories.txt.lock"]
+  files: List<Path> = [results_path("stories.txt")] + others
+  (link, target) = (files[each(0..4)], files[each(0..4)])
+  if link.display() == target.display() { return }
+
+  file_details.make_symlink(target, link)
+  for path in others { io.save(path, "precious") }
+  save_results("stories.txt", "Ranking") catch _ {}
+  for path in others { expect io.read_text(path) == "precious" }
+}
