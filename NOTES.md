@@ -21,6 +21,6 @@
 - If anything else changes the progress file during a sitting, such as an editor or a window that got past the lock, picks and undos are refused until the entries are opened again. If the file is removed, the next one saves it afresh.
 - The program doesn't start if it can't write beside the entries file.
 - Answers from earlier sittings can be taken back too.
-- The results file changes only when `s` is pressed, which replaces it without asking. An undo leaves it as it was. If a link makes it the same file as the entries, the results aren't saved, and the screen says so.
+- The results file changes only when `s` is pressed, which replaces it without asking. An undo leaves it as it was. If a link makes it the same file as the entries, the progress or the lock, the results aren't saved, and the screen says so.
 - The gauge shows at least 1 to go until the ranking is finished.
 - The exit code is 0 after `q`, 130 after Ctrl-C, 1 for a problem with a file or the terminal, and 2 for a wrong command line.

@@ -71,8 +71,8 @@ pub fn save_progress(entries_path: Path, judging: Judging) {
   as_cleanup(() => io.save(progress_path(entries_path), progress.encode(judging)))
 }
 
-// A save follows a link, which could lead back to the entries. Progress needs no such check, since
-// it has to be read first.
+// A save follows a link, which could lead to another of the contest's files. Progress needs no such
+// check, since it has to be read first.
 pub fn save_results(entries_path: Path, report: Str) {
   claim never uses files except [files.read, io.save]
   claim before io.save(saved_to, _, _) {
@@ -88,7 +88,12 @@ pub fn save_results(entries_path: Path, report: Str) {
 
   path = results_path(entries_path)
   as_cleanup(() => {
-    if io.is_same_file(path, entries_path) { fail io.error(path, :link) }
+    if io.is_same_file(path, entries_path)
+        or io.is_same_file(path, progress_path(entries_path))
+        or io.is_same_file(path, lock_path(entries_path)) {
+      fail io.error(path, :link)
+    }
+
     io.save(path, report)
   })
 }
