@@ -17,6 +17,11 @@ test "blank lines, Windows line endings and a byte-order mark are ignored" {
     == [Entry { name: "Rain" }, Entry { name: "Salt" }]
 }
 
+test "a lone carriage return ends a line, as in files from some Mac programs" {
+  expect parse("Rain | wet\rSalt\nTide\r")
+    == [Entry { name: "Rain", note: "wet" }, Entry { name: "Salt" }, Entry { name: "Tide" }]
+}
+
 test "a file with no entries is refused" { expect parse(each("", "\n \n")) fails :no_entries }
 
 test "a note needs a name" { expect parse("Rain\n\n | lost") fails :no_name(3) }
