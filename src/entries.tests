@@ -35,3 +35,39 @@ test "any text is either refused or has named entries" (text: Text) {
   entries = parse(text) catch _ { return }
   expect not entries.is_empty() and entries.all(entry => not entry.name.is_empty())
 }
+
+table Ending | text: Str {
+  lf         | "\n"
+  cr_lf      | "\r\n"
+  cr         | "\r"
+}
+
+type Content = blank | name | name_and_note
+type Line { content: Content, ending: Ending }
+
+test "every entry that's written is read, in order, however the lines end" (lines: List<Line>) {
+  var text = "", written = List<Entry>()
+  for at, line in lines {
+    (name, note) = ("Story {at}", "about {at}")
+    match line.content {
+      :blank => {}
+      :name => {
+        text.add(name)
+        written.push(Entry { name })
+      }
+      :name_and_note => {
+        text.add("{name} | {note}")
+        written.push(Entry { name, note })
+      }
+    }
+
+    text.add(line.ending.text)
+  }
+
+  expect parse(text + "Last") == written + [Entry { name: "Last" }]
+}
+
+test "lines are numbered as an editor numbers them" {
+  ending = each(Ending.all).text
+  expect parse(["Rain", "", "Salt", "Rain"].join(ending)) fails :repeated_name(4, 1)
+}
