@@ -26,8 +26,10 @@ pub spec fn has_distinct_names(entries: [Entry]) -> Bool {
 pub fn parse(text: Str) -> List<Entry> {
   claim if succeeds { not result.is_empty() and has_distinct_names(result) }
 
+  // `lines` doesn't end a line at a lone CR.
+  with_line_feeds = text.replace("\r\n", "\n").replace("\r", "\n")
   var entries = List<Entry>(), line_by_name = Map<Text, Int>()
-  for index, line in text.trim_prefix(byte_order_mark).lines() {
+  for index, line in with_line_feeds.trim_prefix(byte_order_mark).lines() {
     invariant every entry in entries { line_by_name.has(unicode.name_key(entry.name)) }
 
     if unicode.trim(line).is_empty() { continue }
