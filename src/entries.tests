@@ -31,6 +31,11 @@ test "a name can't be used twice, however it's typed" {
   expect parse("Café\nSalt\n{again}") fails :repeated_name(3, 1)
 }
 
+test "files that were joined together may each bring a byte-order mark" {
+  expect parse("\u{feff}Rain\n\u{feff}\nSalt") == [Entry { name: "Rain" }, Entry { name: "Salt" }]
+  expect parse("\u{feff}Rain\n\u{feff}Rain") fails :repeated_name(2, 1)
+}
+
 test "any text is either refused or has named entries" (text: Text) {
   entries = parse(text) catch _ { return }
   expect not entries.is_empty() and entries.all(entry => not entry.name.is_empty())
