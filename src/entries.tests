@@ -76,3 +76,16 @@ test "lines are numbered as an editor numbers them" {
   ending = each(Ending.all).text
   expect parse(["Rain", "", "Salt", "Rain"].join(ending)) fails :repeated_name(4, 1)
 }
+
+// These come along unseen when files are joined, or when text is copied from a web page.
+const unseen = ["\u{feff}", "\u{200b}", "\u{2060}", " \u{200b} \u{feff}"]
+
+test "what can't be seen makes no entry, no name and no difference between names" {
+  mark = each(unseen)
+  expect parse("Rain\n{mark}\n{mark}Salt{mark}") == [Entry { name: "Rain" }, Entry { name: "Salt" }]
+  expect parse("Rain\n{mark} | lost") fails :no_name(2)
+
+  (name, at) = ("Low Tide", each(0..=8))
+  again = "{name[..at]}{each(unseen[..3])}{name[at..]}"
+  expect parse("{name}\n{again}") fails :repeated_name(2, 1)
+}

@@ -111,6 +111,12 @@ test "late entries are drawn fairly, wherever their lines are" {
   for _, count in orders { expect 60 <= count <= 140 }
 }
 
+test "a name that was saved with an unseen mark still finds its entry" {
+  name = each("\u{feff}Rain", "Rain\u{200b}")
+  saved = saved_with([("Rain", "Tide")]).replace("Rain", name)
+  expect shown_names(restore(saved, entries.parse("Salt\n{name}\nTide"))) == ("Tide", "Salt")
+}
+
 test "an entry can be withdrawn only if it hasn't been judged" {
   saved = saved_with([("Rain", "Tide")])
   expect ranked_names(restore(saved, [three[0], three[2]])) == ["Rain", "Tide"]
