@@ -16,7 +16,7 @@
 ## Other rules
 - Adding or removing entries can change which pair comes next, after resuming or after an undo. Late entries are shuffled among themselves and go after the others in the draw, so they mostly meet each other first.
 - A line ends with LF, CR LF or CR. Blank lines are skipped, and no line is a comment. The first `|` ends the name.
-- A file is refused if it has no entries, a note with no name, or two names that differ only in case. One entry goes straight to the ranking.
+- A file is refused if it has no entries, a note with no name, or two names that differ only in case or by zero-width spaces and byte-order marks. One entry goes straight to the ranking.
 - If a pick or an undo can't be saved, the screen says so and stays where it was. If the disk failed only after taking the write, that change is there at the next sitting.
 - If anything else changes the progress file during a sitting, such as an editor or a window that got past the lock, picks and undos are refused until the entries are opened again. If the file is removed, the next one saves it afresh.
 - The program doesn't start if it can't write beside the entries file.

@@ -2,8 +2,6 @@
 // each. The note is optional.
 import unicode
 
-const byte_order_mark = "\u{feff}"
-
 pub data Entry { name: Text, note: Text = "" }
 
 pub type EntriesError = no_entries | no_name(line: Int) | repeated_name(line: Int, first_line: Int)
@@ -18,9 +16,22 @@ pub EntriesError is Shown {
   }
 }
 
-// Names have to differ by more than their case, since answers are shown and saved by name.
+// The byte-order mark, the zero-width space and the word joiner. Other invisible characters can
+// change how their neighbors look, as in an emoji or a flag.
+fn is_zero_width(c: Char) -> Bool { c is '\u{feff}' | '\u{200b}' | '\u{2060}' }
+
+fn trim(text: Str) -> Str {
+  unicode.trim_where(text, c => c.is_space() or is_zero_width(c))
+}
+
+// Two names are the same if they differ only in case, or by marks that can't be seen.
+pub fn name_key(name: Str) -> Text {
+  unicode.name_key(unicode.split_where(name, is_zero_width).join(""))
+}
+
+// Names have to differ, since answers are shown and saved by name.
 pub spec fn has_distinct_names(entries: [Entry]) -> Bool {
-  entries.all_distinct(entry => unicode.name_key(entry.name))
+  entries.all_distinct(entry => name_key(entry.name))
 }
 
 pub fn parse(text: Str) -> List<Entry> {
@@ -29,13 +40,13 @@ pub fn parse(text: Str) -> List<Entry> {
   // `lines` doesn't end a line at a lone CR.
   with_line_feeds = text.replace("\r\n", "\n").replace("\r", "\n")
   var entries = List<Entry>(), line_by_name = Map<Text, Int>()
-  for index, line in with_line_feeds.trim_prefix(byte_order_mark).lines() {
-    invariant every entry in entries { line_by_name.has(unicode.name_key(entry.name)) }
+  for index, line in with_line_feeds.lines() {
+    invariant every entry in entries { line_by_name.has(name_key(entry.name)) }
 
-    if unicode.trim(line).is_empty() { continue }
+    if trim(line).is_empty() { continue }
 
     entry = parse_line(line)
-    key = unicode.name_key(entry.name)
+    key = name_key(entry.name)
     if entry.name.is_empty() { fail EntriesError.no_name(index + 1) }
     if line_by_name.get(key) is some(first) { fail EntriesError.repeated_name(index + 1, first) }
 
@@ -49,5 +60,5 @@ pub fn parse(text: Str) -> List<Entry> {
 
 fn parse_line(line: Str) -> Entry {
   (name, note) = line.cut('|')
-  Entry { name: unicode.trim(name), note: unicode.trim(note else "") }
+  Entry { name: trim(name), note: trim(note else "") }
 }

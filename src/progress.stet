@@ -3,9 +3,8 @@
 part proofs/progress
 
 import json { Json }
-import unicode
 import ./answers { Answer, Answers, next_is_open }
-import ./entries { Entry, has_distinct_names }
+import ./entries { Entry, has_distinct_names, name_key }
 import ./judging { Judging, same_answers_same_pair, shuffled }
 
 // `order` has the entries as they were drawn, and `answers` has the oldest first.
@@ -50,7 +49,7 @@ spec fn has_order_of(entries: [Entry], progress: Progress) -> Bool {
 }
 
 spec fn is_named(entries: [Entry], number: Int, name: Str) -> Bool {
-  0 <= number < entries.size and unicode.name_key(entries[number].name) == unicode.name_key(name)
+  0 <= number < entries.size and name_key(entries[number].name) == name_key(name)
 }
 
 // The progress was saved with this draw, and the file still lists just those entries.
@@ -149,7 +148,7 @@ fn in_drawn_order(listed: [Entry], progress: Progress) -> List<Entry> {
 
   position_of = numbers_by_name(progress.order)
   ordered = shuffled(listed, progress.seed, progress.order.size).sorted_by(entry => {
-    position_of.get(unicode.name_key(entry.name)) else progress.order.size
+    position_of.get(name_key(entry.name)) else progress.order.size
   })
 
   prove every drawn: List<Entry> {
@@ -163,21 +162,19 @@ fn in_drawn_order(listed: [Entry], progress: Progress) -> List<Entry> {
 
 // Each of these names, and no other, leads to a position where it's listed.
 spec fn is_numbering(number_of: Map<Text, Size>, names: [Text]) -> Bool {
-  (every name in names { number_of.has(unicode.name_key(name)) })
-    and every key, number in number_of {
-      number < names.size and unicode.name_key(names[number]) == key
-    }
+  (every name in names { number_of.has(name_key(name)) })
+    and every key, number in number_of { number < names.size and name_key(names[number]) == key }
 }
 
 fn numbers_by_name(names: [Text]) -> Map<Text, Size> {
   claim is_numbering(result, names)
 
   var number_of = Map<Text, Size>()
-  for number, name in names { number_of[unicode.name_key(name)] = number }
+  for number, name in names { number_of[name_key(name)] = number }
 
   number_of
 }
 
 fn find(number_of: Map<Text, Size>, name: Str) -> Size {
-  number_of.get(unicode.name_key(name)) else fail ProgressError.missing_entry(name)
+  number_of.get(name_key(name)) else fail ProgressError.missing_entry(name)
 }

@@ -6,7 +6,7 @@ proof fn names_fix_answers(was: Judging, progress: Progress, listed: [Entry], gi
   require is_saved_from(was, progress, listed) and are_first_answers(was.entries, given, progress)
   claim given == was.answers.given[..given.size]
 
-  permutation_distinct(was.entries, listed, entry => unicode.name_key(entry.name))
+  permutation_distinct(was.entries, listed, entry => name_key(entry.name))
   prove every at in 0..given.size { given[at].winner == was.answers.given[at].winner }
   prove every at in 0..given.size { given[at].loser == was.answers.given[at].loser }
 }
@@ -40,7 +40,7 @@ proof fn saved_judging_is_unique(was: Judging, now: Judging, progress: Progress,
 }
 
 spec fn position(entry: Entry, position_of: Map<Text, Size>, progress: Progress) -> Int {
-  position_of.get(unicode.name_key(entry.name)) else progress.order.size
+  position_of.get(name_key(entry.name)) else progress.order.size
 }
 
 proof fn sorting_finds_the_draw(
@@ -57,7 +57,7 @@ proof fn sorting_finds_the_draw(
   )
   claim ordered == drawn
 
-  permutation_distinct(drawn, listed, entry => unicode.name_key(entry.name))
+  permutation_distinct(drawn, listed, entry => name_key(entry.name))
   prove every at in 0..drawn.size { position(drawn[at], position_of, progress) == at }
   sorted_by_position(ordered, drawn, entry => position(entry, position_of, progress))
 }
