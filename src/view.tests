@@ -60,6 +60,12 @@ test "long notes scroll, and the next pair starts from the top" {
   expect has_row(screen.press(down.repeat(50) + left), "Beginning", "Beginning")
 }
 
+test "a name that's too long for its card scrolls too" {
+  text = "Beginning {"and so on ".repeat(100)}"
+  var screen = screen_for(entries.parse("{text} End one\n{text} End two"))
+  expect screen.press(down.repeat(50)).count("End") == 2
+}
+
 test "each arrow picks the entry on its own side" {
   var screen = screen_for(numbered_entries(2))
   (first, second) = shown_names(screen.app.judging)
