@@ -66,6 +66,40 @@ test "a name that's too long for its card scrolls too" {
   expect screen.press(down.repeat(50)).count("End") == 2
 }
 
+fn numbered_words(prefix: Str, count: Size) -> Text {
+  List.filled_by(count, at => "{prefix}{at.zero_pad(2)}").join(" ")
+}
+
+// Returns every word that the screen shows while it's scrolled to the bottom.
+fn Screen.words_seen(edit self) -> Set<Text> {
+  var seen = Set<Text>()
+  for step in 0..90 {
+    for word in @press(if step == 0 { "" } else { down }).words() { seen.add(word) }
+  }
+
+  seen
+}
+
+test "every word of an entry can be brought into view, in the pair and in the ranking" {
+  (name_words, note_words) = (each(1, 8, 80), each(0, 8, 80))
+  listed = ["a", "b"].map(letter => Entry {
+    name: numbered_words("{letter}N", name_words),
+    note: numbered_words("{letter}n", note_words),
+  })
+
+  var screen = screen_for(listed, each((80, 24), (80, 7), (40, 10)))
+  in_pair = screen.words_seen()
+  for entry in listed {
+    expect "{entry.name} {entry.note}".words().all(word => in_pair.has(word))
+  }
+
+  winner = copy screen.app.judging.entries[0]
+  _ = screen.press(if shown_names(screen.app.judging).0 == winner.name { left } else { right })
+  _ = screen.press("\t")
+  in_ranking = screen.words_seen()
+  expect "{winner.name} {winner.note}".words().all(word => in_ranking.has(word))
+}
+
 test "each arrow picks the entry on its own side" {
   var screen = screen_for(numbered_entries(2))
   (first, second) = shown_names(screen.app.judging)
