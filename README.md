@@ -13,7 +13,7 @@ Build it, list the entries in a UTF-8 text file, and open that. Each line has a 
 | Key | While judging | In the ranking |
 |-|-|-|
 | ← → | Pick the entry on that side | |
-| ↑ ↓ | Scroll long notes | Choose an entry, and see the answers that put it there |
+| ↑ ↓ | Scroll long names and notes | Choose an entry, and see the answers that put it there |
 | Tab | | Switch to those answers, to scroll them, and back |
 | s | | Save the results |
 | u or Backspace | Take back the last answer, as often as you like | The same |

@@ -46,7 +46,7 @@ fn heading(text: Str, app: App) {
 fn question_screen(edit app: App, pair: Pair) {
   heading("Which is better?", app)
 
-  // Naming this after the pair starts each question's notes from the top.
+  // Naming this after the pair starts each question's cards from the top.
   ui.component("{pair}", () => ui.row(gap: 2, () => {
     entry_card(left_title, app.judging.entries[pair.first])
     entry_card(right_title, app.judging.entries[pair.second])
@@ -56,16 +56,18 @@ fn question_screen(edit app: App, pair: Pair) {
 
   gauge(app.judging)
   notice_line(app)
-  key_line([("← →", "pick the better"), ("↑ ↓", "scroll notes"), ("u", "undo"), ("q", "quit")])
+  key_line([("← →", "pick the better"), ("↑ ↓", "scroll"), ("u", "undo"), ("q", "quit")])
   if ui.is_pressed(:left) { app.pick(:left) }
   if ui.is_pressed(:right) { app.pick(:right) }
 }
 
 // Both cards have the same style, so that neither draws the eye.
 fn entry_card(title: Str, entry: Entry) {
-  ui.panel(title, width: :fill, height: :fill, gap: 1, padding: (1, 0), () => {
-    ui.text(entry.name, style: entry_name)
-    ui.scroll(title, takes_focus: false, () => ui.text(entry.note))
+  ui.panel(title, width: :fill, height: :fill, padding: (1, 0), () => {
+    ui.scroll(title, takes_focus: false, () => ui.column(gap: 1, () => {
+      ui.text(entry.name, style: entry_name)
+      if not entry.note.is_empty() { ui.text(entry.note) }
+    }))
   })
 }
 

@@ -72,12 +72,13 @@ fn numbered_words(prefix: Str, count: Size) -> Text {
 
 // Returns every word that the screen shows while it's scrolled to the bottom.
 fn Screen.words_seen(edit self) -> Set<Text> {
-  var seen = Set<Text>()
-  for step in 0..90 {
-    for word in @press(if step == 0 { "" } else { down }).words() { seen.add(word) }
+  var seen = Set<Text>(), text = @press()
+  loop {
+    for word in text.words() { seen.add(word) }
+    next = @press(down)
+    if next == text { return seen }
+    text = next
   }
-
-  seen
 }
 
 test "every word of an entry can be brought into view, in the pair and in the ranking" {
