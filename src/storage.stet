@@ -35,6 +35,14 @@ pub fn load_progress(entries_path: Path, listed: [Entry]) -> Judging {
         })
   }
 
+  // It turns the judge away only if the file is there, and can't be read or restored.
+  claim if fails {
+    (io.read failed or progress.restore failed)
+      and io.read never failed io.Error { reason: :missing, .. }
+  }
+
+  claim before progress.restore(saved, entries) { io.read returned saved and entries == listed }
+
   saved = io.read(progress_path(entries_path)) catch io.Error { reason: :missing, .. } {
     return Judging.new(listed, u32(Random.below(1 << 32)))
   }
