@@ -48,3 +48,12 @@ test "whichever of the contest's files is linked to another, saving the results 
   save_results("stories.txt", "Ranking") catch _ {}
   for path in others { expect io.read_text(path) == "precious" }
 }
+
+test "progress never replaces the entries by way of a link, even if they read as progress" {
+  text = `{"seed":1,"order":[],"answers":[]}`
+  io.save("stories.txt", text)
+  file_details.make_symlink("stories.txt", "stories.txt.progress.json")
+  judging = load_progress("stories.txt", read_entries("stories.txt"))
+  expect save_progress("stories.txt", judging) fails io.Error { reason: :link, .. }
+  expect io.read_text("stories.txt") == text
+}
