@@ -67,9 +67,11 @@ pub fn check_progress_is(entries_path: Path, versions: [Text]) {
 
 // A signal that arrives just after a key doesn't stop this.
 pub fn save_progress(entries_path: Path, judging: Judging) {
-  claim never uses files except [io.save]
+  claim never uses files except [files.read, io.save]
   claim before io.save(path, data, _) {
-    path == progress_path(entries_path) and data == progress.encode(judging).bytes
+    path == progress_path(entries_path)
+      and data == progress.encode(judging).bytes
+      and io.is_same_file(path, entries_path) returned false
   }
 
   claim if succeeds {
