@@ -1,5 +1,5 @@
-// The files that are kept beside the entries file. They're named after it, so none of them can be
-// that file itself.
+// The files that are kept beside the entries file, and named after it. A save follows a link, so
+// each one first checks that it won't land on a file that it has to leave alone.
 import io
 import ./entries { Entry }
 import ./judging { Judging }
@@ -53,7 +53,7 @@ pub fn load_progress(entries_path: Path, listed: [Entry]) -> Judging {
 // The lock can be removed, and doesn't keep an editor out. So this fails with `changed` if the
 // progress file holds anything but one of these versions. A missing file has nothing to lose.
 pub fn check_progress_is(entries_path: Path, versions: [Text]) {
-  claim before io.read(path, _) { path == progress_path(entries_path) }
+  claim before io.read(read_from, _) { read_from == progress_path(entries_path) }
   claim succeeds
     == (io.read failed io.Error { reason: :missing, .. }
       or any io.read(_, _) returned saved { versions.any(version => version.bytes == saved) })
@@ -68,21 +68,23 @@ pub fn check_progress_is(entries_path: Path, versions: [Text]) {
 // A signal that arrives just after a key doesn't stop this.
 pub fn save_progress(entries_path: Path, judging: Judging) {
   claim never uses files except [files.read, io.save]
-  claim before io.save(path, data, _) {
-    path == progress_path(entries_path)
+  claim before io.save(saved_to, data, _) {
+    saved_to == progress_path(entries_path)
       and data == progress.encode(judging).bytes
-      and io.is_same_file(path, entries_path) returned false
+      and io.is_same_file(saved_to, entries_path) returned false
   }
 
   claim if succeeds {
     io.save(progress_path(entries_path), progress.encode(judging).bytes, true) returned _
   }
 
-  as_cleanup(() => io.save(progress_path(entries_path), progress.encode(judging)))
+  path = progress_path(entries_path)
+  as_cleanup(() => {
+    if io.is_same_file(path, entries_path) { fail io.error(path, :link) }
+    io.save(path, progress.encode(judging))
+  })
 }
 
-// A save follows a link, which could lead to another of the contest's files. Progress needs no such
-// check, since it has to be read first.
 pub fn save_results(entries_path: Path, report: Str) {
   claim never uses files except [files.read, io.save]
   claim before io.save(saved_to, _, _) {
