@@ -278,22 +278,26 @@ fn answered_on(program: HostProcess) -> Int? {
 }
 
 // A save can reach the disk and still be cut off or reported as failed, so the file may be one
-// answer ahead of the screen. It's never behind.
+// answer ahead of the screen. Keys that are typed while the program is stalled are all handled
+// before it draws again, so each of those may add one more. The file is never behind.
 test "a crash or a bad disk in the middle of a save loses no answer that was shown" with scenarios {
   with_stories(() => {
     program = open_stories()
-    var shown = 0
+    var shown = 0, typed_ahead = 0, is_stalled = false
     simulate(
       () => for _ in 0..3 {
+        if is_stalled { typed_ahead += 1 }
+        drawn = program.terminal_output().size
         program.type_text(left)
         _ = tasks.sleep(1s)
+        is_stalled = program.terminal_output().size == drawn
         shown = answered_on(program) else shown
       }
     )
 
     power_loss()
     again = open_stories()
-    expect answered_on(again) is some(kept) and shown <= kept <= min(shown + 1, 3)
+    expect answered_on(again) is some(kept) and shown <= kept <= min(shown + 1 + typed_ahead, 3)
     quit(again)
   })
 }
