@@ -38,6 +38,11 @@ fn shown_pair(program: HostProcess) -> Text {
   screen(program).lines().filter(line => line.contains("│")).join("\n")
 }
 
+fn shown_gauge(program: HostProcess) -> Text {
+  screen(program).lines().first_where(line => line.contains(" to go"))
+    else panic("there's no gauge")
+}
+
 fn refusal(message: Str) -> CommandResult {
   CommandResult { exit_code: 1, stderr: "pairrank: {message}\n" }
 }
@@ -197,6 +202,35 @@ test "a later sitting can add entries, and take back an earlier one's answers" w
     expect shown_pair(third) == pair
     press(third, "u".repeat(8), "There's no answer to take back")
     expect shown_pair(third) == opening and read_file("stories.txt.ranking.txt") == results
+    quit(third)
+  })
+}
+
+test "an undo after a late entry shows its own pair, which outlasts a kill" with scenarios {
+  with_stories(() => {
+    write_file("stories.txt", "Rain\nSalt\nTide\n")
+    first = open_stories()
+    var last_pair = "", answered = 0
+    while not screen(first).contains("Ranked in") {
+      last_pair = shown_pair(first)
+      answered += 1
+      press(first, left, "{answered} answer")
+    }
+
+    quit(first)
+
+    write_file("stories.txt", "Rain\nSalt\nTide\nWind\n")
+    second = open_stories()
+    before = (shown_pair(second), shown_gauge(second))
+    press(second, "u", "Took back")
+    expect shown_pair(second) == last_pair and answered_on(second) == answered - 1
+    second.signal(:kill)
+    _ = second.wait_for_exit(1s)
+
+    third = open_stories()
+    expect shown_pair(third) == last_pair and answered_on(third) == answered - 1
+    press(third, left, "{answered} answered")
+    expect (shown_pair(third), shown_gauge(third)) == before
     quit(third)
   })
 }
