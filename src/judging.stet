@@ -123,12 +123,15 @@ pub spec fn is_pick(was: Judging, now: Judging, side: Side) -> Bool {
       ]
 }
 
-// All that has changed is that the last answer is gone.
+// All that has changed is that the last answer is gone, and its pair is asked about again.
 pub spec fn is_undo(was: Judging, now: Judging) -> Bool {
   now.entries == was.entries
     and now.seed == was.seed
     and was.answers.given.size > 0
     and now.answers.given == was.answers.given[..was.answers.given.size - 1]
+    and was.answers.given.last() is some(Answer { winner, loser })
+    and now.stage is :asking(Pair { first, second })
+    and ((first, second) == (winner, loser) or (first, second) == (loser, winner))
 }
 
 pub fn Judging.pick(edit self, side: Side) {
