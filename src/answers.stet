@@ -195,6 +195,7 @@ fn mark(edit row: List<Bool>, losers: [Size]) {
 pub fn Answers.take_back(edit self) {
   require not @given.is_empty()
   claim @given == (old @given)[..old @given.size - 1] and @entry_count == old @entry_count
+  claim (old @given).last() is some(answer) and @is_open(answer.winner, answer.loser)
 
   var kept = Answers.new(@entry_count)
   for answer in @given[..@given.size - 1] { kept.add(answer) }

@@ -92,6 +92,14 @@ test "undos in an unchanged contest show each pair on its own sides" {
   }
 }
 
+test "undos in a contest with a late entry show each pair, though perhaps on other sides" {
+  var judging = restore(saved_after(late_seed, late_order, late_pairs), numbered_entries(40))
+  for (a, b) in reverse late_pairs {
+    judging.take_back()
+    expect [names((a, b)), names((b, a))].has(shown_names(judging))
+  }
+}
+
 test "a contest with a late entry opens with every answer, and can be finished" {
   var judging = restore(saved_after(late_seed, late_order, late_pairs), numbered_entries(40))
   expect judging.answers.given.map(answer => {

@@ -1,4 +1,5 @@
 // One judge's work on one set of entries: the pair to show, or else the final ranking.
+import json { Json }
 import random
 import ./answers { Answer, Answers, chain_is_known, fits_answers, is_chain, nothing_else_is_kept }
 import ./entries { Entry }
@@ -6,18 +7,25 @@ import ./merge_insertion { Pair, Stage, is_right_stage, stage_after }
 
 pub type Side = left | right
 
+pub Side is Json
+
 pub type Judging {
   // An entry's number is its position here, which is drawn by lot.
   pub readonly entries: List<Entry>,
-  // This decides which side each entry is shown on.
+  // This decides which side each entry of a new question is shown on.
   pub readonly seed: u32,
   pub readonly answers: Answers,
+  // For each answer, the side that its winner was on.
+  pub readonly sides: List<Side>,
+  // The pair of the answer that was just taken back. It comes before whatever the sort would ask,
+  // which can change with the entries.
+  pub readonly reopened: Pair?,
   // The first of a pair is shown on the left.
   pub readonly stage: Stage,
 }
-  claim @answers.entry_count == @entries.size
+  claim @answers.entry_count == @entries.size and @sides.size == @answers.given.size
   claim is_right_stage(@answers, @stage)
-  claim @stage == stage_to_show(@answers, @seed)
+  claim @stage == stage_to_show(@answers, @seed, @reopened)
 
 // No chain of answers leads from one entry of the pair to the other.
 pub proof fn never_asks_what_is_settled(judging: Judging, chain: [Size]) {
@@ -55,10 +63,11 @@ pub proof fn ranking_is_never_a_guess(judging: Judging, scores: List<Int>) {
   }
 }
 
-// The pair and its sides depend on nothing but the draw and the standing answers.
+// The pair and its sides depend on nothing but the draw, the standing answers and any undo.
 pub proof fn same_answers_same_pair(one: Judging, other: Judging) {
   require one.entries == other.entries and one.seed == other.seed
-  require one.answers.given == other.answers.given
+  require one.answers.given == other.answers.given and one.sides == other.sides
+  require one.reopened == other.reopened
   claim one == other
 
   // The stage is worked out from the answers and the seed.
@@ -68,21 +77,30 @@ pub proof fn same_answers_same_pair(one: Judging, other: Judging) {
 // Taking back a pick puts everything as it was, including the pair and its sides.
 pub proof fn undo_leaves_no_trace(was: Judging, picked: Judging, now: Judging, side: Side) {
   require is_pick(was, picked, side) and is_undo(picked, now)
-  claim now == was
+  claim now.entries == was.entries and now.seed == was.seed and now.stage == was.stage
+  claim now.answers == was.answers and now.sides == was.sides
 }
 
 pub fn Judging.new(entries: [Entry], seed: u32) -> Judging {
   claim is_permutation(result.entries, entries) and result.answers.given.is_empty()
   claim result.seed == seed
 
-  Judging.resume(shuffled(entries, seed), seed, Answers.new(entries.size))
+  Judging.resume(shuffled(entries, seed), seed, Answers.new(entries.size), [], none)
 }
 
-pub fn Judging.resume(take entries: List<Entry>, seed: u32, take answers: Answers) -> Judging {
-  require answers.entry_count == entries.size
+pub fn Judging.resume(
+  take entries: List<Entry>,
+  seed: u32,
+  take answers: Answers,
+  take sides: List<Side>,
+  reopened: Pair?,
+) -> Judging {
+  require answers.entry_count == entries.size and sides.size == answers.given.size
+  require reopened is not some(pair) or answers.is_open(pair.first, pair.second)
   claim result.entries == entries and result.seed == seed and result.answers == answers
+  claim result.sides == sides and result.reopened == reopened
 
-  Judging { entries, seed, stage: stage_to_show(answers, seed), answers }
+  Judging { entries, seed, stage: stage_to_show(answers, seed, reopened), answers, sides, reopened }
 }
 
 // The entries' order in the file shouldn't decide who meets whom. A later draw says how many were
@@ -96,23 +114,42 @@ pub fn shuffled(entries: [Entry], seed: u32, drawn_before: Size = 0) -> List<Ent
   drawn
 }
 
-// Each question has a coin toss of its own, which comes out the same if it's asked again.
-fn stage_to_show(answers: Answers, seed: u32) -> Stage {
-  claim is_right_stage(answers, result)
+fn stage_to_show(answers: Answers, seed: u32, reopened: Pair?) -> Stage {
+  claim if reopened is some(pair) {
+    result == :asking(pair)
+  } else {
+    is_right_stage(answers, result)
+  }
+
+  if reopened is some(pair) { return :asking(pair) }
 
   stage = stage_after(answers)
-  var coin = random.stream(seed, answers.given.size + 1)
-  if stage is :asking(pair) and coin.below(2) == 1 {
+  if stage is :asking(pair) and swaps_sides(answers, seed) {
     return :asking(Pair { first: pair.second, second: pair.first })
   }
 
   stage
 }
 
+// Each question has a coin toss of its own, which comes out the same if it's asked again.
+fn swaps_sides(answers: Answers, seed: u32) -> Bool {
+  var coin = random.stream(seed, answers.given.size + 1)
+  coin.below(2) == 1
+}
+
+// The first release didn't save sides, so this works out where it showed the next answer's winner.
+// If the entries had changed, the sort may not ask about that pair now, and the coin alone decides.
+pub fn side_of_winner(answers: Answers, seed: u32, next: Answer) -> Side {
+  was_first = stage_after(answers) == :asking(Pair { first: next.winner, second: next.loser })
+  if was_first != swaps_sides(answers, seed) { :left } else { :right }
+}
+
 // All that has changed is one more answer, in which the entry on this side won.
 pub spec fn is_pick(was: Judging, now: Judging, side: Side) -> Bool {
   now.entries == was.entries
     and now.seed == was.seed
+    and now.sides == was.sides + [side]
+    and now.reopened is none
     and was.stage is :asking(pair)
     and now.answers.given
       == was.answers.given + [
@@ -123,15 +160,21 @@ pub spec fn is_pick(was: Judging, now: Judging, side: Side) -> Bool {
       ]
 }
 
-// All that has changed is that the last answer is gone, and its pair is asked about again.
+// All that has changed is that the last answer is gone, and its pair is back on the same sides.
 pub spec fn is_undo(was: Judging, now: Judging) -> Bool {
   now.entries == was.entries
     and now.seed == was.seed
     and was.answers.given.size > 0
     and now.answers.given == was.answers.given[..was.answers.given.size - 1]
     and was.answers.given.last() is some(Answer { winner, loser })
-    and now.stage is :asking(Pair { first, second })
-    and ((first, second) == (winner, loser) or (first, second) == (loser, winner))
+    and was.sides.last() is some(side)
+    and now.sides == was.sides[..was.sides.size - 1]
+    and now.stage is :asking(pair)
+    and now.reopened == pair
+    and match side {
+      :left => pair.first == winner and pair.second == loser
+      :right => pair.second == winner and pair.first == loser
+    }
 }
 
 pub fn Judging.pick(edit self, side: Side) {
@@ -141,15 +184,21 @@ pub fn Judging.pick(edit self, side: Side) {
   :asking(Pair { first, second }) = @stage else panic("there's no pair to pick from")
   (winner, loser) = if side is :left { (first, second) } else { (second, first) }
   @answers.add(Answer { winner, loser })
-  @stage = stage_to_show(@answers, @seed)
+  @sides.push(side)
+  @reopened = none
+  @stage = stage_to_show(@answers, @seed, @reopened)
 }
 
 pub fn Judging.take_back(edit self) {
   require not @answers.given.is_empty()
   claim is_undo(old self, self)
 
+  Answer { winner, loser } = @answers.given[@answers.given.size - 1]
+  side = @sides.pop() else panic("every answer has a side")
+  (first, second) = if side is :left { (winner, loser) } else { (loser, winner) }
   @answers.take_back()
-  @stage = stage_to_show(@answers, @seed)
+  @reopened = Pair { first, second }
+  @stage = stage_to_show(@answers, @seed, @reopened)
 }
 
 pub fn Judging.name_of(self, entry: Size) -> Str { @entries[entry].name }

@@ -22,7 +22,7 @@ test "taking back an answer restores the pair and its sides" (seed: u32, steps: 
       }
       :take_back => if earlier.pop() is some(before) {
         judging.take_back()
-        expect judging == before
+        expect Judging { ..judging, reopened: before.reopened } == before
       }
     }
   }

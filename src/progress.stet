@@ -5,11 +5,20 @@ part proofs/progress
 import json { Json }
 import ./answers { Answer, Answers, next_is_open }
 import ./entries { Entry, has_distinct_names, name_key }
-import ./judging { Judging, same_answers_same_pair, shuffled }
+import ./judging { Judging, Side, same_answers_same_pair, shuffled, side_of_winner }
+import ./merge_insertion { Pair }
 
 // `order` has the entries as they were drawn, and `answers` has the oldest first.
-data Progress { seed: u32, order: List<Text>, answers: List<NamedAnswer> }
-data NamedAnswer { winner: Text, loser: Text }
+data Progress {
+  seed: u32,
+  order: List<Text>,
+  answers: List<NamedAnswer>,
+  reopened: NamedPair? = none,
+}
+
+// `side` is the winner's. The first release didn't save it.
+data NamedAnswer { winner: Text, loser: Text, side: Side? = none }
+data NamedPair { left: Text, right: Text }
 
 Progress is Json { is_saved = true }
 
@@ -33,6 +42,13 @@ spec fn has_answers_of(judging: Judging, progress: Progress) -> Bool {
   judging.seed == progress.seed
     and judging.answers.given.size == progress.answers.size
     and are_first_answers(judging.entries, judging.answers.given, progress)
+    and are_first_sides(judging.sides, progress)
+}
+
+spec fn are_first_sides(sides: [Side], progress: Progress) -> Bool {
+  sides.size <= progress.answers.size and every at, side in sides {
+    progress.answers[at].side is none or progress.answers[at].side == side
+  }
 }
 
 spec fn are_first_answers(entries: [Entry], given: [Answer], progress: Progress) -> Bool {
@@ -57,20 +73,53 @@ spec fn is_draw_of(drawn: [Entry], progress: Progress, listed: [Entry]) -> Bool 
   has_order_of(drawn, progress) and is_permutation(drawn, listed) and has_distinct_names(listed)
 }
 
+spec fn is_named_pair(entries: [Entry], pair: Pair, named: NamedPair) -> Bool {
+  is_named(entries, pair.first, named.left) and is_named(entries, pair.second, named.right)
+}
+
+// The progress leaves out nothing that an undo needs, or that one has done.
+spec fn has_undos_of(judging: Judging, progress: Progress) -> Bool {
+  (every named in progress.answers { named.side is not none }) and match judging.reopened {
+    some(pair) => progress.reopened is some(named) and is_named_pair(judging.entries, pair, named)
+    none => progress.reopened is none
+  }
+}
+
+// If an undo reopened a pair, it's shown on the same sides, unless one of its entries has gone or
+// the answers settle it.
+spec fn shows_reopened_pair(judging: Judging, progress: Progress) -> Bool {
+  every pair: Pair {
+    if progress.reopened is some(named)
+        and is_named_pair(judging.entries, pair, named)
+        and judging.answers.is_open(pair.first, pair.second) {
+      judging.reopened == pair and judging.stage == :asking(pair)
+    }
+  }
+}
+
 spec fn is_saved_from(was: Judging, progress: Progress, listed: [Entry]) -> Bool {
-  has_answers_of(was, progress) and is_draw_of(was.entries, progress, listed)
+  has_answers_of(was, progress)
+    and has_undos_of(was, progress)
+    and is_draw_of(was.entries, progress, listed)
 }
 
 pub fn encode(judging: Judging) -> Text {
   claim has_answers_of(judging, json.decode_saved<Progress>(result))
   claim has_order_of(judging.entries, json.decode_saved<Progress>(result))
+  claim has_undos_of(judging, json.decode_saved<Progress>(result))
 
+  given = judging.answers.given
   progress = Progress {
     seed: judging.seed,
     order: judging.entries.map(entry => copy entry.name),
-    answers: judging.answers.given.map(answer => NamedAnswer {
-      winner: judging.name_of(answer.winner),
-      loser: judging.name_of(answer.loser),
+    answers: List.filled_by(given.size, at => NamedAnswer {
+      winner: judging.name_of(given[at].winner),
+      loser: judging.name_of(given[at].loser),
+      side: judging.sides[at],
+    }),
+    reopened: judging.reopened.map(pair => NamedPair {
+      left: judging.name_of(pair.first),
+      right: judging.name_of(pair.second),
     }),
   }
 
@@ -82,6 +131,10 @@ pub fn restore(saved: [u8], listed: [Entry]) -> Judging {
   claim if succeeds {
     is_permutation(result.entries, listed)
       and has_answers_of(result, json.decode_saved<Progress>(saved))
+  }
+
+  claim if succeeds and has_distinct_names(listed) {
+    shows_reopened_pair(result, json.decode_saved<Progress>(saved))
   }
 
   // What was saved is always accepted, and brings back the same pair on the same sides, even if
@@ -104,16 +157,18 @@ fn carry_on(progress: Progress, listed: [Entry]) -> Judging {
     is_permutation(result.entries, listed) and has_answers_of(result, progress)
   }
 
+  claim if succeeds and has_distinct_names(listed) { shows_reopened_pair(result, progress) }
   claim every was: Judging {
     if is_saved_from(was, progress, listed) { succeeds and result == was }
   }
 
   entries = in_drawn_order(listed, progress)
   number_of = numbers_by_name(entries.map(entry => copy entry.name))
-  var answers = Answers.new(entries.size)
+  var answers = Answers.new(entries.size), sides = List<Side>()
   for at, named in progress.answers {
     invariant answers.entry_count == entries.size and answers.given.size == at
     invariant are_first_answers(entries, answers.given, progress)
+    invariant sides.size == at and are_first_sides(sides, progress)
 
     answer = Answer { winner: find(number_of, named.winner), loser: find(number_of, named.loser) }
     prove every was: Judging {
@@ -126,10 +181,12 @@ fn carry_on(progress: Progress, listed: [Entry]) -> Judging {
       fail ProgressError.impossible_answer(at + 1)
     }
 
+    sides.push(named.side else side_of_winner(answers, progress.seed, answer))
     answers.add(answer)
   }
 
-  judging = Judging.resume(entries, progress.seed, answers)
+  reopened = reopened_pair(progress, number_of, answers)
+  judging = Judging.resume(entries, progress.seed, answers, sides, reopened)
   prove every was: Judging {
     if is_saved_from(was, progress, listed) { judging == was }
   } by {
@@ -137,6 +194,14 @@ fn carry_on(progress: Progress, listed: [Entry]) -> Judging {
   }
 
   judging
+}
+
+// An entry whose only answer was taken back may have been removed since, and its pair goes with it.
+fn reopened_pair(progress: Progress, number_of: Map<Text, Size>, answers: Answers) -> Pair? {
+  named = try progress.reopened
+  first = try number_of.get(name_key(named.left))
+  second = try number_of.get(name_key(named.right))
+  if answers.is_open(first, second) { Pair { first, second } } else { none }
 }
 
 // New entries go last, so that the others keep the opponents that they've already met.

@@ -123,6 +123,12 @@ test "an entry can be withdrawn only if it hasn't been judged" {
   expect restore(saved, three[..2]) fails :missing_entry("Tide")
 }
 
+test "a reopened pair isn't asked if an edit to the progress has settled it" {
+  reopened = each(`{"left":"Tide","right":"Rain"}`, `{"left":"Salt","right":"Salt"}`)
+  saved = saved_with([("Rain", "Tide")]).replace(`"seed"`, "\"reopened\":{reopened},\"seed\"")
+  expect shown_names(restore(saved, three)) == ("Tide", "Salt")
+}
+
 test "answers that can't all be true are refused" {
   last = each(("Tide", "Rain"), ("Rain", "Salt"), ("Rain", "Rain"))
   expect restore(
