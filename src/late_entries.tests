@@ -103,3 +103,21 @@ test "it does so wherever in a contest the entries are added or removed" {
   (picks, undo) = (Step.pick(:left, each(1..=12)), Step.undo(1))
   check_undos(1, each(2..=7), [picks, change, :pick(:right, 2), undo, change, undo, :undo(12)])
 }
+
+// Ranks the first few of these entries, and comes back to a file with all of them.
+fn joined_when_finished(everyone: [Entry], ranked: Size, seed: u32) -> Judging {
+  var judging = Judging.new(everyone[..ranked], seed)
+  finish(edit judging)
+  reopen(edit judging, everyone)
+  judging
+}
+
+test "one entry added to a finished ranking is placed as quickly as by halving" {
+  (ranked, most) = each((39, 6), (31, 5))
+  var everyone = numbered_entries(ranked + 1)
+  late = everyone.remove(each(0..=ranked))
+  var judging = joined_when_finished(everyone + [late], ranked, u32(each(0..3)))
+  answered = judging.answers.given.size
+  finish(edit judging)
+  expect judging.answers.given.size - answered <= most
+}
