@@ -121,3 +121,153 @@ test "one entry added to a finished ranking is placed as quickly as by halving" 
   finish(edit judging)
   expect judging.answers.given.size - answered <= most
 }
+
+// Halving takes log2(m + 1) questions, rounded up, to place one entry among m.
+fn most_by_halving(ranked: Size, joined: Size) -> Int {
+  var total = 0
+  for among in ranked..ranked + joined {
+    var questions = 0
+    while (1 << questions) < among + 1 { questions += 1 }
+    total += questions
+  }
+
+  total
+}
+
+expect most_by_halving(39, 1) == 6 and most_by_halving(31, 1) == 5
+expect most_by_halving(35, 5) == 30 and most_by_halving(25, 15) == 83
+expect most_by_halving(63, 37) == 258 and most_by_halving(1, 39) == 177
+
+fn after_pick(judging: Judging, side: Side) -> Judging {
+  var next = copy judging
+  next.pick(side)
+  next
+}
+
+// Tries both answers to every question.
+fn most_questions_left(judging: Judging) -> Int {
+  if judging.stage is :ranked(_) { return 0 }
+  1 + max(
+    most_questions_left(after_pick(judging, :left)),
+    most_questions_left(after_pick(judging, :right)),
+  )
+}
+
+test "up to three entries that join up to 12 take no more than halving, whatever the answers" {
+  (ranked, joined, seed) = (each(1..=12), each(1..=3), u32(each(0..2)))
+  judging = joined_when_finished(in_order_of_arrival(ranked + joined, seed), ranked, seed)
+  expect most_questions_left(judging) <= most_by_halving(ranked, joined)
+}
+
+fn open_pairs(judging: Judging) -> Int {
+  var count = 0
+  for a in 0..judging.entries.size {
+    for b in 0..a {
+      if judging.answers.is_open(a, b) { count += 1 }
+    }
+  }
+
+  count
+}
+
+// `unhelpful` gives whichever answer settles less.
+type Judge = by_merit | always_left | unhelpful
+
+fn Judge.side(self, judging: Judging) -> Side {
+  match self {
+    :by_merit => better_side(judging)
+    :always_left => :left
+    :unhelpful => {
+      settles_less =
+        open_pairs(after_pick(judging, :left)) > open_pairs(after_pick(judging, :right))
+      if settles_less { :left } else { :right }
+    }
+  }
+}
+
+fn check_late_entries(ranked: Size, joined: Size, seed: u32, judge: Judge, quits: Bool) {
+  everyone = in_order_of_arrival(ranked + joined, seed)
+  var judging = joined_when_finished(everyone, ranked, seed), asked = 0
+  while judging.stage is :asking(_) {
+    asked += 1
+    judging.pick(judge.side(judging))
+    if quits { reopen(edit judging, everyone) }
+  }
+
+  expect asked <= most_by_halving(ranked, joined)
+}
+
+test "many late entries take no more than halving, with or without quits between the answers" {
+  (ranked, joined) = each((35, 5), (25, 15), (63, 37), (2, 38))
+  check_late_entries(ranked, joined, 1, each(Judge.all), each(false, true))
+}
+
+type Many = Int where 1 <= it <= 40
+
+test "so do any number that join any finished ranking" (
+  ranked: Many,
+  joined: Many,
+  seed: u32,
+  judge: Judge,
+) {
+  check_late_entries(ranked, joined, seed, judge, false)
+}
+
+// The file grows to `count` entries once there are `after` answers, or else a finished ranking.
+type Arrival { after: Size, count: Size }
+
+const once_finished = 1000
+
+fn questions_for_forty(at_first: Size, arrivals: [Arrival], seed: u32) -> Size {
+  everyone = in_order_of_arrival(40, seed)
+  var judging = Judging.new(everyone[..at_first], seed)
+  for Arrival { after, count } in arrivals {
+    while judging.stage is :asking(_) and judging.answers.given.size < after {
+      judging.pick(better_side(judging))
+    }
+
+    reopen(edit judging, everyone[..count])
+  }
+
+  finish(edit judging)
+  expect ranked_names(judging) == numbered_entries(40).map(entry => copy entry.name)
+  judging.answers.given.size
+}
+
+fn totals_for_forty(at_first: Size, arrivals: [Arrival]) -> List<Size> {
+  List.filled_by(20, seed => questions_for_forty(at_first, arrivals, u32(seed)))
+}
+
+test "forty entries that are each added to a finished ranking take 164 questions on average" {
+  totals =
+    totals_for_forty(1, List.filled_by(39, at => Arrival { after: once_finished, count: at + 2 }))
+  expect totals.all(total => total <= 177) and totals.sum() <= 164 * totals.size
+}
+
+test "so do forty of which some are added at once, at any point" {
+  (at_first, after) = (each(3, 10, 25, 35, 39), each(1, 20, 39, 60, 100, once_finished))
+  totals = totals_for_forty(at_first, [Arrival { after, count: 40 }])
+  expect totals.sum() <= 164 * totals.size
+}
+
+test "so do forty that keep arriving while they're judged" {
+  (batch, gap) = (each(1, 2, 6), each(1, 2, 3, 4))
+  arrivals = List.filled_by(36 / batch, at => {
+    Arrival { after: (at + 1) * batch * gap, count: 4 + (at + 1) * batch }
+  })
+
+  totals = totals_for_forty(4, arrivals)
+  expect totals.sum() <= 164 * totals.size
+}
+
+test "entries that are there before the first answer aren't late" {
+  totals = totals_for_forty(each(1, 2, 20), [Arrival { after: 0, count: 40 }])
+  expect totals.all(total => total <= 161)
+}
+
+test "nor are any, once every answer has been taken back" (seed: u32) {
+  var judging = joined_when_finished(in_order_of_arrival(40, seed), 5, seed)
+  while not judging.answers.given.is_empty() { judging.take_back() }
+  finish(edit judging)
+  expect judging.answers.given.size <= 161
+}
