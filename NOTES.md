@@ -2,7 +2,6 @@
 
 ## Open questions about the spec
 - **May the entries file change once judging has begun?** The spec doesn't say. Notes and the order of the lines may change, and entries may be added. If an entry that has been judged is removed or renamed, the program refuses to start and names it, because other entries' places may rest on its answers. Should a judge be able to withdraw one? And since entries are known by name alone, a new contest that reuses the file and its names (No. 1, No. 2 …) with new notes opens on the old ranking. Should changed notes bring a warning?
-- **How many extra questions may late entries cost?** The sort starts again from the standing answers, which usually costs a few more than if everyone had been there from the start, but can cost 20 or 30 more in a contest of forty (README.md has the figures). Is that close enough to the fewest possible? A method just for late entries would change the next pair in contests that are under way.
 - **Is the gauge good enough after late entries?** It doesn't allow for their cost, so it can stay at "about 1 to go" for a long time: up to 19 questions with 15 added to a finished 25, and 38 with 37 added to 63. The alternative is to estimate from the answers themselves.
 - **Should progress follow the entries file, or its name?** It goes by the name, so entries that are renamed, moved or opened through a link start a new contest without a word. The old progress stays under the old name.
 - **Are the results private?** New progress and results files get the usual permissions, even if only its owner can read the entries file. The lock is its maker's alone, so another user of the same folder has to remove it to carry on. The alternative is to give all three the entries file's permissions.
@@ -10,7 +9,7 @@
 ## Rules that must always hold
 1. I'm never asked something that my earlier answers already settle, directly or through a chain of them.
 2. The final ranking has every entry once, and agrees with every answer that I haven't taken back.
-3. I'm asked close to the fewest questions possible.
+3. I'm asked close to the fewest questions possible. Entries added to a finished ranking never cost me more than halving would for each in turn.
 4. Taking back an answer removes that answer alone, leaves no trace of it, and shows me its pair again, on the same sides, whatever has changed in the entries.
 5. However the program stops, I lose no answer that it has accepted, and I come back to the same pair.
 6. No entry is favored by its place in the file, or by the side that it's shown on.
@@ -19,7 +18,10 @@
 ## Other rules
 - Adding or removing entries can change which pair comes next, unless an undo brought that pair back. It then stays until it's answered, or until one of its entries, having no standing answer, is removed.
 - Progress from the first release has no sides, so they're worked out when it's opened. If its entries had changed, an undo may show a pair the other way round.
-- Late entries are shuffled among themselves and go after the others in the draw, so they mostly meet each other first.
+- Late entries are shuffled among themselves, and go after the others in the draw.
+- Entries that arrive partway through join the sort if it's unfinished and there are fewer answers than entries, counting the new ones. Otherwise they wait until all before them are ranked, and are then placed by halving.
+- No entry is late while no answer stands, even if that's because every answer was taken back.
+- Late entries that the first release had already drawn stay in the sort, at its old cost.
 - The entries are read once, at the start of a sitting. One that's added during it isn't in that sitting's ranking or results.
 - A line ends with LF, CR LF or CR. Blank lines are skipped, and no line is a comment. The first `|` ends the name.
 - A file is refused if it has no entries, a note with no name, or two names that differ only in case or by zero-width spaces and byte-order marks. One entry goes straight to the ranking.

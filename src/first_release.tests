@@ -83,13 +83,21 @@ test "an unchanged contest opens at the same pair, and goes on to the same quest
   expect judging.stage is :ranked(_)
 }
 
-test "undos in an unchanged contest show each pair on its own sides" {
-  saved = saved_after(unchanged_seed, unchanged_order, unchanged_pairs)
-  var judging = restore(saved, numbered_entries(40))
-  for pair in reverse unchanged_pairs {
+test "undos in that contest show each pair on its own sides, even if entries are added now" {
+  pairs = unchanged_pairs[..each(30, 60, 159)]
+  saved = saved_after(unchanged_seed, unchanged_order, pairs)
+  var judging = restore(saved, numbered_entries(each(40, 45)))
+  for pair in reverse pairs {
     judging.take_back()
     expect shown_names(judging) == names(pair)
   }
+}
+
+test "entries that are added to its finished ranking are placed by halving" {
+  saved = saved_after(unchanged_seed, unchanged_order, unchanged_pairs)
+  var judging = restore(saved, numbered_entries(43))
+  finish(edit judging)
+  expect judging.answers.given.size <= unchanged_pairs.size + 3 * 6
 }
 
 test "undos in a contest with a late entry show each pair, though perhaps on other sides" {

@@ -12,6 +12,8 @@ pub Side is Json
 pub type Judging {
   // An entry's number is its position here, which is drawn by lot.
   pub readonly entries: List<Entry>,
+  // How many of them are sorted together. The rest are late.
+  pub readonly on_time: Size,
   // This decides which side each entry of a new question is shown on.
   pub readonly seed: u32,
   pub readonly answers: Answers,
@@ -24,8 +26,9 @@ pub type Judging {
   pub readonly stage: Stage,
 }
   claim @answers.entry_count == @entries.size and @sides.size == @answers.given.size
+  claim @on_time <= @entries.size and if @answers.given.is_empty() { @on_time == @entries.size }
   claim is_right_stage(@answers, @stage)
-  claim @stage == stage_to_show(@answers, @seed, @reopened)
+  claim @stage == stage_to_show(@answers, @on_time, @seed, @reopened)
 
 // No chain of answers leads from one entry of the pair to the other.
 pub proof fn never_asks_what_is_settled(judging: Judging, chain: [Size]) {
@@ -65,7 +68,7 @@ pub proof fn ranking_is_never_a_guess(judging: Judging, scores: List<Int>) {
 
 // The pair and its sides depend on nothing but the draw, the standing answers and any undo.
 pub proof fn same_answers_same_pair(one: Judging, other: Judging) {
-  require one.entries == other.entries and one.seed == other.seed
+  require one.entries == other.entries and one.on_time == other.on_time and one.seed == other.seed
   require one.answers.given == other.answers.given and one.sides == other.sides
   require one.reopened == other.reopened
   claim one == other
@@ -78,29 +81,32 @@ pub proof fn same_answers_same_pair(one: Judging, other: Judging) {
 pub proof fn undo_leaves_no_trace(was: Judging, picked: Judging, now: Judging, side: Side) {
   require is_pick(was, picked, side) and is_undo(picked, now)
   claim now.entries == was.entries and now.seed == was.seed and now.stage == was.stage
-  claim now.answers == was.answers and now.sides == was.sides
+  claim now.on_time == was.on_time and now.answers == was.answers and now.sides == was.sides
 }
 
 pub fn Judging.new(entries: [Entry], seed: u32) -> Judging {
   claim is_permutation(result.entries, entries) and result.answers.given.is_empty()
   claim result.seed == seed
 
-  Judging.resume(shuffled(entries, seed), seed, Answers.new(entries.size), [], none)
+  Judging.resume(shuffled(entries, seed), entries.size, seed, Answers.new(entries.size), [], none)
 }
 
 pub fn Judging.resume(
   take entries: List<Entry>,
+  on_time: Size,
   seed: u32,
   take answers: Answers,
   take sides: List<Side>,
   reopened: Pair?,
 ) -> Judging {
   require answers.entry_count == entries.size and sides.size == answers.given.size
+  require on_time == entries.size or (on_time < entries.size and not answers.given.is_empty())
   require reopened is not some(pair) or answers.is_open(pair.first, pair.second)
   claim result.entries == entries and result.seed == seed and result.answers == answers
-  claim result.sides == sides and result.reopened == reopened
+  claim result.on_time == on_time and result.sides == sides and result.reopened == reopened
 
-  Judging { entries, seed, stage: stage_to_show(answers, seed, reopened), answers, sides, reopened }
+  stage = stage_to_show(answers, on_time, seed, reopened)
+  Judging { entries, on_time, seed, answers, sides, reopened, stage }
 }
 
 // The entries' order in the file shouldn't decide who meets whom. A later draw says how many were
@@ -114,7 +120,7 @@ pub fn shuffled(entries: [Entry], seed: u32, drawn_before: Size = 0) -> List<Ent
   drawn
 }
 
-fn stage_to_show(answers: Answers, seed: u32, reopened: Pair?) -> Stage {
+fn stage_to_show(answers: Answers, on_time: Size, seed: u32, reopened: Pair?) -> Stage {
   claim if reopened is some(pair) {
     result == :asking(pair)
   } else {
@@ -123,7 +129,7 @@ fn stage_to_show(answers: Answers, seed: u32, reopened: Pair?) -> Stage {
 
   if reopened is some(pair) { return :asking(pair) }
 
-  stage = stage_after(answers)
+  stage = stage_after(answers, on_time)
   if stage is :asking(pair) and swaps_sides(answers, seed) {
     return :asking(Pair { first: pair.second, second: pair.first })
   }
@@ -139,8 +145,9 @@ fn swaps_sides(answers: Answers, seed: u32) -> Bool {
 
 // The first release didn't save sides, so this works out where it showed the next answer's winner.
 // If the entries had changed, the sort may not ask about that pair now, and the coin alone decides.
-pub fn side_of_winner(answers: Answers, seed: u32, next: Answer) -> Side {
-  was_first = stage_after(answers) == :asking(Pair { first: next.winner, second: next.loser })
+pub fn side_of_winner(answers: Answers, on_time: Size, seed: u32, next: Answer) -> Side {
+  was_first =
+    stage_after(answers, on_time) == :asking(Pair { first: next.winner, second: next.loser })
   if was_first != swaps_sides(answers, seed) { :left } else { :right }
 }
 
@@ -148,6 +155,7 @@ pub fn side_of_winner(answers: Answers, seed: u32, next: Answer) -> Side {
 pub spec fn is_pick(was: Judging, now: Judging, side: Side) -> Bool {
   now.entries == was.entries
     and now.seed == was.seed
+    and now.on_time == was.on_time
     and now.sides == was.sides + [side]
     and now.reopened is none
     and was.stage is :asking(pair)
@@ -160,12 +168,14 @@ pub spec fn is_pick(was: Judging, now: Judging, side: Side) -> Bool {
       ]
 }
 
-// All that has changed is that the last answer is gone, and its pair is back on the same sides.
+// All that has changed is that the last answer is gone, and its pair is back on the same sides. If
+// no answer is left, no entry is late.
 pub spec fn is_undo(was: Judging, now: Judging) -> Bool {
   now.entries == was.entries
     and now.seed == was.seed
     and was.answers.given.size > 0
     and now.answers.given == was.answers.given[..was.answers.given.size - 1]
+    and now.on_time == (if now.answers.given.is_empty() { was.entries.size } else { was.on_time })
     and was.answers.given.last() is some(Answer { winner, loser })
     and was.sides.last() is some(side)
     and now.sides == was.sides[..was.sides.size - 1]
@@ -186,7 +196,7 @@ pub fn Judging.pick(edit self, side: Side) {
   @answers.add(Answer { winner, loser })
   @sides.push(side)
   @reopened = none
-  @stage = stage_to_show(@answers, @seed, @reopened)
+  @stage = stage_to_show(@answers, @on_time, @seed, @reopened)
 }
 
 pub fn Judging.take_back(edit self) {
@@ -197,8 +207,9 @@ pub fn Judging.take_back(edit self) {
   side = @sides.pop() else panic("every answer has a side")
   (first, second) = if side is :left { (winner, loser) } else { (loser, winner) }
   @answers.take_back()
+  if @answers.given.is_empty() { @on_time = @entries.size }
   @reopened = Pair { first, second }
-  @stage = stage_to_show(@answers, @seed, @reopened)
+  @stage = stage_to_show(@answers, @on_time, @seed, @reopened)
 }
 
 pub fn Judging.name_of(self, entry: Size) -> Str { @entries[entry].name }

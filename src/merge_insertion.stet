@@ -1,5 +1,6 @@
 // Chooses the questions, by Ford and Johnson's merge insertion. For 40 entries it asks at most 161,
-// and no method can promise fewer than 160.
+// and no method can promise fewer than 160. Late entries would upset its pairings, so they wait
+// until it has finished, and are then placed one at a time by halving the ranking.
 //
 // The sort keeps no state. It's run from the start on the answers so far, and stops at the first
 // pair that they don't settle. So taking back an answer or resuming needs nothing more from it.
@@ -31,12 +32,34 @@ spec fn are_entries(answers: Answers, entries: [Size]) -> Bool {
   every entry in entries { entry < answers.entry_count and entries.count_of(entry) == 1 }
 }
 
-pub fn stage_after(answers: Answers) -> Stage {
+// The entries from `on_time` on are late.
+pub fn stage_after(answers: Answers, on_time: Size) -> Stage {
+  require on_time <= answers.entry_count
   claim is_right_stage(answers, result)
 
-  everyone: List<Size> = List.filled_by(answers.entry_count, entry => entry)
-  ranking = sort(answers, everyone) catch pair { return :asking(pair) }
+  var ranking = sort_first(answers, on_time) catch pair { return :asking(pair) }
+  for late in on_time..answers.entry_count {
+    insert(answers, edit ranking, late) catch pair { return :asking(pair) }
+  }
+
   :ranked(ranking)
+}
+
+// Returns whether entries that arrive now should join the sort, and not wait for it. Its first
+// answers only pair entries off, and serve a larger sort as well as a smaller one. Up to about one
+// answer for each entry, joining is cheaper than halving and easier to forecast.
+pub fn can_join_sort(answers: Answers, on_time: Size) -> Bool {
+  require on_time <= answers.entry_count
+
+  _ = sort_first(answers, on_time) catch _ { return answers.given.size < answers.entry_count }
+  false
+}
+
+fn sort_first(answers: Answers, count: Size) -> List<Size> fails Pair {
+  proved require count <= answers.entry_count
+
+  entries: List<Size> = List.filled_by(count, entry => entry)
+  sort(answers, entries)
 }
 
 // Fails with the first pair that it needs an answer for.

@@ -6,12 +6,14 @@ import json { Json }
 import ./answers { Answer, Answers, next_is_open }
 import ./entries { Entry, has_distinct_names, name_key }
 import ./judging { Judging, Side, same_answers_same_pair, shuffled, side_of_winner }
-import ./merge_insertion { Pair }
+import ./merge_insertion { Pair, can_join_sort }
 
 // `order` has the entries as they were drawn, and `answers` has the oldest first.
 data Progress {
   seed: u32,
   order: List<Text>,
+  // The first release didn't save this, and sorted all of the entries together.
+  on_time: Size? = none,
   answers: List<NamedAnswer>,
   reopened: NamedPair? = none,
 }
@@ -100,6 +102,7 @@ spec fn shows_reopened_pair(judging: Judging, progress: Progress) -> Bool {
 spec fn is_saved_from(was: Judging, progress: Progress, listed: [Entry]) -> Bool {
   has_answers_of(was, progress)
     and has_undos_of(was, progress)
+    and progress.on_time == was.on_time
     and is_draw_of(was.entries, progress, listed)
 }
 
@@ -107,11 +110,13 @@ pub fn encode(judging: Judging) -> Text {
   claim has_answers_of(judging, json.decode_saved<Progress>(result))
   claim has_order_of(judging.entries, json.decode_saved<Progress>(result))
   claim has_undos_of(judging, json.decode_saved<Progress>(result))
+  claim json.decode_saved<Progress>(result).on_time == judging.on_time
 
   given = judging.answers.given
   progress = Progress {
     seed: judging.seed,
     order: judging.entries.map(entry => copy entry.name),
+    on_time: judging.on_time,
     answers: List.filled_by(given.size, at => NamedAnswer {
       winner: judging.name_of(given[at].winner),
       loser: judging.name_of(given[at].loser),
@@ -164,6 +169,9 @@ fn carry_on(progress: Progress, listed: [Entry]) -> Judging {
 
   entries = in_drawn_order(listed, progress)
   number_of = numbers_by_name(entries.map(entry => copy entry.name))
+
+  // If an entry was removed before it was judged, the next in the draw takes its turn.
+  var on_time = min(progress.on_time else progress.order.size, entries.size)
   var answers = Answers.new(entries.size), sides = List<Side>()
   for at, named in progress.answers {
     invariant answers.entry_count == entries.size and answers.given.size == at
@@ -181,12 +189,17 @@ fn carry_on(progress: Progress, listed: [Entry]) -> Judging {
       fail ProgressError.impossible_answer(at + 1)
     }
 
-    sides.push(named.side else side_of_winner(answers, progress.seed, answer))
+    sides.push(named.side else side_of_winner(answers, on_time, progress.seed, answer))
     answers.add(answer)
   }
 
+  has_grown = entries.size > progress.order.size
+  if answers.given.is_empty() or (has_grown and can_join_sort(answers, on_time)) {
+    on_time = entries.size
+  }
+
   reopened = reopened_pair(progress, number_of, answers)
-  judging = Judging.resume(entries, progress.seed, answers, sides, reopened)
+  judging = Judging.resume(entries, on_time, progress.seed, answers, sides, reopened)
   prove every was: Judging {
     if is_saved_from(was, progress, listed) { judging == was }
   } by {

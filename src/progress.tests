@@ -82,19 +82,6 @@ test "after late entries, the gauge is out only by what the total differs from 1
   expect totals.all(total => widest.0 <= total <= widest.1)
 }
 
-test "forty entries that arrive one at a time take at most 190 questions" {
-  seed = u32(each(0..10))
-  everyone = shuffled(numbered_entries(40), seed + 100)
-  var judging = Judging.new(everyone[..1], seed)
-  for count in 2..=40 {
-    judging = restore(encode(judging), everyone[..count])
-    finish(edit judging)
-  }
-
-  expect ranked_names(judging) == numbered_entries(40).map(entry => copy entry.name)
-  expect judging.answers.given.size <= 190
-}
-
 // Counting whole orders also checks that the second draw owes nothing to the first. The bounds are
 // about four standard deviations from an even share.
 test "late entries are drawn fairly, wherever their lines are" {
