@@ -271,3 +271,24 @@ test "nor are any, once every answer has been taken back" (seed: u32) {
   finish(edit judging)
   expect judging.answers.given.size <= 161
 }
+
+// Finishes the contest, and returns what the gauge read at each question.
+fn gauge_readings(take judging: Judging) -> List<Size> {
+  var readings = List<Size>()
+  while judging.stage is :asking(_) {
+    readings.push(judging.questions_left())
+    judging.pick(better_side(judging))
+  }
+
+  readings
+}
+
+fn sticks_at_one(readings: [Size]) -> Bool {
+  readings.chunks_by(left => left).any(run => run[0] == 1 and run.size > 3)
+}
+
+test "the gauge doesn't stick after 37 entries join a finished 63" {
+  seed = u32(each(0..10))
+  judging = joined_when_finished(in_order_of_arrival(100, seed), 63, seed)
+  expect not sticks_at_one(gauge_readings(judging))
+}
