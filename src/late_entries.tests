@@ -187,17 +187,20 @@ fn Judge.side(self, judging: Judging) -> Side {
 
 fn check_late_entries(ranked: Size, joined: Size, seed: u32, judge: Judge, quits: Bool) {
   everyone = in_order_of_arrival(ranked + joined, seed)
-  var judging = joined_when_finished(everyone, ranked, seed), asked = 0
+  var judging = joined_when_finished(everyone, ranked, seed), readings = List<Size>()
   while judging.stage is :asking(_) {
-    asked += 1
+    readings.push(judging.questions_left())
     judging.pick(judge.side(judging))
     if quits { reopen(edit judging, everyone) }
   }
 
-  expect asked <= most_by_halving(ranked, joined)
+  expect readings.size <= most_by_halving(ranked, joined)
+
+  // A lone entry has had no answer, so none that join it are late.
+  if ranked > 1 { expect is_good_gauge(readings, joined) }
 }
 
-test "many late entries take no more than halving, with or without quits between the answers" {
+test "many late entries take no more than halving, as the gauge foretells, with or without quits" {
   (ranked, joined) = each((35, 5), (25, 15), (63, 37), (2, 38))
   check_late_entries(ranked, joined, 1, each(Judge.all), each(false, true))
 }
@@ -291,4 +294,58 @@ test "the gauge doesn't stick after 37 entries join a finished 63" {
   seed = u32(each(0..10))
   judging = joined_when_finished(in_order_of_arrival(100, seed), 63, seed)
   expect not sticks_at_one(gauge_readings(judging))
+}
+
+// How far each reading was from the questions that were really left.
+fn errors_of(readings: [Size]) -> List<Int> {
+  List.filled_by(readings.size, asked => (readings[asked] - (readings.size - asked)).abs())
+}
+
+fn is_good_gauge(readings: [Size], joined: Size) -> Bool {
+  errors_of(readings).all(error => error <= joined) and not sticks_at_one(readings)
+}
+
+// Tries both answers to every question.
+fn check_gauge_to_the_end(judging: Judging, joined: Size, earlier: [Size]) {
+  if judging.stage is :ranked(_) {
+    expect is_good_gauge(earlier, joined)
+    return
+  }
+
+  readings = earlier + [judging.questions_left()]
+  for side in Side.all {
+    check_gauge_to_the_end(after_pick(judging, side), joined, readings)
+  }
+}
+
+test "the gauge is out by no more than the number that joined, whatever the answers" {
+  (joined, most_ranked) = each((1, 70), (2, 20), (3, 9))
+  ranked = each(2..=most_ranked)
+  judging = joined_when_finished(in_order_of_arrival(ranked + joined, 1), ranked, 1)
+  check_gauge_to_the_end(judging, joined, [])
+}
+
+// The first release sorted all of the entries together, however late they were.
+fn as_first_released(judging: Judging) -> Judging {
+  everyone = judging.entries
+  Judging.resume(everyone, everyone.size, judging.seed, judging.answers, judging.sides, none)
+}
+
+test "for entries that arrive partway through, the gauge is no worse than it first was" {
+  (at_first, after) = each((3, 1), (10, 5), (10, 15), (20, 40), (25, 80), (35, 60), (39, 100))
+  var errors = List<Int>(), first_errors = List<Int>()
+  for seed in 0..100 {
+    everyone = in_order_of_arrival(40, u32(seed))
+    var judging = Judging.new(everyone[..at_first], u32(seed))
+    for _ in 0..after {
+      if judging.stage is :asking(_) { judging.pick(better_side(judging)) }
+    }
+
+    reopen(edit judging, everyone)
+    errors.append(errors_of(gauge_readings(judging)))
+    first_errors.append(errors_of(gauge_readings(as_first_released(judging))))
+  }
+
+  expect errors.sum() * first_errors.size <= first_errors.sum() * errors.size
+  expect (errors.max() else 0) <= (first_errors.max() else 0)
 }
