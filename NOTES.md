@@ -2,7 +2,6 @@
 
 ## Open questions about the spec
 - **May the entries file change once judging has begun?** The spec doesn't say. Notes and the order of the lines may change, and entries may be added. If an entry that has been judged is removed or renamed, the program refuses to start and names it, because other entries' places may rest on its answers. Should a judge be able to withdraw one? And since entries are known by name alone, a new contest that reuses the file and its names (No. 1, No. 2 …) with new notes opens on the old ranking. Should changed notes bring a warning?
-- **Is the gauge good enough after late entries?** It doesn't allow for their cost, so it can stay at "about 1 to go" for a long time: up to 19 questions with 15 added to a finished 25, and 38 with 37 added to 63. The alternative is to estimate from the answers themselves.
 - **Should progress follow the entries file, or its name?** It goes by the name, so entries that are renamed, moved or opened through a link start a new contest without a word. The old progress stays under the old name.
 - **Are the results private?** New progress and results files get the usual permissions, even if only its owner can read the entries file. The lock is its maker's alone, so another user of the same folder has to remove it to carry on. The alternative is to give all three the entries file's permissions.
 
@@ -30,5 +29,5 @@
 - The program doesn't start if it can't write beside the entries file, or if a link makes the progress file the same file as the entries.
 - Answers from earlier sittings can be taken back too.
 - The results file changes only when `s` is pressed, which replaces it without asking. An undo leaves it as it was. If a link makes it the same file as the entries, the progress or the lock, the results aren't saved, and the screen says so.
-- The gauge shows at least 1 to go until the ranking is finished.
+- The gauge shows at least 1 to go until the ranking is finished. When entries join a finished ranking, it's never out by more than the number that joined, and never reads "about 1 to go" for more than three questions running.
 - The exit code is 0 after `q`, 130 after Ctrl-C, 1 for a problem with a file or the terminal, and 2 for a wrong command line.

@@ -119,6 +119,11 @@ pub fn Answers.is_open(self, a: Size, b: Size) -> Bool {
   a < @entry_count and b < @entry_count and a != b and not @beats(a, b) and not @beats(b, a)
 }
 
+// Counts the entries before this one in the draw that it may still be above or below.
+pub fn Answers.rivals_of(self, entry: Size) -> Size {
+  @entries_where(other => other < entry and @is_open(entry, other)).size
+}
+
 pub fn Answers.add(edit self, answer: Answer) {
   require @is_open(answer.winner, answer.loser)
   claim @given == old @given + [answer] and @entry_count == old @entry_count

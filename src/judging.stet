@@ -214,15 +214,34 @@ pub fn Judging.take_back(edit self) {
 
 pub fn Judging.name_of(self, entry: Size) -> Str { @entries[entry].name }
 
-// An estimate. Each answer about halves the number of rankings that are still possible, and there
-// are n! of those at the start.
+// An estimate, which for late entries is what halving takes on average.
 pub fn Judging.questions_left(self) -> Size {
   claim (result == 0) == (@stage is :ranked(_))
 
-  if @stage is :ranked(_) { return 0 }
+  :asking(pair) = @stage else return 0
+  newest = max(pair.first, pair.second)
+  var left = if newest < @on_time {
+    F64(max(fewest_to_sort(@on_time) - @answers.given.size, 1))
+  } else {
+    average_to_halve(@answers.rivals_of(newest) + 1)
+  }
 
+  for waiting in max(newest + 1, @on_time)..@entries.size { left += average_to_halve(waiting + 1) }
+  max(left.round().to_int() else panic("the estimate is finite"), 1)
+}
+
+// Each answer about halves the number of rankings that are still possible, and there are n! of
+// those at the start.
+fn fewest_to_sort(count: Size) -> Int {
   var halvings = 0.0
-  for factor in 2..=@entries.size { halvings += F64(factor).log2() }
-  expected = halvings.ceil().to_int() else panic("the logarithm of n! is finite")
-  max(expected - @answers.given.size, 1)
+  for factor in 2..=count { halvings += F64(factor).log2() }
+  halvings.ceil().to_int() else panic("the logarithm of n! is finite")
+}
+
+// Finding one of these places takes log2(places) questions, rounded up. Each place that's short of
+// a power of two lets one of the others be found a question sooner.
+fn average_to_halve(places: Int) -> F64 {
+  var questions = 0, reach = 1
+  while reach < places { (questions, reach) = (questions + 1, 2 * reach) }
+  F64(questions) - F64(reach - places) / F64(places)
 }

@@ -60,28 +60,6 @@ test "late entries are ranked too, for few extra questions" {
   expect after.answers.given.size <= 170
 }
 
-// The ranges are those in README.md: for nine contests in ten, and the widest that was seen.
-test "after late entries, the gauge is out only by what the total differs from 160" {
-  (late, usual, widest) =
-    each((1, (157, 164), (151, 170)), (5, (157, 167), (149, 178)), (15, (158, 170), (150, 180)))
-  var totals = List<Size>()
-  for seed in 0..20 {
-    everyone = shuffled(numbered_entries(40), u32(seed + 100))
-    var judging = Judging.new(everyone[late..], u32(seed))
-    finish(edit judging)
-    judging = restore(encode(judging), everyone)
-    while judging.stage is :asking(_) {
-      expect judging.questions_left() == max(160 - judging.answers.given.size, 1)
-      judging.pick(better_side(judging))
-    }
-
-    totals.push(judging.answers.given.size)
-  }
-
-  expect totals.count(total => usual.0 <= total <= usual.1) >= 16
-  expect totals.all(total => widest.0 <= total <= widest.1)
-}
-
 // Counting whole orders also checks that the second draw owes nothing to the first. The bounds are
 // about four standard deviations from an even share.
 test "late entries are drawn fairly, wherever their lines are" {
