@@ -18,7 +18,7 @@
 - Adding or removing entries can change which pair comes next, unless an undo brought that pair back. It then stays until it's answered, or until one of its entries, having no standing answer, is removed.
 - Progress from the first release has no sides, so they're worked out when it's opened. If its entries had changed, an undo may show a pair the other way round.
 - Late entries are shuffled among themselves, and go after the others in the draw.
-- Entries that arrive partway through join the sort if it's unfinished and there are fewer answers than entries, counting the new ones. Otherwise they wait until all before them are ranked, and are then placed by halving.
+- Entries that arrive partway through join the sort if it's unfinished, and has had fewer than three answers for every two of its entries. Otherwise they wait until all before them are ranked, and are then placed by halving.
 - No entry is late while no answer stands, even if that's because every answer was taken back.
 - Late entries that the first release had already drawn stay in the sort, at its old cost.
 - The entries are read once, at the start of a sitting. One that's added during it isn't in that sitting's ranking or results.

@@ -237,8 +237,8 @@ fn questions_for_forty(at_first: Size, arrivals: [Arrival], seed: u32) -> Size {
   judging.answers.given.size
 }
 
-fn totals_for_forty(at_first: Size, arrivals: [Arrival]) -> List<Size> {
-  List.filled_by(20, seed => questions_for_forty(at_first, arrivals, u32(seed)))
+fn totals_for_forty(at_first: Size, arrivals: [Arrival], samples: Size = 20) -> List<Size> {
+  List.filled_by(samples, seed => questions_for_forty(at_first, arrivals, u32(seed)))
 }
 
 test "forty entries that are each added to a finished ranking take 164 questions on average" {
@@ -260,6 +260,15 @@ test "so do forty that keep arriving while they're judged" {
   })
 
   totals = totals_for_forty(4, arrivals)
+  expect totals.sum() <= 164 * totals.size
+}
+
+// These are the costliest ways that a search found, as each arrival upsets a sort that's under way.
+test "so do forty that arrive at the worst moments" {
+  near_each_end: List<Arrival> =
+    [(5, 9), (16, 17), (39, 40)].map(((after, count)) => Arrival { after, count })
+  just_in_time = List.filled_by(35, at => Arrival { after: (3 * (at + 5) - 1) / 2, count: at + 6 })
+  totals = totals_for_forty(5, each(near_each_end, just_in_time), samples: 100)
   expect totals.sum() <= 164 * totals.size
 }
 
@@ -332,7 +341,7 @@ fn as_first_released(judging: Judging) -> Judging {
 }
 
 test "for entries that arrive partway through, the gauge is no worse than it first was" {
-  (at_first, after) = each((3, 1), (10, 5), (10, 15), (20, 40), (25, 80), (35, 60), (39, 100))
+  (at_first, after) = each((3, 1), (10, 5), (10, 15), (20, 30), (25, 80), (35, 60), (39, 100))
   var errors = List<Int>(), first_errors = List<Int>()
   for seed in 0..100 {
     everyone = in_order_of_arrival(40, u32(seed))
