@@ -3,7 +3,7 @@
 part proofs/progress
 
 import json { Json }
-import ./answers { Answer, Answers, next_is_open }
+import ./answers { Answer, Answers, next_is_open, nothing_else_is_kept }
 import ./entries { Entry, has_distinct_names, name_key }
 import ./judging { Judging, Side, same_answers_same_pair, shuffled, side_of_winner }
 import ./merge_insertion { Pair, can_join_sort }
@@ -87,13 +87,16 @@ spec fn has_undos_of(judging: Judging, progress: Progress) -> Bool {
   }
 }
 
-// If an undo reopened a pair, it's shown on the same sides, unless one of its entries has gone or
-// the answers settle it.
+// An undo reopened this pair, both of its entries are still there, and no answer settles it.
+spec fn is_reopened(progress: Progress, entries: [Entry], answers: Answers, pair: Pair) -> Bool {
+  progress.reopened is some(named)
+    and is_named_pair(entries, pair, named)
+    and answers.is_open(pair.first, pair.second)
+}
+
 spec fn shows_reopened_pair(judging: Judging, progress: Progress) -> Bool {
   every pair: Pair {
-    if progress.reopened is some(named)
-        and is_named_pair(judging.entries, pair, named)
-        and judging.answers.is_open(pair.first, pair.second) {
+    if is_reopened(progress, judging.entries, judging.answers, pair) {
       judging.reopened == pair and judging.stage == :asking(pair)
     }
   }
@@ -168,37 +171,15 @@ fn carry_on(progress: Progress, listed: [Entry]) -> Judging {
   }
 
   entries = in_drawn_order(listed, progress)
-  number_of = numbers_by_name(entries.map(entry => copy entry.name))
+  prove if has_distinct_names(listed) { has_distinct_names(entries) } by {
+    permutation_distinct(entries, listed, entry => name_key(entry.name))
+  }
 
   // If an entry was removed before it was judged, the next in the draw takes its turn.
-  var on_time = min(progress.on_time else progress.order.size, entries.size)
-  var answers = Answers.new(entries.size), sides = List<Side>()
-  for at, named in progress.answers {
-    invariant answers.entry_count == entries.size and answers.given.size == at
-    invariant are_first_answers(entries, answers.given, progress)
-    invariant sides.size == at and are_first_sides(sides, progress)
-
-    answer = Answer { winner: find(number_of, named.winner), loser: find(number_of, named.loser) }
-    prove every was: Judging {
-      if is_saved_from(was, progress, listed) { answers.is_open(answer.winner, answer.loser) }
-    } by {
-      saved_answer_is_open(was, progress, listed, answers, answer)
-    }
-
-    if not answers.is_open(answer.winner, answer.loser) {
-      fail ProgressError.impossible_answer(at + 1)
-    }
-
-    sides.push(named.side else side_of_winner(answers, on_time, progress.seed, answer))
-    answers.add(answer)
-  }
-
-  has_grown = entries.size > progress.order.size
-  if answers.given.is_empty() or (has_grown and can_join_sort(answers, on_time)) {
-    on_time = entries.size
-  }
-
-  reopened = reopened_pair(progress, number_of, answers)
+  were_on_time = min(progress.on_time else progress.order.size, entries.size)
+  (answers, sides) = replay(progress, entries, were_on_time)
+  on_time = on_time_now(progress, answers, were_on_time)
+  reopened = reopened_pair(progress, entries, answers)
   judging = Judging.resume(entries, on_time, progress.seed, answers, sides, reopened)
   prove every was: Judging {
     if is_saved_from(was, progress, listed) { judging == was }
@@ -209,11 +190,74 @@ fn carry_on(progress: Progress, listed: [Entry]) -> Judging {
   judging
 }
 
+// Gives the saved answers again. Returns them, and the side that won each.
+fn replay(progress: Progress, entries: [Entry], on_time: Size) -> (Answers, List<Side>) {
+  require on_time <= entries.size
+  claim if succeeds {
+    result.0.entry_count == entries.size
+      and result.0.given.size == progress.answers.size
+      and result.1.size == progress.answers.size
+      and are_first_answers(entries, result.0.given, progress)
+      and are_first_sides(result.1, progress)
+  }
+
+  claim every was: Judging {
+    if was.entries == entries and is_saved_from(was, progress, entries) { succeeds }
+  }
+
+  number_of = numbers_by_name(entries.map(entry => copy entry.name))
+  var answers = Answers.new(entries.size), sides = List<Side>()
+  for at, named in progress.answers {
+    invariant answers.entry_count == entries.size and answers.given.size == at
+    invariant are_first_answers(entries, answers.given, progress)
+    invariant sides.size == at and are_first_sides(sides, progress)
+
+    answer = Answer { winner: find(number_of, named.winner), loser: find(number_of, named.loser) }
+    prove every was: Judging {
+      if was.entries == entries and is_saved_from(was, progress, entries) {
+        answers.is_open(answer.winner, answer.loser)
+      }
+    } by {
+      saved_answer_is_open(was, progress, entries, answers, answer)
+    }
+
+    if not answers.is_open(answer.winner, answer.loser) {
+      fail ProgressError.impossible_answer(at + 1)
+    }
+
+    sides.push(named.side else side_of_winner(answers, on_time, progress.seed, answer))
+    answers.add(answer)
+  }
+
+  (answers, sides)
+}
+
+// New entries are late, unless nothing has been answered or they can still join the sort.
+fn on_time_now(progress: Progress, answers: Answers, were_on_time: Size) -> Size {
+  has_grown = answers.entry_count > progress.order.size
+  if answers.given.is_empty() or (has_grown and can_join_sort(answers, were_on_time)) {
+    return answers.entry_count
+  }
+
+  were_on_time
+}
+
 // An entry whose only answer was taken back may have been removed since, and its pair goes with it.
-fn reopened_pair(progress: Progress, number_of: Map<Text, Size>, answers: Answers) -> Pair? {
+fn reopened_pair(progress: Progress, entries: [Entry], answers: Answers) -> Pair? {
+  claim if result is some(pair) {
+    progress.reopened is not none and answers.is_open(pair.first, pair.second)
+  }
+
+  claim every pair: Pair {
+    if has_distinct_names(entries) and is_reopened(progress, entries, answers, pair) {
+      result == pair
+    }
+  }
+
   named = try progress.reopened
-  first = try number_of.get(name_key(named.left))
-  second = try number_of.get(name_key(named.right))
+  (left, right) = (name_key(named.left), name_key(named.right))
+  first = try entries.find_where(entry => name_key(entry.name) == left)
+  second = try entries.find_where(entry => name_key(entry.name) == right)
   if answers.is_open(first, second) { Pair { first, second } } else { none }
 }
 

@@ -30,12 +30,19 @@ proof fn saved_answer_is_open(
 
 proof fn saved_judging_is_unique(was: Judging, now: Judging, progress: Progress, listed: [Entry]) {
   require is_saved_from(was, progress, listed)
-  require now.entries == was.entries and has_answers_of(now, progress)
+  require now.entries == was.entries
+    and now.on_time == was.on_time
+    and has_answers_of(now, progress)
+  require shows_reopened_pair(now, progress)
+  require if progress.reopened is none { now.reopened is none }
   claim now == was
 
   names_fix_answers(was, progress, listed, now.answers.given)
 
-  // With the draw and the answers the same, nothing else can differ.
+  nothing_else_is_kept(now.answers, was.answers)
+  prove now.reopened == was.reopened
+
+  // With the draw, the answers and the undo the same, nothing else can differ.
   same_answers_same_pair(now, was)
 }
 
