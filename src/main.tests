@@ -120,6 +120,20 @@ test "a file that's missing or wrong is reported" with scenarios {
   })
 }
 
+test "UTF-16 with no byte-order mark is refused, in either byte order" with scenarios {
+  is_little_endian = each(true, false)
+  var text = List<u8>()
+  for letter in "Rain\nSalt\nTide\n".bytes {
+    if is_little_endian { text.put_le16(letter) } else { text.put_be16(letter) }
+  }
+
+  with_stories(() => {
+    write_file("stories.txt", text)
+    expect run_command("stories.txt") == refusal(`"stories.txt": it isn't UTF-8 text`)
+    expect read_file("stories.txt.progress.json") is none
+  })
+}
+
 test "a wrong command line exits with 2" with scenarios {
   with_stories(() => {
     expect run_command(each("", "stories.txt poems.txt"), has_terminal: true).exit_code == 2
