@@ -11,7 +11,13 @@ pub fn results_path(entries_path: Path) -> Path { "{entries_path}.ranking.txt" }
 
 fn lock_path(entries_path: Path) -> Path { "{entries_path}.lock" }
 
-pub fn read_entries(entries_path: Path) -> List<Entry> { entries.parse(io.read_text(entries_path)) }
+pub fn read_entries(entries_path: Path) -> List<Entry> {
+  claim before entries.parse(text) {
+    io.read_text(entries_path, _) returned text and not text.has(0)
+  }
+
+  entries.parse(io.read_text(entries_path))
+}
 
 // Two windows on the same entries would overwrite each other's answers. The lock has a file of its
 // own, because saving any of the others replaces it.

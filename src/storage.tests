@@ -14,6 +14,22 @@ test "every contest has a draw of its own, so any line can open against any othe
   expect openings.size == 20 and openings.all((_, count) => 60 <= count <= 140)
 }
 
+test "a zero byte is refused wherever it is, and nothing else in UTF-8 is taken for one" (
+  note: Text,
+  at: u8,
+) {
+  var text = "Rain | {note.replace("\0", "")}\n\nSalt\n".into_bytes()
+  io.save("stories.txt", text)
+  _ = read_entries("stories.txt") catch e {
+    expect e is not io.Error(_)
+    []
+  }
+
+  text.insert(at % (text.size + 1), 0)
+  io.save("stories.txt", text)
+  expect read_entries("stories.txt") fails io.Error { reason: :not_utf8, .. }
+}
+
 test "each file has a name of its own, beside the entries" {
   entries_path: Path = "contest/stories.txt"
   expect progress_path(entries_path).display() == "contest/stories.txt.progress.json"
