@@ -23,7 +23,7 @@
 - Late entries that the first release had already drawn stay in the sort, at its old cost.
 - The entries are read once, at the start of a sitting. One that's added during it isn't in that sitting's ranking or results.
 - A line ends with LF, CR LF or CR. Blank lines are skipped, and no line is a comment. The first `|` ends the name.
-- A file is refused if it has no entries, a note with no name, or two names that differ only in case or by zero-width spaces and byte-order marks. One entry goes straight to the ranking.
+- A file that holds a zero byte is refused as not UTF-8 text. A file is also refused if it has no entries, a note with no name, or two names that differ only in case or by zero-width spaces and byte-order marks. One entry goes straight to the ranking.
 - If a pick or an undo can't be saved, the screen says so and stays where it was. If the disk failed only after taking the write, that change is there at the next sitting.
 - If anything else changes the progress file during a sitting, such as an editor or a window that got past the lock, picks and undos are refused until the entries are opened again. If the file is removed, the next one saves it afresh.
 - The program doesn't start if it can't write beside the entries file, or if a link makes the progress file the same file as the entries.

@@ -12,11 +12,14 @@ pub fn results_path(entries_path: Path) -> Path { "{entries_path}.ranking.txt" }
 fn lock_path(entries_path: Path) -> Path { "{entries_path}.lock" }
 
 pub fn read_entries(entries_path: Path) -> List<Entry> {
-  claim before entries.parse(text) {
-    io.read_text(entries_path, _) returned text and not text.has(0)
+  claim before entries.parse(parsed) {
+    io.read_text(entries_path, _) returned parsed and not parsed.has(0)
   }
 
-  entries.parse(io.read_text(entries_path))
+  // UTF-16 with no byte-order mark can be valid UTF-8, but its zero bytes give it away.
+  text = io.read_text(entries_path)
+  if text.has(0) { fail io.error(entries_path, :not_utf8) }
+  entries.parse(text)
 }
 
 // Two windows on the same entries would overwrite each other's answers. The lock has a file of its
