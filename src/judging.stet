@@ -4,6 +4,9 @@ import random
 import ./answers { Answer, Answers, chain_is_known, fits_answers, is_chain, nothing_else_is_kept }
 import ./entries { Entry }
 import ./merge_insertion { Pair, Stage, is_right_stage, stage_after }
+import ./proofs/halving {
+  allowance_is_halving_each, are_ranked, halves_if_late, halvings, picks_use_allowance,
+}
 
 pub type Side = left | right
 
@@ -29,6 +32,7 @@ pub type Judging {
   claim @on_time <= @entries.size and if @answers.given.is_empty() { @on_time == @entries.size }
   claim is_right_stage(@answers, @stage)
   claim @stage == stage_to_show(@answers, @on_time, @seed, @reopened)
+  claim if @reopened is none { halves_if_late(@answers, @on_time, @stage) }
 
 // No chain of answers leads from one entry of the pair to the other.
 pub proof fn never_asks_what_is_settled(judging: Judging, chain: [Size]) {
@@ -84,6 +88,19 @@ pub proof fn undo_leaves_no_trace(was: Judging, picked: Judging, now: Judging, s
   claim now.on_time == was.on_time and now.answers == was.answers and now.sides == was.sides
 }
 
+// Once the first `ranked` entries are in order, and the rest are late, no run of picks is longer
+// than halving would take for each of the rest in turn.
+pub proof fn late_entries_cost_no_more_than_halving(run: [Judging], sides: [Side], ranked: Size) {
+  require run.size == sides.size + 1
+    and every at, side in sides { is_pick(run[at], run[at + 1], side) }
+  require run[0].on_time <= ranked <= run[0].entries.size and are_ranked(run[0].answers, ranked)
+  require run[0].reopened is none
+  claim sides.size <= range_list(ranked, run[0].entries.size).sum(among => halvings(among))
+
+  allowance_is_halving_each(run[0].answers, ranked)
+  picks_use_allowance(run, sides)
+}
+
 pub fn Judging.new(entries: [Entry], seed: u32) -> Judging {
   claim is_permutation(result.entries, entries) and result.answers.given.is_empty()
   claim result.seed == seed
@@ -126,6 +143,8 @@ fn stage_to_show(answers: Answers, on_time: Size, seed: u32, reopened: Pair?) ->
   } else {
     is_right_stage(answers, result)
   }
+
+  claim if reopened is none { halves_if_late(answers, on_time, result) }
 
   if reopened is some(pair) { return :asking(pair) }
 

@@ -5,6 +5,7 @@
 // The sort keeps no state. It's run from the start on the answers so far, and stops at the first
 // pair that they don't settle. So taking back an answer or resuming needs nothing more from it.
 import ./answers { Answer, Answers }
+import ./proofs/halving { are_ranked, is_halving, middle_splits, split_of_all_before, splits }
 
 pub data Pair { first: Size, second: Size }
 
@@ -32,14 +33,24 @@ spec fn are_entries(answers: Answers, entries: [Size]) -> Bool {
   every entry in entries { entry < answers.entry_count and entries.count_of(entry) == 1 }
 }
 
+spec fn is_open_among(answers: Answers, pair: Pair, entries: [Size]) -> Bool {
+  answers.is_open(pair.first, pair.second) and entries.has(pair.first) and entries.has(pair.second)
+}
+
 // The entries from `on_time` on are late.
 pub fn stage_after(answers: Answers, on_time: Size) -> Stage {
   require on_time <= answers.entry_count
   claim is_right_stage(answers, result)
+  claim if are_ranked(answers, on_time) and result is :asking(pair) { is_halving(answers, pair) }
 
   var ranking = sort_first(answers, on_time) catch pair { return :asking(pair) }
   for late in on_time..answers.entry_count {
-    insert(answers, edit ranking, late) catch pair { return :asking(pair) }
+    invariant is_permutation(ranking, range_list(0, late)) and is_in_order(answers, ranking)
+
+    insert(answers, edit ranking, late) catch pair {
+      proof split_of_all_before(answers, ranking, pair)
+      return :asking(pair)
+    }
   }
 
   :ranked(ranking)
@@ -70,7 +81,7 @@ fn sort(answers: Answers, entries: [Size]) -> List<Size> fails Pair {
     is_permutation(result, entries) and is_in_order(answers, result)
   }
 
-  claim if fails Pair(pair) { answers.is_open(pair.first, pair.second) }
+  claim if fails Pair(pair) { is_open_among(answers, pair, entries) }
 
   if entries.size < 2 { return copy entries }
 
@@ -91,7 +102,7 @@ fn sort(answers: Answers, entries: [Size]) -> List<Size> fails Pair {
 fn pair_off(answers: Answers, entries: [Size]) -> (List<Size>, List<Size>) fails Pair {
   proved require are_entries(answers, entries)
   claim if succeeds { is_permutation(result.0 + result.1, entries) }
-  claim if fails Pair(pair) { answers.is_open(pair.first, pair.second) }
+  claim if fails Pair(pair) { is_open_among(answers, pair, entries) }
 
   var winners = List<Size>(), losers = List<Size>()
   for at in 0..entries.size / 2 {
@@ -146,12 +157,20 @@ fn insert(answers: Answers, edit chain: List<Size>, entry: Size) fails Pair {
     is_permutation(chain, old chain + [entry]) and is_in_order(answers, chain)
   }
 
-  claim if fails Pair(pair) { answers.is_open(pair.first, pair.second) }
+  claim if fails Pair(pair) {
+    chain == old chain
+      and pair.first == entry
+      and chain.has(pair.second)
+      and answers.is_open(pair.first, pair.second)
+      and splits(answers, pair, chain)
+  }
 
   highest = chain.partition_point(other => answers.beats(other, entry))
   lowest = chain.partition_point(other => not answers.beats(entry, other))
   if highest < lowest {
-    fail Pair { first: entry, second: chain[(highest + lowest) / 2] }
+    pair = Pair { first: entry, second: chain[(highest + lowest) / 2] }
+    proof middle_splits(answers, chain, pair, highest, lowest)
+    fail pair
   }
 
   chain.insert(highest, entry)
