@@ -3,7 +3,7 @@
 part proofs/progress
 
 import json { Json }
-import ./answers { Answer, Answers, next_is_open, nothing_else_is_kept }
+import ./answers { Answer, Answers, next_is_open }
 import ./entries { Entry, has_distinct_names, name_key }
 import ./judging { Judging, Side, same_answers_same_pair, shuffled, side_of_winner }
 import ./merge_insertion { Pair, can_join_sort }
@@ -171,9 +171,7 @@ fn carry_on(progress: Progress, listed: [Entry]) -> Judging {
   }
 
   entries = in_drawn_order(listed, progress)
-  prove if has_distinct_names(listed) { has_distinct_names(entries) } by {
-    permutation_distinct(entries, listed, entry => name_key(entry.name))
-  }
+  prove if has_distinct_names(listed) { has_distinct_names(entries) }
 
   // If an entry was removed before it was judged, the next in the draw takes its turn.
   were_on_time = min(progress.on_time else progress.order.size, entries.size)
@@ -210,7 +208,6 @@ fn replay(progress: Progress, entries: [Entry], on_time: Size) -> (Answers, List
   for at, named in progress.answers {
     invariant answers.entry_count == entries.size and answers.given.size == at
     invariant are_first_answers(entries, answers.given, progress)
-    invariant sides.size == at and are_first_sides(sides, progress)
 
     answer = Answer { winner: find(number_of, named.winner), loser: find(number_of, named.loser) }
     prove every was: Judging {

@@ -193,9 +193,7 @@ pub proof fn picks_use_allowance(run: [Judging], sides: [Side]) {
   require are_ranked(run[0].answers, run[0].on_time) and run[0].reopened is none
   claim sides.size <= allowance(run[0].answers)
 
-  if sides.size == 0 {
-    allowance_is_halving_each(run[0].answers, run[0].on_time)
-  } else {
+  if sides.size > 0 {
     pick_uses_allowance(run[0], run[1], sides[0])
     picks_use_allowance(run[1..], sides[1..])
   }

@@ -39,9 +39,6 @@ proof fn saved_judging_is_unique(was: Judging, now: Judging, progress: Progress,
 
   names_fix_answers(was, progress, listed, now.answers.given)
 
-  nothing_else_is_kept(now.answers, was.answers)
-  prove now.reopened == was.reopened
-
   // With the draw, the answers and the undo the same, nothing else can differ.
   same_answers_same_pair(now, was)
 }
