@@ -358,3 +358,36 @@ test "for entries that arrive partway through, the gauge is no worse than it fir
   expect errors.sum() * first_errors.size <= first_errors.sum() * errors.size
   expect (errors.max() else 0) <= (first_errors.max() else 0)
 }
+
+// The bounds are about four standard deviations from an even share.
+test "a late entry's line doesn't decide its turn, and it's as often on one side as the other" {
+  everyone = numbered_entries(6)
+  late_lines: [Size; 3] = each([0, 1, 2], [3, 4, 5], [0, 2, 4])
+  late = late_lines.map(line => copy everyone[line])
+  var openings = Map<(Text, Side), Int>()
+  for seed in 0..600 {
+    var judging = Judging.new(everyone.filter(entry => not late.has(entry)), u32(seed))
+    finish(edit judging)
+    reopen(edit judging, everyone)
+    (left, right) = shown_names(judging)
+    is_on_left = late.any(entry => entry.name == left)
+    openings.increment(if is_on_left { (left, Side.left) } else { (right, Side.right) })
+  }
+
+  expect openings.size == 6 and openings.all((_, count) => 64 <= count <= 136)
+}
+
+// The ranges are those in README.md: for nine contests in ten, and the widest that was seen.
+test "the gauge after late entries is as README.md gives it" {
+  (ranked, expected, usual, widest) =
+    each((39, 5, (5, 6), (5, 6)), (35, 27, (25, 28), (25, 30)), (25, 76, (74, 78), (72, 81)))
+  var costs = List<Size>()
+  for seed in 0..20 {
+    judging = joined_when_finished(in_order_of_arrival(40, u32(seed)), ranked, u32(seed))
+    expect judging.questions_left() == expected
+    costs.push(gauge_readings(judging).size)
+  }
+
+  expect costs.count(cost => usual.0 <= cost <= usual.1) >= 16
+  expect costs.all(cost => widest.0 <= cost <= widest.1)
+}
