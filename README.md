@@ -25,23 +25,43 @@ It keeps three files beside the entries:
 - `stories.txt.ranking.txt` is what `s` writes: the ranking, and then every answer.
 - `stories.txt.lock` is empty, and keeps a second window off the same entries. There's no need to remove it. If you're told that another window is open, look for one that was suspended with Ctrl-Z.
 
-Between sittings you can change notes, reorder lines and add late entries. An entry that has been judged has to stay. To correct its name, change it in the progress file too. For several judges, give each a copy of the entries file.
+Between sittings you can change notes, reorder lines and add late entries. For several judges, give each a copy of the entries file.
+
+Entries that join a finished ranking are placed one at a time by halving it, which takes at most log2(m + 1) questions, rounded up, for one among m. Those that arrive partway through wait their turn for the same, unless the contest has only just begun. In simulated contests, forty entries took under 164 questions on average in every way of arriving that was tried, and about 161 when each joined a finished ranking.
+
+## Limits
+
+- An entry that has been judged has to stay. If it's removed or renamed, the program refuses to start and names it. To correct its name, change it everywhere in the progress file too.
+- Entries are known by name alone, so changed notes bring no warning. To reuse a file for a new contest, remove its progress.
+- Progress goes by the entries file's name. Entries that are renamed, moved or opened through a link start a new contest, and the old progress stays under the old name.
+- New progress and results files get the usual permissions, even if the entries file is private. The lock is its maker's alone, so another user of the same folder has to remove it to carry on.
+- A save that was reported as failed isn't rolled back. If the disk failed only after taking the write, that change is there at the next sitting.
+- Only LF, CR LF and CR end a line.
+- A file that holds a zero byte, as UTF-16 usually does, is refused as not UTF-8 text.
+- Progress from the first release opens with every answer, but that release can't open it again afterwards. Late entries that it had already drawn keep its cost and its gauge, and an undo in such a contest may show a pair the other way round.
 
 ## How far to trust the gauge
 
-The gauge counts down from the number of questions that no method can promise to beat. So it's out by as much as your own total differs from that, and if you need more, it waits at "about 1 to go" until the end. These totals come from 1,000 or more simulated contests for each row, and aren't guarantees.
+These figures come from 1,000 or more simulated contests for each row, and aren't guarantees.
+
+With no late entries, the gauge counts down from the number of questions that no method can promise to beat. So it's out by as much as your own total differs from that, and if you need more, it waits at "about 1 to go" until the end.
 
 | Entries | The gauge expects | Nine contests in ten took | The widest seen |
 |-|-|-|-|
 | 20 | 62 | 60 to 62 | 57 to 62 |
 | 40 | 160 | 158 to 161 | 154 to 161 |
-| 100 | 525 | 523 to 530 | 520 to 533 |
+| 100 | 525 | 523 to 530 | 519 to 533 |
 | 200 | 1,246 | 1,244 to 1,254 | 1,239 to 1,258 |
-| 1 added to a finished 39 | 160 | 157 to 164 | 151 to 170 |
-| 5 added to a finished 35 | 160 | 157 to 167 | 149 to 178 |
-| 15 added to a finished 25 | 160 | 158 to 170 | 150 to 180 |
 
-So after late entries, it's only a rough guide, and the more of them, the rougher. With 5 added to 35, about 26 questions are left, and it can be out by 18. Forty entries that were added and ranked one at a time took 170 questions on average, and up to 190.
+For late entries it counts what halving takes on average, and corrects itself as they're placed. When they join a finished ranking, it's never out by more than the number that joined, and doesn't stick at "about 1 to go". These are the questions from when they arrive.
+
+| Late entries | The gauge expects | Nine contests in ten took | The widest seen | Most that the gauge was out |
+|-|-|-|-|-|
+| 1 added to a finished 39 | 5 | 5 to 6 | 5 to 6 | 1 |
+| 5 added to a finished 35 | 27 | 25 to 28 | 25 to 30 | 3 |
+| 15 added to a finished 25 | 76 | 74 to 78 | 72 to 81 | 5 |
+| 37 added to a finished 63 | 237 | 233 to 242 | 227 to 247 | 10 |
+| 5 added to 35 after 60 answers | 100 | 97 to 103 | 95 to 105 | 5 |
 
 ## What's proved
 
@@ -49,22 +69,25 @@ The questions and the ranking:
 
 - No pair is asked about if a chain of standing answers already leads from one to the other.
 - The final ranking has every entry once and agrees with every standing answer. It's also the only order that does, so none of it is a guess or rests on an answer that was taken back.
+- Once the entries that were on time are ranked, no run of picks takes more questions than halving would for each late entry in turn. That entries added to a finished ranking are counted as late is only tested.
 - The answers found for a place are all of those about its entry and no others, each with its own number, winner and opponent.
 
 Picking and undoing:
 
 - A pick saves just one more answer, for the side that was picked, and an undo saves all but the last answer.
 - If that save succeeds, the change is durably in this contest's progress file, and takes effect. If it fails or is refused, the answers in this sitting stay as they were, with a notice that it wasn't saved.
-- Undoing a pick puts back the same pair on the same sides, if the entries haven't changed in between.
+- A pick records its side, and an undo shows the pair of the answer that it took back, on the sides that were recorded.
 
 Coming back:
 
 - Progress that the program saved is always accepted once it has been read, and brings back the same answers and the same pair on the same sides, if the entries and their notes are the same, in any order of lines.
-- Whatever has changed in the entries, progress is either refused, or every saved answer is kept, in order and between entries of the same names.
+- Whatever has changed in the entries, progress is either refused, or every saved answer is kept, in order, with its side and between entries of the same names.
+- A pair that an undo brought back is shown again, on the same sides, if both of its entries are still listed and the saved answers leave it open. That a change of entries leaves it open is only tested.
 - A contest starts afresh only if its progress file is missing, and then from a random seed. No progress is saved unless that file was missing or was read and accepted.
 
 Files:
 
+- No text with a zero byte is read as entries.
 - The program writes nothing but its lock, the progress and the results.
 - Progress and results are written only after a check that no link makes them the entries file. The results are also checked against the progress and the lock.
 - The results are made from the ranking and the answers as they stand. What the file then says is only tested.
@@ -78,9 +101,10 @@ Files:
 
 ## What's only tested
 
-- The number of questions: every order of up to 8 entries, and samples of 9 to 90 and of 200, and of 40 with late entries.
+- The number of questions: every order of up to 8 entries, and samples of 9 to 90 and of 200, and the average for 40 that arrive in many ways.
+- That progress from the first release comes back to the same pair, with the right sides for its undos, and that a contest whose entries never change is asked what that release asked.
 - That the draw and the sides are fair, for late entries too.
-- The gauge's count and its bar. Of the table above, the tests sample the rows for 40 entries, and the figures themselves were measured by hand.
+- The gauge's count and its bar. That includes its bound after late entries. Of the tables above, the tests sample the rows for 40 entries with no late ones or a finished ranking, and the figures themselves were measured by hand.
 - Returning to the same pair after a quit, a kill, a power cut or a failing disk, and after changes to notes or capitals.
 - That the three files' names differ from the entries file's and from each other, that the lock keeps other windows out, and that a window never saves over progress that was changed elsewhere.
 - Reading the entries, which names count as the same, drawing the screens, what each key does, which answers are marked as fixing a place, the wording of the results file, and that the screen agrees with it.

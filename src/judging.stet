@@ -81,7 +81,8 @@ pub proof fn same_answers_same_pair(one: Judging, other: Judging) {
   nothing_else_is_kept(one.answers, other.answers)
 }
 
-// Taking back a pick puts everything as it was, including the pair and its sides.
+// Taking back a pick puts everything as it was, including the pair and its sides, except that the
+// pair is now marked as reopened.
 pub proof fn undo_leaves_no_trace(was: Judging, picked: Judging, now: Judging, side: Side) {
   require is_pick(was, picked, side) and is_undo(picked, now)
   claim now.entries == was.entries and now.seed == was.seed and now.stage == was.stage
