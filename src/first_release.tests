@@ -118,6 +118,16 @@ test "a contest with a late entry opens with every answer, and can be finished" 
   expect ranked_names(judging) == numbered_entries(40).map(entry => copy entry.name)
 }
 
+test "a late entry that was drawn but not yet judged is placed by halving, wherever it belongs" {
+  pairs = late_pairs[..late_pairs.size - 2]
+  var judging = restore(saved_after(late_seed, late_order, pairs), numbered_entries(40))
+  for _ in 0..6 {
+    if judging.stage is :asking(_) { judging.pick(each(:left, :right)) }
+  }
+
+  expect judging.stage is :ranked(_)
+}
+
 // The number is a hash of the questions that the first release asked, with their sides.
 test "contests of 2 to 70 unchanged entries are asked the same questions as ever" {
   var hash: u32 = 0
