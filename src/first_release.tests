@@ -2,8 +2,8 @@
 // are those of the `numbered_entries`, and each pair has the left side first.
 import json
 import ./helpers { better_side, finish, numbered_entries, ranked_names, shown_names }
-import ./judging { Judging }
-import ./progress { restore }
+import ./judging { Judging, shuffled }
+import ./progress { encode, restore }
 
 // All forty entries were there from the start.
 const unchanged_seed: u32 = 2771731517
@@ -126,6 +126,53 @@ test "a late entry that was drawn but not yet judged is placed by halving, where
   }
 
   expect judging.stage is :ranked(_)
+}
+
+fn number_of(judging: Judging, entry: Size) -> Int {
+  judging.name_of(entry).trim_prefix("Story ").to_int() else panic("the entries are numbered")
+}
+
+// Comes back to this contest from what the first release would have saved of it.
+fn after_upgrade(judging: Judging) -> Judging {
+  order = List.filled_by(judging.entries.size, entry => number_of(judging, entry))
+  pairs = judging.answers.given.map(answer => (order[answer.winner], order[answer.loser]))
+  restore(saved_after(judging.seed, order, pairs), judging.entries)
+}
+
+// With two, the progress would be the same as after the first answer of an unchanged contest.
+type Ranked = Int where 3 <= it <= 40
+type Joined = Int where 1 <= it <= 20
+
+test "any that joined a finished ranking, and weren't yet judged, are as late as if added now" (
+  ranked: Ranked,
+  joined: Joined,
+  seed: u32,
+) {
+  everyone = shuffled(numbered_entries(ranked + joined), ~seed)
+  var finished = Judging.new(everyone[..ranked], seed)
+  finish(edit finished)
+  var added_now = restore(encode(finished), everyone)
+  var upgraded = after_upgrade(added_now)
+  while added_now.stage is :asking(_) {
+    expect upgraded.stage == added_now.stage
+    expect upgraded.questions_left() == added_now.questions_left()
+    upgraded.pick(better_side(upgraded))
+    added_now.pick(better_side(added_now))
+  }
+}
+
+// With 7, 11 or 23, all but one of the entries are ranked before that one is first shown.
+test "an unchanged contest of any size goes on to the same questions, wherever it was left" {
+  var judging = Judging.new(numbered_entries(each(2..=24)), 1)
+  var finished = copy judging
+  finish(edit finished)
+  while judging.stage is :asking(_) {
+    var upgraded = after_upgrade(judging)
+    expect upgraded.stage == judging.stage
+    finish(edit upgraded)
+    expect upgraded.answers.given == finished.answers.given and upgraded.sides == finished.sides
+    judging.pick(better_side(judging))
+  }
 }
 
 // The number is a hash of the questions that the first release asked, with their sides.
