@@ -38,7 +38,7 @@ Entries that join a finished ranking are placed one at a time by halving it, whi
 - A save that was reported as failed isn't rolled back. If the disk failed only after taking the write, that change is there at the next sitting.
 - Only LF, CR LF and CR end a line.
 - A file that holds a zero byte, as UTF-16 usually does, is refused as not UTF-8 text.
-- Progress from the first release opens with every answer, but that release can't open it again afterwards. Late entries that it had already drawn keep its cost and its gauge, and an undo in such a contest may show a pair the other way round.
+- Progress from the first release opens with every answer, but that release can't open it again afterwards. Late entries that it had already drawn keep its cost and its gauge, unless they joined a finished ranking of three or more and none has been judged yet. If its entries had changed, an undo may show a pair the other way round.
 
 ## How far to trust the gauge
 

@@ -6,7 +6,7 @@ import json { Json }
 import ./answers { Answer, Answers, next_is_open }
 import ./entries { Entry, has_distinct_names, name_key }
 import ./judging { Judging, Side, same_answers_same_pair, shuffled, side_of_winner }
-import ./merge_insertion { Pair, can_join_sort }
+import ./merge_insertion { Pair, can_join_sort, ranked_so_far }
 
 // `order` has the entries as they were drawn, and `answers` has the oldest first.
 data Progress {
@@ -231,6 +231,12 @@ fn replay(progress: Progress, entries: [Entry], on_time: Size) -> (Answers, List
 
 // New entries are late, unless nothing has been answered or they can still join the sort.
 fn on_time_now(progress: Progress, answers: Answers, were_on_time: Size) -> Size {
+  // The first release didn't say which were late, but any that wait unjudged behind a finished
+  // ranking are. Two ranked entries don't show that, since every contest begins so.
+  if progress.on_time is none and ranked_so_far(answers) is some(count) and count > 2 {
+    return count
+  }
+
   has_grown = answers.entry_count > progress.order.size
   if answers.given.is_empty() or (has_grown and can_join_sort(answers, were_on_time)) {
     return answers.entry_count
