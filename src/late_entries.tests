@@ -341,9 +341,11 @@ fn as_first_released(judging: Judging) -> Judging {
 }
 
 test "for entries that arrive partway through, the gauge is no worse than it first was" {
-  (at_first, after) = each((3, 1), (10, 5), (10, 15), (20, 30), (25, 80), (35, 60), (39, 100))
+  set_time_limit(120s)
+  (at_first, after) =
+    each((3, 1), (8, 12), (10, 5), (10, 15), (14, 21), (20, 30), (25, 80), (35, 60), (39, 100))
   var errors = List<Int>(), first_errors = List<Int>()
-  for seed in 0..100 {
+  for seed in 0..200 {
     everyone = in_order_of_arrival(40, u32(seed))
     var judging = Judging.new(everyone[..at_first], u32(seed))
     for _ in 0..after {
