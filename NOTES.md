@@ -15,7 +15,7 @@ None.
 ## Other rules
 - Adding or removing entries can change which pair comes next, unless an undo brought that pair back. It then stays until it's answered, or until one of its entries, having no standing answer, is removed.
 - Late entries are shuffled among themselves, and go after the others in the draw.
-- Entries that arrive partway through join the sort if it's unfinished, and has had fewer than three answers for every two of its entries. Any that were waiting join with them. Otherwise they wait until all before them are ranked, and are then placed by halving.
+- Entries that arrive partway through join the sort if it's unfinished, and has had either fewer than three answers for every two of its entries, or no more than the square root of ten times all the entries (20 answers for 40). Any that were waiting join with them. Otherwise they wait until all before them are ranked, and are then placed by halving.
 - No entry is late while no answer stands, even if that's because every answer was taken back.
 - The entries are read once, at the start of a sitting. One that's added during it isn't in that sitting's ranking or results.
 - Blank lines are skipped, and no line is a comment. The first `|` ends the name.

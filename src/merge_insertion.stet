@@ -59,11 +59,16 @@ pub fn stage_after(answers: Answers, on_time: Size) -> Stage {
 // Returns whether entries that arrive now should join the sort, and not wait for it. Its first
 // answers only pair entries off, and serve a larger sort as well as a smaller one. Later ones are
 // partly wasted. In simulated contests, waiting for halving became the better choice, for the cost
-// and for the gauge, at about one and a half answers for each entry in the sort.
+// and for the gauge, at about one and a half answers for each entry in the sort. But halving's
+// total is harder to foretell, by the square root of the entries, so a large batch may join later.
 pub fn can_join_sort(answers: Answers, on_time: Size) -> Bool {
   require on_time <= answers.entry_count
 
-  _ = sort_first(answers, on_time) catch _ { return 2 * answers.given.size < 3 * on_time }
+  answered = answers.given.size
+  _ = sort_first(answers, on_time) catch _ {
+    return 2 * answered < 3 * on_time or answered <= (10 * answers.entry_count).isqrt()
+  }
+
   false
 }
 
