@@ -69,7 +69,7 @@ The questions and the ranking:
 
 - No pair is asked about if a chain of standing answers already leads from one to the other.
 - The final ranking has every entry once and agrees with every standing answer. It's also the only order that does, so none of it is a guess or rests on an answer that was taken back.
-- Once the entries that were on time are ranked, no run of picks takes more questions than halving would for each late entry in turn. That entries added to a finished ranking are counted as late is only tested.
+- Once the entries that were on time are ranked, and any pair that an undo brought back is answered, no run of picks takes more questions than halving would for each late entry in turn. That entries added to a finished ranking are counted as late is only tested.
 - The answers found for a place are all of those about its entry and no others, each with its own number, winner and opponent.
 
 Picking and undoing:
@@ -104,7 +104,7 @@ Files:
 - The number of questions: every order of up to 8 entries, and samples of 9 to 90 and of 200, and the average for 40 that arrive in many ways.
 - That progress from the first release comes back to the same pair, with the right sides for its undos, and that a contest whose entries never change is asked what that release asked.
 - That the draw and the sides are fair, for late entries too.
-- The gauge's count and its bar. That includes its bound after late entries. Of the tables above, the tests sample the rows for 40 entries with no late ones or a finished ranking, and the figures themselves were measured by hand.
+- The gauge's count and its bar. That includes its bound after late entries, and that for those that arrive partway through it's no worse than the first release's. Of the tables above, the tests sample the rows for 40 entries with no late ones or a finished ranking, and the figures themselves were measured by hand.
 - Returning to the same pair after a quit, a kill, a power cut or a failing disk, and after changes to notes or capitals.
 - That the three files' names differ from the entries file's and from each other, that the lock keeps other windows out, and that a window never saves over progress that was changed elsewhere.
 - Reading the entries, which names count as the same, drawing the screens, what each key does, which answers are marked as fixing a place, the wording of the results file, and that the screen agrees with it.
