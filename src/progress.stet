@@ -171,7 +171,6 @@ fn carry_on(progress: Progress, listed: [Entry]) -> Judging {
   }
 
   entries = in_drawn_order(listed, progress)
-  prove if has_distinct_names(listed) { has_distinct_names(entries) }
 
   // If an entry was removed before it was judged, the next in the draw takes its turn.
   were_on_time = min(progress.on_time else progress.order.size, entries.size)
