@@ -196,13 +196,21 @@ fn mark(edit row: List<Bool>, losers: [Size]) {
   }
 }
 
-// Starts again from the other answers, so that nothing that followed from the last one is left.
+// Starts again from the other answers, so that nothing that followed from this one alone is left.
+pub fn Answers.without(self, at: Size) -> Answers {
+  require at < @given.size
+  claim result.given == @given.without(at) and result.entry_count == @entry_count
+
+  var others = copy @given, kept = Answers.new(@entry_count)
+  _ = others.remove(at)
+  for answer in others { kept.add(answer) }
+  kept
+}
+
 pub fn Answers.take_back(edit self) {
   require not @given.is_empty()
   claim @given == (old @given)[..old @given.size - 1] and @entry_count == old @entry_count
   claim (old @given).last() is some(answer) and @is_open(answer.winner, answer.loser)
 
-  var kept = Answers.new(@entry_count)
-  for answer in @given[..@given.size - 1] { kept.add(answer) }
-  self = kept
+  self = @without(@given.size - 1)
 }

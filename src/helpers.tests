@@ -1,6 +1,8 @@
 // The judge in these tests prefers whichever name comes first in alphabetical order.
+import json
 import ./entries { Entry }
-import ./judging { Judging, Side }
+import ./judging { Judging, Side, shuffled }
+import ./progress
 
 pub fn numbered_entries(count: Size) -> List<Entry> {
   List.filled_by(count, at => Entry { name: "Story {(at + 1).zero_pad(3)}" })
@@ -24,4 +26,80 @@ pub fn finish(edit judging: Judging) {
 pub fn ranked_names(judging: Judging) -> List<Text> {
   :ranked(ranking) = judging.stage else panic("there's no ranking yet")
   ranking.map(entry => copy judging.entries[entry].name)
+}
+
+// Quits, and comes back to a file that lists these entries.
+pub fn reopen(edit judging: Judging, listed: [Entry]) {
+  judging = progress.restore(progress.encode(judging), listed)
+}
+
+// Which entries are late has nothing to do with their merit, or with the contest's own draw.
+pub fn in_order_of_arrival(count: Size, seed: u32) -> List<Entry> {
+  shuffled(numbered_entries(count), ~seed)
+}
+
+// Ranks the first few of these entries, and comes back to a file with all of them.
+pub fn joined_when_finished(everyone: [Entry], ranked: Size, seed: u32) -> Judging {
+  var judging = Judging.new(everyone[..ranked], seed)
+  finish(edit judging)
+  reopen(edit judging, everyone)
+  judging
+}
+
+// Halving takes log2(m + 1) questions, rounded up, to place one entry among m.
+pub fn most_by_halving(ranked: Size, joined: Size) -> Int {
+  var total = 0
+  for among in ranked..ranked + joined {
+    var questions = 0
+    while (1 << questions) < among + 1 { questions += 1 }
+    total += questions
+  }
+
+  total
+}
+
+pub fn after_pick(judging: Judging, side: Side) -> Judging {
+  var next = copy judging
+  next.pick(side)
+  next
+}
+
+// Tries both answers to every question.
+pub fn most_questions_left(judging: Judging) -> Int {
+  if judging.stage is :ranked(_) { return 0 }
+  1 + max(
+    most_questions_left(after_pick(judging, :left)),
+    most_questions_left(after_pick(judging, :right)),
+  )
+}
+
+// Finishes the contest, and returns what the gauge read at each question.
+pub fn gauge_readings(take judging: Judging) -> List<Size> {
+  var readings = List<Size>()
+  while judging.stage is :asking(_) {
+    readings.push(judging.questions_left())
+    judging.pick(better_side(judging))
+  }
+
+  readings
+}
+
+pub fn sticks_at_one(readings: [Size]) -> Bool {
+  readings.chunks_by(left => left).any(run => run[0] == 1 and run.size > 3)
+}
+
+// How far each reading was from the questions that were really left.
+pub fn errors_of(readings: [Size]) -> List<Int> {
+  List.filled_by(readings.size, asked => (readings[asked] - (readings.size - asked)).abs())
+}
+
+// Rain, Salt and Tide are drawn in that order, and each of these winners was on the right.
+pub fn three_after(pairs: [(Str, Str)]) -> Judging {
+  named = pairs.map(((winner, loser)) => {
+    json.object().put("winner", winner).put("loser", loser).put("side", "right").finish()
+  })
+
+  saved =
+    `{"seed":1,"order":["Rain","Salt","Tide"],"on_time":3,"answers":[` + named.join(",") + "]}"
+  progress.restore(saved, ["Rain", "Salt", "Tide"].map(name => Entry { name }))
 }

@@ -2,7 +2,10 @@
 import json { Json }
 import random
 import ./answers { Answer, Answers, chain_is_known, fits_answers, is_chain, nothing_else_is_kept }
+import ./chains
 import ./entries { Entry }
+import ./lineup { Lineup }
+import ./mending
 import ./merge_insertion { Pair, Stage, is_right_stage, stage_after }
 import ./proofs/halving {
   allowance_is_halving_each, are_ranked, halves_if_late, halvings, picks_use_allowance,
@@ -12,11 +15,15 @@ pub type Side = left | right
 
 pub Side is Json
 
+// Why an answer can't be taken back.
+pub type Refusal =
+  // `chain` has the positions of other answers, which lead from its winner to its loser.
+  | still_settled(answer: Answer, chain: List<Size>)
+
 pub type Judging {
   // An entry's number is its position here, which is drawn by lot.
   pub readonly entries: List<Entry>,
-  // How many of them are sorted together. The rest are late.
-  pub readonly on_time: Size,
+  pub readonly lineup: Lineup,
   // This decides which side each entry of a new question is shown on.
   pub readonly seed: u32,
   pub readonly answers: Answers,
@@ -29,10 +36,11 @@ pub type Judging {
   pub readonly stage: Stage,
 }
   claim @answers.entry_count == @entries.size and @sides.size == @answers.given.size
-  claim @on_time <= @entries.size and if @answers.given.is_empty() { @on_time == @entries.size }
+  claim @lineup.entry_count == @entries.size
+  claim if @answers.given.is_empty() { @lineup.on_time == @entries.size }
   claim is_right_stage(@answers, @stage)
-  claim @stage == stage_to_show(@answers, @on_time, @seed, @reopened)
-  claim if @reopened is none { halves_if_late(@answers, @on_time, @stage) }
+  claim @stage == stage_to_show(@answers, @lineup, @seed, @reopened)
+  claim if @reopened is none { halves_if_late(@answers, @lineup.on_time, @stage) }
 
 // No chain of answers leads from one entry of the pair to the other.
 pub proof fn never_asks_what_is_settled(judging: Judging, chain: [Size]) {
@@ -72,7 +80,7 @@ pub proof fn ranking_is_never_a_guess(judging: Judging, scores: List<Int>) {
 
 // The pair and its sides depend on nothing but the draw, the standing answers and any undo.
 pub proof fn same_answers_same_pair(one: Judging, other: Judging) {
-  require one.entries == other.entries and one.on_time == other.on_time and one.seed == other.seed
+  require one.entries == other.entries and one.lineup == other.lineup and one.seed == other.seed
   require one.answers.given == other.answers.given and one.sides == other.sides
   require one.reopened == other.reopened
   claim one == other
@@ -86,7 +94,7 @@ pub proof fn same_answers_same_pair(one: Judging, other: Judging) {
 pub proof fn undo_leaves_no_trace(was: Judging, picked: Judging, now: Judging, side: Side) {
   require is_pick(was, picked, side) and is_undo(picked, now)
   claim now.entries == was.entries and now.seed == was.seed and now.stage == was.stage
-  claim now.on_time == was.on_time and now.answers == was.answers and now.sides == was.sides
+  claim now.lineup == was.lineup and now.answers == was.answers and now.sides == was.sides
 }
 
 // Once the first `ranked` entries are in order, and the rest are late, no run of picks is longer
@@ -94,7 +102,8 @@ pub proof fn undo_leaves_no_trace(was: Judging, picked: Judging, now: Judging, s
 pub proof fn late_entries_cost_no_more_than_halving(run: [Judging], sides: [Side], ranked: Size) {
   require run.size == sides.size + 1
     and every at, side in sides { is_pick(run[at], run[at + 1], side) }
-  require run[0].on_time <= ranked <= run[0].entries.size and are_ranked(run[0].answers, ranked)
+  require run[0].lineup.on_time <= ranked <= run[0].entries.size
+    and are_ranked(run[0].answers, ranked)
   require run[0].reopened is none
   claim sides.size <= range_list(ranked, run[0].entries.size).sum(among => halvings(among))
 
@@ -106,25 +115,27 @@ pub fn Judging.new(entries: [Entry], seed: u32) -> Judging {
   claim is_permutation(result.entries, entries) and result.answers.given.is_empty()
   claim result.seed == seed
 
-  Judging.resume(shuffled(entries, seed), entries.size, seed, Answers.new(entries.size), [], none)
+  lineup = Lineup.new(entries.size, on_time: entries.size)
+  Judging.resume(shuffled(entries, seed), lineup, seed, Answers.new(entries.size), [], none)
 }
 
 pub fn Judging.resume(
   take entries: List<Entry>,
-  on_time: Size,
+  take lineup: Lineup,
   seed: u32,
   take answers: Answers,
   take sides: List<Side>,
   reopened: Pair?,
 ) -> Judging {
   require answers.entry_count == entries.size and sides.size == answers.given.size
-  require on_time == entries.size or (on_time < entries.size and not answers.given.is_empty())
+  require lineup.entry_count == entries.size
+  require lineup.on_time == entries.size or not answers.given.is_empty()
   require reopened is not some(pair) or answers.is_open(pair.first, pair.second)
   claim result.entries == entries and result.seed == seed and result.answers == answers
-  claim result.on_time == on_time and result.sides == sides and result.reopened == reopened
+  claim result.lineup == lineup and result.sides == sides and result.reopened == reopened
 
-  stage = stage_to_show(answers, on_time, seed, reopened)
-  Judging { entries, on_time, seed, answers, sides, reopened, stage }
+  stage = stage_to_show(answers, lineup, seed, reopened)
+  Judging { entries, lineup, seed, answers, sides, reopened, stage }
 }
 
 // The entries' order in the file shouldn't decide who meets whom. A later draw says how many were
@@ -138,23 +149,32 @@ pub fn shuffled(entries: [Entry], seed: u32, drawn_before: Size = 0) -> List<Ent
   drawn
 }
 
-fn stage_to_show(answers: Answers, on_time: Size, seed: u32, reopened: Pair?) -> Stage {
+fn stage_to_show(answers: Answers, lineup: Lineup, seed: u32, reopened: Pair?) -> Stage {
   claim if reopened is some(pair) {
     result == :asking(pair)
   } else {
     is_right_stage(answers, result)
   }
 
-  claim if reopened is none { halves_if_late(answers, on_time, result) }
+  claim if reopened is none { halves_if_late(answers, lineup.on_time, result) }
 
   if reopened is some(pair) { return :asking(pair) }
 
-  stage = stage_after(answers, on_time)
+  stage = next_stage(answers, lineup)
   if stage is :asking(pair) and swaps_sides(answers, seed) {
     return :asking(Pair { first: pair.second, second: pair.first })
   }
 
   stage
+}
+
+fn next_stage(answers: Answers, lineup: Lineup) -> Stage {
+  together = lineup.together()
+  if lineup.method is :mending and mending.closest_pair(answers, together) is some(pair) {
+    return :asking(pair)
+  }
+
+  stage_after(answers, together, lineup.late())
 }
 
 // Each question has a coin toss of its own, which comes out the same if it's asked again.
@@ -165,9 +185,9 @@ fn swaps_sides(answers: Answers, seed: u32) -> Bool {
 
 // The first release didn't save sides, so this works out where it showed the next answer's winner.
 // If the entries had changed, the sort may not ask about that pair now, and the coin alone decides.
-pub fn side_of_winner(answers: Answers, on_time: Size, seed: u32, next: Answer) -> Side {
+pub fn side_of_winner(answers: Answers, lineup: Lineup, seed: u32, next: Answer) -> Side {
   was_first =
-    stage_after(answers, on_time) == :asking(Pair { first: next.winner, second: next.loser })
+    next_stage(answers, lineup) == :asking(Pair { first: next.winner, second: next.loser })
   if was_first != swaps_sides(answers, seed) { :left } else { :right }
 }
 
@@ -175,7 +195,7 @@ pub fn side_of_winner(answers: Answers, on_time: Size, seed: u32, next: Answer) 
 pub spec fn is_pick(was: Judging, now: Judging, side: Side) -> Bool {
   now.entries == was.entries
     and now.seed == was.seed
-    and now.on_time == was.on_time
+    and now.lineup == was.lineup
     and now.sides == was.sides + [side]
     and now.reopened is none
     and was.stage is :asking(pair)
@@ -188,22 +208,30 @@ pub spec fn is_pick(was: Judging, now: Judging, side: Side) -> Bool {
       ]
 }
 
-// All that has changed is that the last answer is gone, and its pair is back on the same sides. If
-// no answer is left, no entry is late.
-pub spec fn is_undo(was: Judging, now: Judging) -> Bool {
+// This answer alone is gone, and its pair is back on the same sides.
+pub spec fn is_correction(was: Judging, now: Judging, at: Int) -> Bool {
   now.entries == was.entries
     and now.seed == was.seed
-    and was.answers.given.size > 0
-    and now.answers.given == was.answers.given[..was.answers.given.size - 1]
-    and now.on_time == (if now.answers.given.is_empty() { was.entries.size } else { was.on_time })
-    and was.answers.given.last() is some(Answer { winner, loser })
-    and was.sides.last() is some(side)
-    and now.sides == was.sides[..was.sides.size - 1]
+    and was.answers.given.get(at) is some(Answer { winner, loser })
+    and now.answers.given == was.answers.given.without(at)
+    and was.sides.get(at) is some(side)
+    and now.sides == was.sides.without(at)
     and now.stage is :asking(pair)
     and now.reopened == pair
     and match side {
       :left => pair.first == winner and pair.second == loser
       :right => pair.second == winner and pair.first == loser
+    }
+}
+
+// The same, for the last answer. The entries keep their turns, but if no answer is left, none is
+// late.
+pub spec fn is_undo(was: Judging, now: Judging) -> Bool {
+  is_correction(was, now, was.answers.given.size - 1)
+    and if now.answers.given.is_empty() {
+      now.lineup.deferred.is_empty()
+    } else {
+      now.lineup == was.lineup
     }
 }
 
@@ -216,20 +244,50 @@ pub fn Judging.pick(edit self, side: Side) {
   @answers.add(Answer { winner, loser })
   @sides.push(side)
   @reopened = none
-  @stage = stage_to_show(@answers, @on_time, @seed, @reopened)
+  @stage = stage_to_show(@answers, @lineup, @seed, @reopened)
 }
 
 pub fn Judging.take_back(edit self) {
   require not @answers.given.is_empty()
   claim is_undo(old self, self)
 
-  Answer { winner, loser } = @answers.given[@answers.given.size - 1]
-  side = @sides.pop() else panic("every answer has a side")
-  (first, second) = if side is :left { (winner, loser) } else { (loser, winner) }
+  last = @answers.given.size - 1
+  @reopened = @pair_of(last)
+  _ = @sides.remove(last)
   @answers.take_back()
-  if @answers.given.is_empty() { @on_time = @entries.size }
-  @reopened = Pair { first, second }
-  @stage = stage_to_show(@answers, @on_time, @seed, @reopened)
+  if @answers.given.is_empty() { @lineup.bring_together(@answers) }
+  @stage = stage_to_show(@answers, @lineup, @seed, @reopened)
+}
+
+// Takes back the answer at this position, and lets the others stand.
+pub fn Judging.correct(edit self, at: Size) {
+  require at < @answers.given.size
+  claim if succeeds { is_correction(old self, self, at) } else { self == old self }
+
+  answer = @answers.given[at]
+  others = @answers.without(at)
+  if not others.is_open(answer.winner, answer.loser) {
+    chain = chains.shortest(@answers.given, answer.winner, answer.loser, left_out: at)
+    fail Refusal.still_settled(answer, chain else panic("only a chain can settle a pair"))
+  }
+
+  @reopened = @pair_of(at)
+  _ = @sides.remove(at)
+  if others.given.is_empty() {
+    @lineup.bring_together(others)
+  } else {
+    @lineup.start_mending(@answers)
+  }
+
+  @answers = others
+  @stage = stage_to_show(@answers, @lineup, @seed, @reopened)
+}
+
+// Returns the pair of the answer at this position, on the sides where it was shown.
+fn Judging.pair_of(self, at: Size) -> Pair {
+  Answer { winner, loser } = @answers.given[at]
+  (first, second) = if @sides[at] is :left { (winner, loser) } else { (loser, winner) }
+  Pair { first, second }
 }
 
 pub fn Judging.name_of(self, entry: Size) -> Str { @entries[entry].name }
@@ -239,15 +297,27 @@ pub fn Judging.questions_left(self) -> Size {
   claim (result == 0) == (@stage is :ranked(_))
 
   :asking(pair) = @stage else return 0
-  newest = max(pair.first, pair.second)
-  var left = if newest < @on_time {
-    F64(max(fewest_to_sort(@on_time) - @answers.given.size, 1))
+  left = if @lineup.is_as_drawn() {
+    @left_as_drawn(max(pair.first, pair.second))
+  } else {
+    mending.places_left(@answers, @lineup.together(), @lineup.late())
+      .sum(places => average_to_halve(places))
+  }
+
+  max(left.round().to_int() else panic("the estimate is finite"), 1)
+}
+
+// `newest` is whichever of the pair on the screen was drawn later.
+fn Judging.left_as_drawn(self, newest: Size) -> F64 {
+  on_time = @lineup.on_time
+  var left = if newest < on_time {
+    F64(max(fewest_to_sort(on_time) - @answers.given.size, 1))
   } else {
     average_to_halve(@answers.rivals_of(newest) + 1)
   }
 
-  for waiting in max(newest + 1, @on_time)..@entries.size { left += average_to_halve(waiting + 1) }
-  max(left.round().to_int() else panic("the estimate is finite"), 1)
+  for waiting in max(newest + 1, on_time)..@entries.size { left += average_to_halve(waiting + 1) }
+  left
 }
 
 // Each answer about halves the number of rankings that are still possible, and there are n! of

@@ -1,18 +1,12 @@
 // Contests whose entries change between sittings.
 import ./entries { Entry }
-import ./helpers { better_side, finish, numbered_entries, ranked_names, shown_names }
-import ./judging { Judging, Side, shuffled }
-import ./progress
-
-// Quits, and comes back to a file that lists these entries.
-fn reopen(edit judging: Judging, listed: [Entry]) {
-  judging = progress.restore(progress.encode(judging), listed)
+import ./helpers {
+  after_pick, better_side, errors_of, finish, gauge_readings, in_order_of_arrival,
+  joined_when_finished, most_by_halving, most_questions_left, numbered_entries, ranked_names,
+  reopen, shown_names, sticks_at_one,
 }
-
-// Which entries are late has nothing to do with their merit, or with the contest's own draw.
-fn in_order_of_arrival(count: Size, seed: u32) -> List<Entry> {
-  shuffled(numbered_entries(count), ~seed)
-}
+import ./judging { Judging, Side }
+import ./lineup { Lineup }
 
 test "five undos in a row go back past three late entries, each to its own pair" (seed: u32) {
   everyone = in_order_of_arrival(15, seed)
@@ -104,14 +98,6 @@ test "it does so wherever in a contest the entries are added or removed" {
   check_undos(1, each(2..=7), [picks, change, :pick(:right, 2), undo, change, undo, :undo(12)])
 }
 
-// Ranks the first few of these entries, and comes back to a file with all of them.
-fn joined_when_finished(everyone: [Entry], ranked: Size, seed: u32) -> Judging {
-  var judging = Judging.new(everyone[..ranked], seed)
-  finish(edit judging)
-  reopen(edit judging, everyone)
-  judging
-}
-
 test "one entry added to a finished ranking is placed as quickly as by halving" {
   (ranked, most) = each((39, 6), (31, 5))
   var everyone = numbered_entries(ranked + 1)
@@ -122,36 +108,9 @@ test "one entry added to a finished ranking is placed as quickly as by halving" 
   expect judging.answers.given.size - answered <= most
 }
 
-// Halving takes log2(m + 1) questions, rounded up, to place one entry among m.
-fn most_by_halving(ranked: Size, joined: Size) -> Int {
-  var total = 0
-  for among in ranked..ranked + joined {
-    var questions = 0
-    while (1 << questions) < among + 1 { questions += 1 }
-    total += questions
-  }
-
-  total
-}
-
 expect most_by_halving(39, 1) == 6 and most_by_halving(31, 1) == 5
 expect most_by_halving(35, 5) == 30 and most_by_halving(25, 15) == 83
 expect most_by_halving(63, 37) == 258 and most_by_halving(1, 39) == 177
-
-fn after_pick(judging: Judging, side: Side) -> Judging {
-  var next = copy judging
-  next.pick(side)
-  next
-}
-
-// Tries both answers to every question.
-fn most_questions_left(judging: Judging) -> Int {
-  if judging.stage is :ranked(_) { return 0 }
-  1 + max(
-    most_questions_left(after_pick(judging, :left)),
-    most_questions_left(after_pick(judging, :right)),
-  )
-}
 
 test "up to three entries that join up to 12 take no more than halving, whatever the answers" {
   (ranked, joined, seed) = (each(1..=12), each(1..=3), u32(each(0..2)))
@@ -284,30 +243,10 @@ test "nor are any, once every answer has been taken back" (seed: u32) {
   expect judging.answers.given.size <= 161
 }
 
-// Finishes the contest, and returns what the gauge read at each question.
-fn gauge_readings(take judging: Judging) -> List<Size> {
-  var readings = List<Size>()
-  while judging.stage is :asking(_) {
-    readings.push(judging.questions_left())
-    judging.pick(better_side(judging))
-  }
-
-  readings
-}
-
-fn sticks_at_one(readings: [Size]) -> Bool {
-  readings.chunks_by(left => left).any(run => run[0] == 1 and run.size > 3)
-}
-
 test "the gauge doesn't stick after 37 entries join a finished 63" {
   seed = u32(each(0..10))
   judging = joined_when_finished(in_order_of_arrival(100, seed), 63, seed)
   expect not sticks_at_one(gauge_readings(judging))
-}
-
-// How far each reading was from the questions that were really left.
-fn errors_of(readings: [Size]) -> List<Int> {
-  List.filled_by(readings.size, asked => (readings[asked] - (readings.size - asked)).abs())
 }
 
 fn is_good_gauge(readings: [Size], joined: Size) -> Bool {
@@ -337,7 +276,8 @@ test "the gauge is out by no more than the number that joined, whatever the answ
 // The first release sorted all of the entries together, however late they were.
 fn as_first_released(judging: Judging) -> Judging {
   everyone = judging.entries
-  Judging.resume(everyone, everyone.size, judging.seed, judging.answers, judging.sides, none)
+  lineup = Lineup.new(everyone.size, on_time: everyone.size)
+  Judging.resume(everyone, lineup, judging.seed, judging.answers, judging.sides, none)
 }
 
 test "for entries that arrive partway through, the gauge is no worse than it first was" {

@@ -37,17 +37,19 @@ spec fn is_open_among(answers: Answers, pair: Pair, entries: [Size]) -> Bool {
   answers.is_open(pair.first, pair.second) and entries.has(pair.first) and entries.has(pair.second)
 }
 
-// The entries from `on_time` on are late.
-pub fn stage_after(answers: Answers, on_time: Size) -> Stage {
-  require on_time <= answers.entry_count
+// Sorts some entries together, and then places the late ones in turn.
+pub fn stage_after(answers: Answers, together: [Size], late: [Size] = []) -> Stage {
+  proved require are_entries(answers, together + late)
   claim is_right_stage(answers, result)
-  claim if are_ranked(answers, on_time) and result is :asking(pair) { is_halving(answers, pair) }
+  claim if are_ranked(answers, together.size) and result is :asking(pair) {
+    is_halving(answers, pair)
+  }
 
-  var ranking = sort_first(answers, on_time) catch pair { return :asking(pair) }
-  for late in on_time..answers.entry_count {
-    invariant is_permutation(ranking, range_list(0, late)) and is_in_order(answers, ranking)
+  var ranking = sort(answers, together) catch pair { return :asking(pair) }
+  for at, entry in late {
+    invariant is_permutation(ranking, together + late[..at]) and is_in_order(answers, ranking)
 
-    insert(answers, edit ranking, late) catch pair {
+    insert(answers, edit ranking, entry) catch pair {
       proof split_of_all_before(answers, ranking, pair)
       return :asking(pair)
     }
@@ -61,12 +63,12 @@ pub fn stage_after(answers: Answers, on_time: Size) -> Stage {
 // partly wasted. In simulated contests, waiting for halving became the better choice, for the cost
 // and for the gauge, at about one and a half answers for each entry in the sort. But halving's
 // total is harder to foretell, by the square root of the entries, so a large batch may join later.
-pub fn can_join_sort(answers: Answers, on_time: Size) -> Bool {
-  require on_time <= answers.entry_count
+pub fn can_join_sort(answers: Answers, together: [Size]) -> Bool {
+  proved require are_entries(answers, together)
 
   answered = answers.given.size
-  _ = sort_first(answers, on_time) catch _ {
-    return 2 * answered < 3 * on_time or answered <= (10 * answers.entry_count).isqrt()
+  _ = sort(answers, together) catch _ {
+    return 2 * answered < 3 * together.size or answered <= (10 * answers.entry_count).isqrt()
   }
 
   false

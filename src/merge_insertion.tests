@@ -4,10 +4,15 @@ import random
 // Up to 15 entries, no method does better.
 const known_worst_cases = [0, 0, 1, 3, 5, 7, 10, 13, 16, 19, 22, 26, 30, 34, 38, 42, 46, 50]
 
+fn stage_of_all(answers: Answers) -> Stage {
+  entries: List<Size> = List.filled_by(answers.entry_count, entry => entry)
+  stage_after(answers, entries)
+}
+
 // Answers every question as a judge who has this order in mind, and returns the ranking.
 fn judge_by(edit answers: Answers, order: [Size]) -> List<Size> {
   loop {
-    match stage_after(answers, answers.entry_count) {
+    match stage_of_all(answers) {
       :ranked(ranking) => return ranking
       :asking(Pair { first, second }) => {
         winner = order.first_where(entry => entry == first or entry == second) else panic("unknown")
@@ -31,8 +36,7 @@ fn questions_to_rank(order: [Size]) -> Size {
 
 // Tries both answers to every question. Returns the number of endings, and the most questions.
 fn explore(answers: Answers) -> (Int, Size) {
-  :asking(Pair { first, second }) =
-    stage_after(answers, answers.entry_count) else return (1, answers.given.size)
+  :asking(Pair { first, second }) = stage_of_all(answers) else return (1, answers.given.size)
   var one_way = copy answers, other_way = copy answers
   one_way.add(Answer { winner: first, loser: second })
   other_way.add(Answer { winner: second, loser: first })
@@ -84,5 +88,5 @@ test "entries that are already in order, either way, take no more" {
 test "answers to questions that it didn't ask are used too" {
   var answers = Answers.new(4)
   for (winner, loser) in [(3, 1), (1, 2), (2, 0)] { answers.add(Answer { winner, loser }) }
-  expect stage_after(answers, answers.entry_count) == :ranked([3, 1, 2, 0])
+  expect stage_of_all(answers) == :ranked([3, 1, 2, 0])
 }

@@ -6,6 +6,7 @@ import json { Json }
 import ./answers { Answer, Answers, next_is_open }
 import ./entries { Entry, has_distinct_names, name_key }
 import ./judging { Judging, Side, same_answers_same_pair, shuffled, side_of_winner }
+import ./lineup { Lineup, Method }
 import ./merge_insertion { Pair, can_join_sort, ranked_so_far }
 
 // `order` has the entries as they were drawn, and `answers` has the oldest first.
@@ -16,6 +17,8 @@ data Progress {
   on_time: Size? = none,
   answers: List<NamedAnswer>,
   reopened: NamedPair? = none,
+  deferred: List<Text> = [],
+  method: Method = :merge_insertion,
 }
 
 // `side` is the winner's. The first release didn't save it.
@@ -105,7 +108,7 @@ spec fn shows_reopened_pair(judging: Judging, progress: Progress) -> Bool {
 spec fn is_saved_from(was: Judging, progress: Progress, listed: [Entry]) -> Bool {
   has_answers_of(was, progress)
     and has_undos_of(was, progress)
-    and progress.on_time == was.on_time
+    and progress.on_time == was.lineup.on_time
     and is_draw_of(was.entries, progress, listed)
 }
 
@@ -113,13 +116,13 @@ pub fn encode(judging: Judging) -> Text {
   claim has_answers_of(judging, json.decode_saved<Progress>(result))
   claim has_order_of(judging.entries, json.decode_saved<Progress>(result))
   claim has_undos_of(judging, json.decode_saved<Progress>(result))
-  claim json.decode_saved<Progress>(result).on_time == judging.on_time
+  claim json.decode_saved<Progress>(result).on_time == judging.lineup.on_time
 
   given = judging.answers.given
   progress = Progress {
     seed: judging.seed,
     order: judging.entries.map(entry => copy entry.name),
-    on_time: judging.on_time,
+    on_time: judging.lineup.on_time,
     answers: List.filled_by(given.size, at => NamedAnswer {
       winner: judging.name_of(given[at].winner),
       loser: judging.name_of(given[at].loser),
@@ -129,6 +132,8 @@ pub fn encode(judging: Judging) -> Text {
       left: judging.name_of(pair.first),
       right: judging.name_of(pair.second),
     }),
+    deferred: judging.lineup.deferred.map(entry => copy judging.entries[entry].name),
+    method: judging.lineup.method,
   }
 
   json.pretty(json.encode(progress)) + "\n"
@@ -175,9 +180,9 @@ fn carry_on(progress: Progress, listed: [Entry]) -> Judging {
   // If an entry was removed before it was judged, the next in the draw takes its turn.
   were_on_time = min(progress.on_time else progress.order.size, entries.size)
   (answers, sides) = replay(progress, entries, were_on_time)
-  on_time = on_time_now(progress, answers, were_on_time)
+  lineup = lineup_now(progress, entries, answers, were_on_time)
   reopened = reopened_pair(progress, entries, answers)
-  judging = Judging.resume(entries, on_time, progress.seed, answers, sides, reopened)
+  judging = Judging.resume(entries, lineup, progress.seed, answers, sides, reopened)
   prove every was: Judging {
     if is_saved_from(was, progress, listed) { judging == was }
   } by {
@@ -203,6 +208,7 @@ fn replay(progress: Progress, entries: [Entry], on_time: Size) -> (Answers, List
   }
 
   number_of = numbers_by_name(entries.map(entry => copy entry.name))
+  as_drawn = Lineup.new(entries.size, on_time)
   var answers = Answers.new(entries.size), sides = List<Side>()
   for at, named in progress.answers {
     invariant answers.entry_count == entries.size and answers.given.size == at
@@ -221,7 +227,7 @@ fn replay(progress: Progress, entries: [Entry], on_time: Size) -> (Answers, List
       fail ProgressError.impossible_answer(at + 1)
     }
 
-    sides.push(named.side else side_of_winner(answers, on_time, progress.seed, answer))
+    sides.push(named.side else side_of_winner(answers, as_drawn, progress.seed, answer))
     answers.add(answer)
   }
 
@@ -229,6 +235,36 @@ fn replay(progress: Progress, entries: [Entry], on_time: Size) -> (Answers, List
 }
 
 // New entries are late, unless nothing has been answered or they can still join the sort.
+fn lineup_now(
+  progress: Progress,
+  entries: [Entry],
+  answers: Answers,
+  were_on_time: Size,
+) -> Lineup {
+  number_of = numbers_by_name(entries.map(entry => copy entry.name))
+  var lineup = Lineup.new(
+    entries.size,
+    on_time_now(progress, answers, were_on_time),
+    still_listed(number_of, progress.deferred),
+    progress.method,
+  )
+
+  // They're last in the draw, but that's ahead of any that were deferred.
+  if not lineup.is_as_drawn() and not answers.given.is_empty() {
+    position_of = numbers_by_name(progress.order)
+    for number, entry in entries {
+      if not position_of.has(name_key(entry.name)) { lineup.defer(number) }
+    }
+  }
+
+  has_grown = entries.size > progress.order.size
+  if has_grown and (answers.given.is_empty() or can_join_sort(answers, lineup.together())) {
+    lineup.bring_together(answers)
+  }
+
+  lineup
+}
+
 fn on_time_now(progress: Progress, answers: Answers, were_on_time: Size) -> Size {
   // The first release didn't say which were late, but any that wait unjudged behind a finished
   // ranking are. Two ranked entries don't show that, since every contest begins so.
@@ -236,12 +272,17 @@ fn on_time_now(progress: Progress, answers: Answers, were_on_time: Size) -> Size
     return count
   }
 
-  has_grown = answers.entry_count > progress.order.size
-  if answers.given.is_empty() or (has_grown and can_join_sort(answers, were_on_time)) {
-    return answers.entry_count
+  if answers.given.is_empty() { answers.entry_count } else { were_on_time }
+}
+
+// Returns the numbers of these entries, leaving out any that were removed before they were judged.
+fn still_listed(number_of: Map<Text, Size>, names: [Text]) -> List<Size> {
+  var numbers = List<Size>()
+  for name in names {
+    if number_of.get(name_key(name)) is some(number) { numbers.push_unique(number) }
   }
 
-  were_on_time
+  numbers
 }
 
 // An entry whose only answer was taken back may have been removed since, and its pair goes with it.

@@ -190,7 +190,7 @@ pub proof fn allowance_is_halving_each(answers: Answers, ranked: Size) {
 pub proof fn picks_use_allowance(run: [Judging], sides: [Side]) {
   require run.size == sides.size + 1
     and every at, side in sides { is_pick(run[at], run[at + 1], side) }
-  require are_ranked(run[0].answers, run[0].on_time) and run[0].reopened is none
+  require are_ranked(run[0].answers, run[0].lineup.on_time) and run[0].reopened is none
   claim sides.size <= allowance(run[0].answers)
 
   if sides.size > 0 {
@@ -200,8 +200,11 @@ pub proof fn picks_use_allowance(run: [Judging], sides: [Side]) {
 }
 
 proof fn pick_uses_allowance(was: Judging, now: Judging, side: Side) {
-  require is_pick(was, now, side) and are_ranked(was.answers, was.on_time) and was.reopened is none
-  claim allowance(now.answers) < allowance(was.answers) and are_ranked(now.answers, now.on_time)
+  require is_pick(was, now, side)
+    and are_ranked(was.answers, was.lineup.on_time)
+    and was.reopened is none
+  claim allowance(now.answers) < allowance(was.answers)
+    and are_ranked(now.answers, now.lineup.on_time)
 
   if was.stage is :asking(pair) {
     answer = now.answers.given[was.answers.given.size]

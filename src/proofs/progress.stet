@@ -30,9 +30,7 @@ proof fn saved_answer_is_open(
 
 proof fn saved_judging_is_unique(was: Judging, now: Judging, progress: Progress, listed: [Entry]) {
   require is_saved_from(was, progress, listed)
-  require now.entries == was.entries
-    and now.on_time == was.on_time
-    and has_answers_of(now, progress)
+  require now.entries == was.entries and now.lineup == was.lineup and has_answers_of(now, progress)
   require shows_reopened_pair(now, progress)
   require if progress.reopened is none { now.reopened is none }
   claim now == was
