@@ -1,6 +1,6 @@
 // The state of the interface, and what the judge can do to it.
 import ./answers { Answer }
-import ./judging { Judging, Side, is_pick, is_undo }
+import ./judging { Judging, Refusal, Side, is_pick, is_undo }
 import ./progress
 import ./results
 import ./storage
@@ -12,6 +12,7 @@ pub type Notice =
   | picked(Answer)
   | took_back(Answer)
   | nothing_to_take_back
+  | refused(Refusal)
   | not_saved(reason: Text)
   | results_saved
   | results_not_saved(reason: Text)
@@ -81,7 +82,11 @@ pub fn App.take_back(edit self) {
   }
 
   var next = copy @judging
-  next.take_back()
+  next.take_back() catch refusal {
+    @notice = :refused(refusal)
+    return
+  }
+
   @move_on(next, :took_back(answer))
 }
 

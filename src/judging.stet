@@ -15,10 +15,12 @@ pub type Side = left | right
 
 pub Side is Json
 
-// Why an answer can't be taken back.
+// Why a change can't be made.
 pub type Refusal =
   // `chain` has the positions of other answers, which lead from its winner to its loser.
   | still_settled(answer: Answer, chain: List<Size>)
+  | about_withdrawn(answer: Answer)
+  | last_remaining(entry: Size)
 
 pub type Judging {
   // An entry's number is its position here, which is drawn by lot.
@@ -30,7 +32,7 @@ pub type Judging {
   // For each answer, the side that its winner was on.
   pub readonly sides: List<Side>,
   // The pair of the answer that was just taken back. It comes before whatever the sort would ask,
-  // which can change with the entries.
+  // which can change with the entries. If one of them is withdrawn, it lasts until the next change.
   pub readonly reopened: Pair?,
   // The first of a pair is shown on the left.
   pub readonly stage: Stage,
@@ -150,7 +152,7 @@ pub fn shuffled(entries: [Entry], seed: u32, drawn_before: Size = 0) -> List<Ent
 }
 
 fn stage_to_show(answers: Answers, lineup: Lineup, seed: u32, reopened: Pair?) -> Stage {
-  claim if reopened is some(pair) {
+  claim if unless_withdrawn(reopened, lineup) is some(pair) {
     result == :asking(pair)
   } else {
     is_right_stage(answers, result)
@@ -158,7 +160,7 @@ fn stage_to_show(answers: Answers, lineup: Lineup, seed: u32, reopened: Pair?) -
 
   claim if reopened is none { halves_if_late(answers, lineup.on_time, result) }
 
-  if reopened is some(pair) { return :asking(pair) }
+  if unless_withdrawn(reopened, lineup) is some(pair) { return :asking(pair) }
 
   stage = next_stage(answers, lineup)
   if stage is :asking(pair) and swaps_sides(answers, seed) {
@@ -168,9 +170,14 @@ fn stage_to_show(answers: Answers, lineup: Lineup, seed: u32, reopened: Pair?) -
   stage
 }
 
+fn unless_withdrawn(reopened: Pair?, lineup: Lineup) -> Pair? {
+  pair = try reopened
+  if lineup.takes_part(pair.first) and lineup.takes_part(pair.second) { pair } else { none }
+}
+
 fn next_stage(answers: Answers, lineup: Lineup) -> Stage {
   together = lineup.together()
-  if lineup.method is :mending and mending.closest_pair(answers, together) is some(pair) {
+  if lineup.needs_mending(answers) and mending.closest_pair(answers, together) is some(pair) {
     return :asking(pair)
   }
 
@@ -241,6 +248,7 @@ pub fn Judging.pick(edit self, side: Side) {
 
   :asking(Pair { first, second }) = @stage else panic("there's no pair to pick from")
   (winner, loser) = if side is :left { (first, second) } else { (second, first) }
+  @lineup.before_pick(@answers)
   @answers.add(Answer { winner, loser })
   @sides.push(side)
   @reopened = none
@@ -249,10 +257,12 @@ pub fn Judging.pick(edit self, side: Side) {
 
 pub fn Judging.take_back(edit self) {
   require not @answers.given.is_empty()
-  claim is_undo(old self, self)
+  claim if succeeds { is_undo(old self, self) } else { self == old self }
 
   last = @answers.given.size - 1
+  @check_not_withdrawn(@answers.given[last])
   @reopened = @pair_of(last)
+  @lineup.defer_withdrawn(@answers)
   _ = @sides.remove(last)
   @answers.take_back()
   if @answers.given.is_empty() { @lineup.bring_together(@answers) }
@@ -265,6 +275,7 @@ pub fn Judging.correct(edit self, at: Size) {
   claim if succeeds { is_correction(old self, self, at) } else { self == old self }
 
   answer = @answers.given[at]
+  @check_not_withdrawn(answer)
   others = @answers.without(at)
   if not others.is_open(answer.winner, answer.loser) {
     chain = chains.shortest(@answers.given, answer.winner, answer.loser, left_out: at)
@@ -273,14 +284,16 @@ pub fn Judging.correct(edit self, at: Size) {
 
   @reopened = @pair_of(at)
   _ = @sides.remove(at)
-  if others.given.is_empty() {
-    @lineup.bring_together(others)
-  } else {
-    @lineup.start_mending(@answers)
-  }
-
+  @lineup.start_mending(@answers)
   @answers = others
+  if @answers.given.is_empty() { @lineup.bring_together(@answers) }
   @stage = stage_to_show(@answers, @lineup, @seed, @reopened)
+}
+
+fn Judging.check_not_withdrawn(self, answer: Answer) {
+  if @is_withdrawn(answer.winner) or @is_withdrawn(answer.loser) {
+    fail Refusal.about_withdrawn(answer)
+  }
 }
 
 // Returns the pair of the answer at this position, on the sides where it was shown.
@@ -289,6 +302,26 @@ fn Judging.pair_of(self, at: Size) -> Pair {
   (first, second) = if @sides[at] is :left { (winner, loser) } else { (loser, winner) }
   Pair { first, second }
 }
+
+pub fn Judging.withdraw(edit self, entry: Size) {
+  require @lineup.takes_part(entry)
+
+  if @lineup.remaining() == 1 { fail Refusal.last_remaining(entry) }
+
+  @reopened = unless_withdrawn(@reopened, @lineup)
+  @lineup.withdraw(entry, @answers)
+  @stage = stage_to_show(@answers, @lineup, @seed, @reopened)
+}
+
+pub fn Judging.reinstate(edit self, entry: Size) {
+  require @is_withdrawn(entry)
+
+  @lineup.reinstate(entry, @answers, is_finished: @stage is :ranked(_))
+  @reopened = unless_withdrawn(@reopened, @lineup)
+  @stage = stage_to_show(@answers, @lineup, @seed, @reopened)
+}
+
+pub fn Judging.is_withdrawn(self, entry: Size) -> Bool { @lineup.withdrawn.has(entry) }
 
 pub fn Judging.name_of(self, entry: Size) -> Str { @entries[entry].name }
 

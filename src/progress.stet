@@ -18,6 +18,7 @@ data Progress {
   answers: List<NamedAnswer>,
   reopened: NamedPair? = none,
   deferred: List<Text> = [],
+  withdrawn: List<Text> = [],
   method: Method = :merge_insertion,
 }
 
@@ -133,6 +134,7 @@ pub fn encode(judging: Judging) -> Text {
       right: judging.name_of(pair.second),
     }),
     deferred: judging.lineup.deferred.map(entry => copy judging.entries[entry].name),
+    withdrawn: judging.lineup.withdrawn.map(entry => copy judging.entries[entry].name),
     method: judging.lineup.method,
   }
 
@@ -246,11 +248,13 @@ fn lineup_now(
     entries.size,
     on_time_now(progress, answers, were_on_time),
     still_listed(number_of, progress.deferred),
+    still_listed(number_of, progress.withdrawn),
     progress.method,
   )
 
-  // They're last in the draw, but that's ahead of any that were deferred.
-  if not lineup.is_as_drawn() and not answers.given.is_empty() {
+  // Last in the draw would put them ahead of a deferred entry, or in the turn of a withdrawn one
+  // whose line has gone.
+  if progress.deferred.size + progress.withdrawn.size > 0 and not answers.given.is_empty() {
     position_of = numbers_by_name(progress.order)
     for number, entry in entries {
       if not position_of.has(name_key(entry.name)) { lineup.defer(number) }

@@ -82,7 +82,7 @@ test "a name that was saved with an unseen mark still finds its entry" {
   expect shown_names(restore(saved, entries.parse("Salt\n{name}\nTide"))) == ("Tide", "Salt")
 }
 
-test "an entry can be withdrawn only if it hasn't been judged" {
+test "an entry can be removed only if it hasn't been judged" {
   saved = saved_with([("Rain", "Tide")])
   expect ranked_names(restore(saved, [three[0], three[2]])) == ["Rain", "Tide"]
   expect restore(saved, three[..2]) fails :missing_entry("Tide")

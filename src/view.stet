@@ -5,7 +5,7 @@ import extra/tui { Color, Run, Style }
 import ./app { App, Notice }
 import ./entries { Entry }
 import ./evidence { Evidence }
-import ./judging { Judging }
+import ./judging { Judging, Refusal }
 import ./merge_insertion { Pair }
 import ./results { describe_answer, describe_place }
 import ./storage
@@ -160,6 +160,7 @@ fn notice_line(app: App) {
     :took_back(answer) =>
       ui.label("Took back {describe_answer(app.judging, answer)}", style: caution)
     :nothing_to_take_back => ui.label("There's no answer to take back", style: caution)
+    :refused(refusal) => ui.text(describe_refusal(app.judging, refusal), style: caution)
     :results_saved => ui.text(
       "Saved the results in {storage.results_path(app.entries_path).display()}",
       style: success,
@@ -167,5 +168,19 @@ fn notice_line(app: App) {
     :results_not_saved(reason) => ui.text("The results couldn't be saved: {reason}", style: alarm)
     :not_saved(reason) =>
       ui.text("That couldn't be saved, so it didn't count: {reason}", style: alarm)
+  }
+}
+
+fn describe_refusal(judging: Judging, refusal: Refusal) -> Text {
+  match refusal {
+    :still_settled(answer, _) =>
+      "Can't take back {describe_answer(judging, answer)}: other answers still settle it"
+    :about_withdrawn(answer) => {
+      withdrawn = [answer.winner, answer.loser].filter(entry => judging.is_withdrawn(entry))
+      names = withdrawn.map(entry => "“{judging.name_of(entry)}”").join(" and ")
+      "Can't take back that answer until you reinstate the withdrawn {names}"
+    }
+    :last_remaining(entry) =>
+      "Can't withdraw “{judging.name_of(entry)}”: it's the last entry remaining"
   }
 }
