@@ -11,7 +11,18 @@ pub fn describe_answer(judging: Judging, answer: Answer) -> Text {
   "“{judging.name_of(answer.winner)}” over “{judging.name_of(answer.loser)}”"
 }
 
-// Returns the results file, which has the ranking and then the answers that it rests on.
+// Gives the answer at this position with its number, and marks either entry that's withdrawn.
+pub fn describe_numbered(judging: Judging, at: Size) -> Text {
+  Answer { winner, loser } = judging.answers.given[at]
+  names = [winner, loser].map(entry => "“{judging.name_of(entry)}”{withdrawn_mark(judging, entry)}")
+  "{list_number(at, judging.answers.given.size)} {names.join(" over ")}"
+}
+
+pub fn withdrawn_mark(judging: Judging, entry: Size) -> Str {
+  if judging.is_withdrawn(entry) { " (withdrawn)" } else { "" }
+}
+
+// Returns the results file: the ranking, any withdrawn entries, and the answers that it rests on.
 pub fn report(judging: Judging, ranking: [Size]) -> Text {
   var text = "Ranking, best first\n"
   for place, entry in ranking {
@@ -19,6 +30,9 @@ pub fn report(judging: Judging, ranking: [Size]) -> Text {
     note = judging.entries[entry].note
     text.add(if note.is_empty() { "\n" } else { " | {note}\n" })
   }
+
+  if not judging.lineup.withdrawn.is_empty() { text.add("\nWithdrawn\n") }
+  for entry in judging.lineup.withdrawn { text.add("{judging.name_of(entry)}\n") }
 
   text.add("\nAnswers, in the order given\n")
   given = judging.answers.given

@@ -1,5 +1,6 @@
 import ./answers { Answers }
 import ./entries
+import ./helpers { three_after }
 import ./lineup { Lineup }
 
 test "the report has the ranking with its notes, and then the answers" {
@@ -19,6 +20,26 @@ test "the report has the ranking with its notes, and then the answers" {
     1. “Salt” over “Rain”
     2. “Tide” over “Rain”
     3. “Tide” over “Salt”
+
+    """
+}
+
+test "withdrawn entries are named in the order that they were last withdrawn" {
+  var judging = three_after([("Rain", "Salt")])
+  judging.withdraw(0)
+  judging.withdraw(2)
+  judging.reinstate(0)
+  judging.withdraw(0)
+  expect report(judging, [1]) == """
+    Ranking, best first
+    1. Salt
+
+    Withdrawn
+    Tide
+    Rain
+
+    Answers, in the order given
+    1. “Rain” over “Salt”
 
     """
 }

@@ -7,7 +7,7 @@ import ./entries { Entry }
 import ./evidence { Evidence }
 import ./judging { Judging, Refusal }
 import ./merge_insertion { Pair }
-import ./results { describe_answer, describe_place }
+import ./results { describe_answer, describe_numbered, describe_place }
 import ./storage
 
 const left_title = "← Left"
@@ -121,15 +121,37 @@ fn place_panel(judging: Judging, ranking: [Size], place: Size) {
 }
 
 fn evidence_list(judging: Judging, ranking: [Size], place: Size) {
-  if ranking.size == 1 { return ui.text("It's the only entry.") }
+  if judging.entries.size == 1 { return ui.text("It's the only entry.") }
 
   ui.column(() => {
     for found in evidence.for_place(judging.answers.given, ranking, place) {
-      evidence_row(found, describe_place(judging, ranking, found.opponent_place))
+      evidence_row(found, match found.opponent_place {
+        some(other) => describe_place(judging, ranking, other)
+        none => "withdrawn {judging.name_of(found.opponent)}"
+      })
     }
   })
 
+  if ranking.size == 1 { return ui.text("It's the only entry remaining.") }
+
+  if place > 0 { chain_to_neighbor(judging, ranking, place, place - 1) }
+  if place + 1 < ranking.size { chain_to_neighbor(judging, ranking, place, place + 1) }
   ui.text("The answers marked {decisive_mark} fix its place.", style: muted)
+}
+
+fn chain_to_neighbor(judging: Judging, ranking: [Size], place: Size, neighbor: Size) {
+  (above, below) = (ranking[min(place, neighbor)], ranking[max(place, neighbor)])
+  chain = evidence.chain_between(judging.answers.given, above, below) else return
+  side = if place < neighbor { "Above" } else { "Below" }
+  ui.column(() => {
+    ui.text("{side} {judging.name_of(ranking[neighbor])}, by these answers:")
+    for at in chain {
+      ui.row(gap: 1, style: strong, () => {
+        ui.label(decisive_mark)
+        ui.text(describe_numbered(judging, at), width: :fill)
+      })
+    }
+  })
 }
 
 fn evidence_row(found: Evidence, opponent: Str) {

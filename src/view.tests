@@ -1,7 +1,7 @@
 // A Session runs the view with no terminal.
 import io
 import system { FakeDisk }
-import ./helpers { finish, numbered_entries, shown_names }
+import ./helpers { finish, numbered_entries, shown_names, three_after }
 
 const up = "\x1b[A"
 const down = "\x1b[B"
@@ -204,6 +204,18 @@ test "a narrow screen wraps an opponent's name, and doesn't hide it" {
   screen.session.resize((44, 20))
   panel = screen.press().lines().filter_map(line => line.cut_text("│ │").1)
   expect panel.any(row => row.contains("Ithaca"))
+}
+
+test "the panel shows the chain through a withdrawn entry, for the places on both sides of it" {
+  var judging = three_after([("Rain", "Salt"), ("Salt", "Tide")])
+  judging.withdraw(1)
+  var screen = Screen { app: App.new("stories.txt", judging), session: ui.Session.new((80, 24)) }
+  (keys, verb, number) = each(("", "Beat", 1), (down, "Lost to", 2))
+  text = screen.press(keys)
+  expect text.contains("1. Rain") and text.contains("2. Tide")
+  expect has_row(text, verb, "withdrawn Salt (answer {number})")
+  expect text.contains("▸ 1. “Rain” over “Salt” (withdrawn)")
+  expect text.contains("▸ 2. “Salt” (withdrawn) over “Tide”")
 }
 
 test "a single entry goes straight to the ranking" {
