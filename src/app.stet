@@ -1,6 +1,6 @@
 // The state of the interface, and what the judge can do to it.
 import ./answers { Answer }
-import ./judging { Judging, Refusal, Side, is_pick, is_undo }
+import ./judging { Judging, Refusal, Side, is_correction, is_pick, is_undo }
 import ./progress
 import ./results
 import ./storage
@@ -12,10 +12,14 @@ pub type Notice =
   | picked(Answer)
   | took_back(Answer)
   | nothing_to_take_back
+  | no_answers_to_list
   | refused(Refusal)
   | not_saved(reason: Text)
   | results_saved
   | results_not_saved(reason: Text)
+
+// A list that's shown in place of the pair or the ranking.
+pub type Listing = answers(positions: List<Size>)
 
 pub type App {
   pub readonly entries_path: Path,
@@ -23,12 +27,15 @@ pub type App {
   pub readonly notice: Notice? = none,
   // The row of the ranking that's being looked at.
   pub selected: Size = 0,
+  pub readonly listing: Listing? = none,
+  // The row of that list that Enter acts on.
+  pub chosen: Size = 0,
   // What the progress file may hold if nothing else has changed it: the last good save, and any
   // that have failed since, as those may still have reached it.
   own_versions: List<Text>,
 }
   claim every method { @entries_path == old @entries_path }
-  claim every method except [pick, take_back, move_on] { @judging == old @judging }
+  claim every method except [pick, take_back, correct, move_on] { @judging == old @judging }
 
 // A change counts exactly when it has been saved, and the judge is told if it couldn't be.
 spec fn shows_what_was_saved(was: App, now: App) -> Bool {
@@ -90,6 +97,45 @@ pub fn App.take_back(edit self) {
   @move_on(next, :took_back(answer))
 }
 
+// Lists every answer while judging, or those about the selected entry in the ranking, newest first.
+pub fn App.list_answers(edit self) {
+  about: Size? = if @judging.stage is :ranked(ranking) { ranking[@selected] } else { none }
+  var positions = List<Size>()
+  for at, answer in reverse @judging.answers.given {
+    if about is none or about == answer.winner or about == answer.loser { positions.push(at) }
+  }
+
+  if positions.is_empty() { @notice = :no_answers_to_list } else { @switch_to(:answers(positions)) }
+}
+
+pub fn App.close_list(edit self) { @switch_to(none) }
+
+fn App.switch_to(edit self, take listing: Listing?) {
+  @listing = listing
+  @chosen = 0
+  @notice = none
+}
+
+pub fn App.correct(edit self, at: Size) {
+  claim never uses files except [storage.check_progress_is, storage.save_progress]
+  claim storage.save_progress.calls.size <= 1
+  claim before storage.save_progress(path, next) {
+    path == old @entries_path
+      and is_correction(old @judging, next, at)
+      and found_own_progress(old self)
+  }
+
+  claim shows_what_was_saved(old self, self)
+
+  var next = copy @judging
+  next.correct(at) catch refusal {
+    @notice = :refused(refusal)
+    return
+  }
+
+  @move_on(next, :took_back(@judging.answers.given[at]))
+}
+
 pub fn App.save_results(edit self) {
   claim never uses files except [storage.save_results]
   claim before storage.save_results(path, report) {
@@ -127,4 +173,5 @@ fn App.move_on(edit self, take next: Judging, take notice: Notice) {
   @judging = next
   @notice = notice
   @selected = 0
+  @listing = none
 }

@@ -22,18 +22,27 @@ const caution = Style { color: :yellow }
 const alarm = Style { color: :red, bold: true }
 
 pub fn show(edit app: App) {
-  claim never uses files except [App.pick, App.take_back, App.save_results]
+  claim never uses files except [App.pick, App.take_back, App.correct, App.save_results]
   claim never uses App.new
 
   ui.column(padding: (1, 0), () => {
-    match copy app.judging.stage {
-      :asking(pair) => question_screen(edit app, pair)
-      :ranked(ranking) => ranking_screen(edit app, ranking)
+    match copy app.listing {
+      some(:answers(positions)) => answers_screen(edit app, positions)
+      none => contest_screen(edit app)
     }
 
-    if ui.is_pressed(:char('u')) or ui.is_pressed(:backspace) { app.take_back() }
     if ui.is_pressed(:char('q')) { ui.quit() }
   })
+}
+
+fn contest_screen(edit app: App) {
+  match copy app.judging.stage {
+    :asking(pair) => question_screen(edit app, pair)
+    :ranked(ranking) => ranking_screen(edit app, ranking)
+  }
+
+  if ui.is_pressed(:char('u')) or ui.is_pressed(:backspace) { app.take_back() }
+  if ui.is_pressed(:char('a')) { app.list_answers() }
 }
 
 fn heading(text: Str, app: App) {
@@ -56,7 +65,13 @@ fn question_screen(edit app: App, pair: Pair) {
 
   gauge(app.judging)
   notice_line(app)
-  key_line([("← →", "pick the better"), ("↑ ↓", "scroll"), ("u", "undo"), ("q", "quit")])
+  key_line([
+    ("← →", "pick the better"),
+    ("↑ ↓", "scroll"),
+    ("a", "answers"),
+    ("u", "undo"),
+    ("q", "quit"),
+  ])
   if ui.is_pressed(:left) { app.pick(:left) }
   if ui.is_pressed(:right) { app.pick(:right) }
 }
@@ -101,8 +116,9 @@ fn ranking_screen(edit app: App, ranking: [Size]) {
   notice_line(app)
   key_line([
     ("↑ ↓", "browse"),
-    ("Tab", "switch panel"),
+    ("Tab", "switch"),
     ("s", "save results"),
+    ("a", "answers"),
     ("u", "undo"),
     ("q", "quit"),
   ])
@@ -164,12 +180,46 @@ fn evidence_row(found: Evidence, opponent: Str) {
   })
 }
 
+fn answers_screen(edit app: App, positions: [Size]) {
+  heading("Take back an answer", app)
+  ui.with_size((_, rows) => {
+    ui.panel("Answers, newest first", () => {
+      app.chosen = ui.list("answers", positions.size, app.chosen, row => {
+        ui.text(describe_numbered(app.judging, positions[row]))
+      })
+    })
+
+    if app.notice is some(:refused(:still_settled(_, chain))) {
+      // Naming this after the chain starts each one from the top.
+      ui.component("{chain}", () => chain_panel(app.judging, chain, 2 * rows / 3))
+    }
+  })
+
+  list_footer(edit app, "take back")
+  if ui.is_pressed(:enter) { app.correct(positions[app.chosen]) }
+}
+
+fn chain_panel(judging: Judging, chain: [Size], most_rows: Size) {
+  ui.panel("Still settled by (Tab to scroll)", height: :at_most(most_rows), () => {
+    ui.scroll("chain", () => {
+      for at in chain { ui.text(describe_numbered(judging, at)) }
+    })
+  })
+}
+
+fn list_footer(edit app: App, action: Str) {
+  notice_line(app)
+  key_line([("↑ ↓", "choose"), ("Enter", action), ("Esc", "back"), ("q", "quit")])
+  if ui.is_pressed(:escape) { app.close_list() }
+}
+
 // `ui.key_help` would spell the arrows out, as in "left pick left".
 fn key_line(keys: [(Str, Str)]) {
   var runs = List<Run>()
   for (key, action) in keys {
+    if not runs.is_empty() { runs.push(Run { text: "  " }) }
     runs.push(Run { text: key, style: strong })
-    runs.push(Run { text: " {action}   ", style: muted })
+    runs.push(Run { text: " {action}", style: muted })
   }
 
   ui.styled_text(runs)
@@ -182,6 +232,7 @@ fn notice_line(app: App) {
     :took_back(answer) =>
       ui.label("Took back {describe_answer(app.judging, answer)}", style: caution)
     :nothing_to_take_back => ui.label("There's no answer to take back", style: caution)
+    :no_answers_to_list => ui.label("There are no answers to list", style: caution)
     :refused(refusal) => ui.text(describe_refusal(app.judging, refusal), style: caution)
     :results_saved => ui.text(
       "Saved the results in {storage.results_path(app.entries_path).display()}",

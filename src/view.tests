@@ -1,25 +1,34 @@
 // A Session runs the view with no terminal.
 import io
 import system { FakeDisk }
+import ./answers { Answer, Answers }
 import ./helpers { finish, numbered_entries, shown_names, three_after }
+import ./judging { Side }
+import ./lineup { Lineup }
 
 const up = "\x1b[A"
 const down = "\x1b[B"
 const left = "\x1b[D"
 const right = "\x1b[C"
+const enter = "\r"
+const escape = "\x1b"
 
 with Fs, Disk, FileInfo, FileControl = FakeDisk.new()
 
 type Screen { app: App, session: ui.Session }
 
+fn screen_of(judging: Judging, size: (Int, Int) = (80, 24)) -> Screen {
+  Screen { app: App.new("stories.txt", judging), session: ui.Session.new(size) }
+}
+
 fn screen_for(entries: [Entry], size: (Int, Int) = (80, 24)) -> Screen {
-  Screen { app: App.new("stories.txt", Judging.new(entries, 1)), session: ui.Session.new(size) }
+  screen_of(Judging.new(entries, 1), size)
 }
 
 fn finished_screen(entries: [Entry]) -> Screen {
   var judging = Judging.new(entries, 1)
   finish(edit judging)
-  Screen { app: App.new("stories.txt", judging), session: ui.Session.new((80, 24)) }
+  screen_of(judging)
 }
 
 // Types the keys, and returns the text that's then on the screen.
@@ -209,7 +218,7 @@ test "a narrow screen wraps an opponent's name, and doesn't hide it" {
 test "the panel shows the chain through a withdrawn entry, for the places on both sides of it" {
   var judging = three_after([("Rain", "Salt"), ("Salt", "Tide")])
   judging.withdraw(1)
-  var screen = Screen { app: App.new("stories.txt", judging), session: ui.Session.new((80, 24)) }
+  var screen = screen_of(judging)
   (keys, verb, number) = each(("", "Beat", 1), (down, "Lost to", 2))
   text = screen.press(keys)
   expect text.contains("1. Rain") and text.contains("2. Tide")
@@ -226,6 +235,65 @@ test "a single entry goes straight to the ranking" {
 test "an entry can't send commands to the terminal" {
   var screen = screen_for(entries.parse("Rain\x1b[2J | \x1b[31m\nSalt"))
   expect not screen.press().contains("\x1b") and not screen.press(left).contains("\x1b")
+}
+
+// Returns the rows that are inside the panels, with single spaces between their words.
+fn rows_of(text: Str) -> List<Text> {
+  rows = text.lines().filter_map(line => line.split_text("│").get(1))
+  rows.map(row => row.words().list().join(" ")).filter(row => not row.is_empty())
+}
+
+test "a lists the selected entry's answers, and takes back one that no others settle" {
+  var screen = screen_of(three_after([("Rain", "Tide"), ("Salt", "Tide"), ("Rain", "Salt")]))
+  listed = rows_of(screen.press(down + down + "a"))
+  expect listed == ["2. “Salt” over “Tide”", "1. “Rain” over “Tide”"]
+
+  refused = screen.press(down + enter)
+  expect refused.contains("Can't take back “Rain” over “Tide”")
+  expect rows_of(refused) == listed + ["3. “Rain” over “Salt”", "2. “Salt” over “Tide”"]
+  expect not io.exists("stories.txt.progress.json")
+
+  text = screen.press(up + enter)
+  expect rows_of(text) == ["Tide"] and has_row(text, "Tide", "Salt")
+  expect text.contains("2 answered") and text.contains("Took back “Salt” over “Tide”")
+  expect rows_of(screen.press(left + "s")) == ["1. Rain", "2. Tide", "3. Salt"]
+  expect io.read_text("stories.txt.ranking.txt")
+    .ends_with("1. “Rain” over “Tide”\n2. “Rain” over “Salt”\n3. “Tide” over “Salt”\n")
+}
+
+test "while judging, a lists every answer, scrolls, and starts from the top each time" {
+  var screen = screen_for(numbered_entries(40))
+  top = screen.press(left.repeat(60) + "a")
+  expect rows_of(top)[0].starts_with("60. ")
+  expect rows_of(screen.press(down.repeat(70))).last() is some(row) and row.starts_with("1. ")
+  _ = screen.press(escape)
+  expect screen.press("a") == top and screen.press(enter).contains("59 answered")
+}
+
+test "a chain that's too long for the screen scrolls" {
+  var answers = Answers.new(30)
+  answers.add(Answer { winner: 0, loser: 29 })
+  for loser in 1..30 { answers.add(Answer { winner: loser - 1, loser }) }
+  (lineup, sides) = (Lineup.new(30, on_time: 30), List.filled(30, Side.left))
+  var screen = screen_of(Judging.resume(numbered_entries(30), lineup, 1, answers, sides, none))
+  expect not screen.press("a" + down + enter).contains("Story 029")
+  expect screen.press("\t" + down.repeat(30)).contains("30. “Story 029” over “Story 030”")
+  expect screen.press(escape).contains("Why it's number 1")
+}
+
+test "a says so if there are no answers" {
+  var screen = screen_for(numbered_entries(2))
+  expect screen.press("a").contains("There are no answers")
+}
+
+test "no other key acts in a list, and Esc goes back to the same screen" {
+  var screen = screen_for(numbered_entries(9))
+  _ = screen.press(left.repeat(each(3, 19)) + down)
+  screen.app.close_list()
+  before = screen.press()
+  list = screen.press("a")
+  expect list != before and screen.press(left + right + "u\x7fsaw") == list
+  expect screen.press(escape) == before and not io.exists("stories.txt.ranking.txt")
 }
 
 type Step = pick_left | pick_right | undo | reopen
