@@ -1,5 +1,6 @@
 // The state of the interface, and what the judge can do to it.
 import ./answers { Answer }
+import ./entries { Entry }
 import ./judging { Judging, Refusal, Side, is_correction, is_pick, is_undo }
 import ./progress
 import ./results
@@ -11,6 +12,8 @@ const changed_elsewhere = "progress was changed elsewhere. Quit, and open the en
 pub type Notice =
   | picked(Answer)
   | took_back(Answer)
+  | withdrew(entry: Size)
+  | reinstated(entry: Size)
   | nothing_to_take_back
   | no_answers_to_list
   | refused(Refusal)
@@ -19,11 +22,13 @@ pub type Notice =
   | results_not_saved(reason: Text)
 
 // A list that's shown in place of the pair or the ranking.
-pub type Listing = answers(positions: List<Size>)
+pub type Listing = answers(positions: List<Size>) | entries
 
 pub type App {
   pub readonly entries_path: Path,
   pub readonly judging: Judging,
+  // The entries' numbers, in the order of their lines.
+  pub readonly file_order: List<Size>,
   pub readonly notice: Notice? = none,
   // The row of the ranking that's being looked at.
   pub selected: Size = 0,
@@ -35,7 +40,9 @@ pub type App {
   own_versions: List<Text>,
 }
   claim every method { @entries_path == old @entries_path }
-  claim every method except [pick, take_back, correct, move_on] { @judging == old @judging }
+  claim every method except [pick, take_back, correct, withdraw, reinstate, move_on] {
+    @judging == old @judging
+  }
 
 // A change counts exactly when it has been saved, and the judge is told if it couldn't be.
 spec fn shows_what_was_saved(was: App, now: App) -> Bool {
@@ -50,10 +57,13 @@ spec fn found_own_progress(app: App) -> Bool {
   storage.check_progress_is(app.entries_path, app.own_versions) returned _
 }
 
-pub fn App.new(take entries_path: Path, take judging: Judging) -> App {
+pub fn App.new(take entries_path: Path, take judging: Judging, listed: [Entry]) -> App {
   claim result.entries_path == entries_path and result.judging == judging
 
-  App { entries_path, own_versions: [progress.encode(judging)], judging }
+  var number_of = Map<Text, Size>()
+  for number, entry in judging.entries { number_of[entry.name] = number }
+  file_order = listed.map(entry => number_of[entry.name])
+  App { entries_path, file_order, own_versions: [progress.encode(judging)], judging }
 }
 
 pub fn App.pick(edit self, side: Side) {
@@ -108,6 +118,8 @@ pub fn App.list_answers(edit self) {
   if positions.is_empty() { @notice = :no_answers_to_list } else { @switch_to(:answers(positions)) }
 }
 
+pub fn App.list_entries(edit self) { @switch_to(:entries) }
+
 pub fn App.close_list(edit self) { @switch_to(none) }
 
 fn App.switch_to(edit self, take listing: Listing?) {
@@ -134,6 +146,30 @@ pub fn App.correct(edit self, at: Size) {
   }
 
   @move_on(next, :took_back(@judging.answers.given[at]))
+}
+
+pub fn App.withdraw(edit self, entry: Size) {
+  claim never uses files except [storage.check_progress_is, storage.save_progress]
+  claim storage.save_progress.calls.size <= 1
+  claim shows_what_was_saved(old self, self)
+
+  var next = copy @judging
+  next.withdraw(entry) catch refusal {
+    @notice = :refused(refusal)
+    return
+  }
+
+  @move_on(next, :withdrew(entry))
+}
+
+pub fn App.reinstate(edit self, entry: Size) {
+  claim never uses files except [storage.check_progress_is, storage.save_progress]
+  claim storage.save_progress.calls.size <= 1
+  claim shows_what_was_saved(old self, self)
+
+  var next = copy @judging
+  next.reinstate(entry)
+  @move_on(next, :reinstated(entry))
 }
 
 pub fn App.save_results(edit self) {

@@ -42,8 +42,8 @@ claim before storage.load_progress(path, listed) {
 claim before storage.save_progress(_, _) { storage.load_progress returned _ }
 
 // The judge carries on from just what was loaded, once that has been saved.
-claim before App.new(path, judging) {
-  storage.load_progress(path, _) returned judging
+claim before App.new(path, judging, listed) {
+  storage.load_progress(path, listed) returned judging
     and storage.save_progress(path, judging) returned _
 }
 
@@ -58,6 +58,14 @@ fn run_on_screen(edit app: App) -> ui.Ending {
   // If a signal stopped the program, it exits by that signal once main has returned.
   if received is some(signal) { Signals.exit_with_signal(signal) }
   ending
+}
+
+fn remedy(problem: ProgressError) -> LogLine {
+  if problem is :missing_entry(_) {
+    "Put it back and use `w` to withdraw it"
+  } else {
+    "Put that right"
+  }
 }
 
 fn judge(path: Path) -> ui.Ending fails Failure {
@@ -80,7 +88,7 @@ fn judge(path: Path) -> ui.Ending fails Failure {
     fail match e {
       io.Error(problem) => Failure { message: "can't read progress: {problem}" }
       ProgressError(problem) => Failure {
-        message: "{storage.progress_path(path)}: {problem}. Put that right, or remove this file to start again",
+        message: "{storage.progress_path(path)}: {problem}. {remedy(problem)}, or remove this file to start again",
       }
     }
   }
@@ -90,7 +98,7 @@ fn judge(path: Path) -> ui.Ending fails Failure {
     fail Failure { message: "can't save progress: {e}" }
   }
 
-  var app = App.new(path, judging)
+  var app = App.new(path, judging, listed)
   run_on_screen(edit app) catch e { fail Failure { message: "can't use the terminal: {e}" } }
 }
 

@@ -8,6 +8,8 @@ import server/scenarios {
 
 const left = "\x1b[D"
 const right = "\x1b[C"
+const down = "\x1b[B"
+const enter = "\r"
 const stories = "Rain | Wet, but hopeful\nSalt\nTide\nFog\nMoss\n"
 
 fn screen(program: HostProcess) -> Text {
@@ -174,8 +176,14 @@ test "it says so if there's no terminal" with scenarios {
 }
 
 test "however it's stopped, the judge comes back to the same pair" with scenarios {
-  (keys, count) =
-    each(("", "0 answered"), (left.repeat(3), "3 answered"), (left.repeat(3) + "u", "2 answered"))
+  (keys, count) = each(
+    ("", "0 answered"),
+    (left.repeat(3), "3 answered"),
+    (left.repeat(3) + "u", "2 answered"),
+    (left.repeat(3) + "a" + down + enter, "2 answered"),
+    (left.repeat(3) + "w" + enter, "3 answered"),
+    ("w" + enter + left + "w" + enter, "1 answered"),
+  )
   stop = each("quit", "hang up", "kill", "power cut")
   with_stories(() => {
     program = open_stories()
@@ -246,6 +254,22 @@ test "an undo after a late entry shows its own pair, which outlasts a kill" with
     press(third, left, "{answered} answered")
     expect (shown_pair(third), shown_gauge(third)) == before
     quit(third)
+  })
+}
+
+test "a withdrawn entry that was judged has to keep its line" with scenarios {
+  with_stories(() => {
+    program = open_stories()
+    press(program, left.repeat(7) + "w" + down + enter, "Withdrew “Salt”")
+    press(program, each("a", "w"), "Esc back")
+    quit(program)
+    saved = read_file("stories.txt.progress.json")
+
+    write_file("stories.txt", stories.replace("Salt\n", ""))
+    outcome = run_command("stories.txt", has_terminal: true)
+    expect outcome.exit_code == 1 and outcome.stderr.contains("answers about Salt")
+    expect outcome.stderr.contains("Put it back and use `w`")
+    expect read_file("stories.txt.progress.json") == saved
   })
 }
 

@@ -7,7 +7,7 @@ import ./entries { Entry }
 import ./evidence { Evidence }
 import ./judging { Judging, Refusal }
 import ./merge_insertion { Pair }
-import ./results { describe_answer, describe_numbered, describe_place }
+import ./results { describe_answer, describe_numbered, describe_place, withdrawn_mark }
 import ./storage
 
 const left_title = "← Left"
@@ -22,12 +22,20 @@ const caution = Style { color: :yellow }
 const alarm = Style { color: :red, bold: true }
 
 pub fn show(edit app: App) {
-  claim never uses files except [App.pick, App.take_back, App.correct, App.save_results]
+  claim never uses files except [
+    App.pick,
+    App.take_back,
+    App.correct,
+    App.withdraw,
+    App.reinstate,
+    App.save_results,
+  ]
   claim never uses App.new
 
   ui.column(padding: (1, 0), () => {
     match copy app.listing {
       some(:answers(positions)) => answers_screen(edit app, positions)
+      some(:entries) => entries_screen(edit app)
       none => contest_screen(edit app)
     }
 
@@ -43,6 +51,7 @@ fn contest_screen(edit app: App) {
 
   if ui.is_pressed(:char('u')) or ui.is_pressed(:backspace) { app.take_back() }
   if ui.is_pressed(:char('a')) { app.list_answers() }
+  if ui.is_pressed(:char('w')) { app.list_entries() }
 }
 
 fn heading(text: Str, app: App) {
@@ -69,6 +78,7 @@ fn question_screen(edit app: App, pair: Pair) {
     ("← →", "pick the better"),
     ("↑ ↓", "scroll"),
     ("a", "answers"),
+    ("w", "withdraw"),
     ("u", "undo"),
     ("q", "quit"),
   ])
@@ -119,6 +129,7 @@ fn ranking_screen(edit app: App, ranking: [Size]) {
     ("Tab", "switch"),
     ("s", "save results"),
     ("a", "answers"),
+    ("w", "withdraw"),
     ("u", "undo"),
     ("q", "quit"),
   ])
@@ -207,6 +218,23 @@ fn chain_panel(judging: Judging, chain: [Size], most_rows: Size) {
   })
 }
 
+fn entries_screen(edit app: App) {
+  heading("Withdraw or reinstate an entry", app)
+  ui.panel("Entries", () => {
+    app.chosen = ui.list("entries", app.file_order.size, app.chosen, row => {
+      entry = app.file_order[row]
+      ui.text(app.judging.name_of(entry) + withdrawn_mark(app.judging, entry))
+    })
+  })
+
+  chosen = app.file_order[app.chosen]
+  is_withdrawn = app.judging.is_withdrawn(chosen)
+  list_footer(edit app, if is_withdrawn { "reinstate" } else { "withdraw" })
+  if ui.is_pressed(:enter) {
+    if is_withdrawn { app.reinstate(chosen) } else { app.withdraw(chosen) }
+  }
+}
+
 fn list_footer(edit app: App, action: Str) {
   notice_line(app)
   key_line([("↑ ↓", "choose"), ("Enter", action), ("Esc", "back"), ("q", "quit")])
@@ -231,6 +259,8 @@ fn notice_line(app: App) {
     :picked(answer) => ui.label("You picked {describe_answer(app.judging, answer)}", style: muted)
     :took_back(answer) =>
       ui.label("Took back {describe_answer(app.judging, answer)}", style: caution)
+    :withdrew(entry) => ui.label("Withdrew “{app.judging.name_of(entry)}”", style: caution)
+    :reinstated(entry) => ui.label("Reinstated “{app.judging.name_of(entry)}”", style: caution)
     :nothing_to_take_back => ui.label("There's no answer to take back", style: caution)
     :no_answers_to_list => ui.label("There are no answers to list", style: caution)
     :refused(refusal) => ui.text(describe_refusal(app.judging, refusal), style: caution)

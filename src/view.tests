@@ -18,7 +18,8 @@ with Fs, Disk, FileInfo, FileControl = FakeDisk.new()
 type Screen { app: App, session: ui.Session }
 
 fn screen_of(judging: Judging, size: (Int, Int) = (80, 24)) -> Screen {
-  Screen { app: App.new("stories.txt", judging), session: ui.Session.new(size) }
+  listed = judging.entries.sorted_by(entry => entry.name[..])
+  Screen { app: App.new("stories.txt", judging, listed), session: ui.Session.new(size) }
 }
 
 fn screen_for(entries: [Entry], size: (Int, Int) = (80, 24)) -> Screen {
@@ -50,7 +51,7 @@ test "the pair is shown side by side, with its notes" {
 }
 
 test "the two sides are drawn in the same styles" {
-  var app = App.new("stories.txt", Judging.new(entries.parse("Rain | wet\nSalt | dry"), 1))
+  var app = screen_for(entries.parse("Rain | wet\nSalt | dry")).app
   var session = ui.Session.new((80, 24))
   frame = session.render((edit provider) => with ui.View = edit provider { show(edit app) })
   runs = frame.runs().flat_map(row => copy row)
@@ -237,9 +238,9 @@ test "an entry can't send commands to the terminal" {
   expect not screen.press().contains("\x1b") and not screen.press(left).contains("\x1b")
 }
 
-// Returns the rows that are inside the panels, with single spaces between their words.
+// Returns the rows that are inside the panels, up to any scroll bar, with single spaces.
 fn rows_of(text: Str) -> List<Text> {
-  rows = text.lines().filter_map(line => line.split_text("│").get(1))
+  rows = text.replace("┃", "│").lines().filter_map(line => line.split_text("│").get(1))
   rows.map(row => row.words().list().join(" ")).filter(row => not row.is_empty())
 }
 
@@ -286,12 +287,71 @@ test "a says so if there are no answers" {
   expect screen.press("a").contains("There are no answers")
 }
 
+test "w lists the entries in the file's order, and Enter withdraws or reinstates the chosen one" {
+  var screen = screen_for(numbered_entries(40))
+  before = screen.press(left.repeat(60))
+  names = numbered_entries(40).map(entry => copy entry.name)
+  expect rows_of(screen.press("w"))[..15] == names[..15]
+
+  text = screen.press(down.repeat(50) + enter)
+  expect text.contains("Withdrew “Story 040”") and text.contains("60 answered")
+  expect rows_of(screen.press("w" + down.repeat(50))).last_items(2)
+    == ["Story 039", "Story 040 (withdrawn)"]
+
+  after = screen.press(enter)
+  expect after.contains("Reinstated “Story 040”")
+  expect after.cut_text("to go").0 == before.cut_text("to go").0
+}
+
+test "the last entry remaining can't be withdrawn" {
+  var screen = screen_for(entries.parse("Rain\nSalt"))
+  expect rows_of(screen.press("w" + enter)) == ["1. Salt"]
+  saved = io.read_text("stories.txt.progress.json")
+  text = screen.press("w" + down + enter)
+  expect text.contains("Can't withdraw “Salt”") and rows_of(text) == ["Rain (withdrawn)", "Salt"]
+  expect io.read_text("stories.txt.progress.json") == saved
+}
+
+test "a withdrawn entry's answers can't be taken back until it's reinstated" {
+  var screen = screen_of(three_after([("Rain", "Salt"), ("Salt", "Tide")]))
+  keys = each("u", "a" + enter)
+  expect rows_of(screen.press("w" + down + enter)) == ["1. Rain", "2. Tide"]
+  before = copy screen.app.judging
+  expect screen.press(keys).contains("until you reinstate the withdrawn “Salt”")
+  expect screen.app.judging == before
+
+  _ = screen.press(escape)
+  expect rows_of(screen.press("w" + down + enter)) == ["1. Rain", "2. Salt", "3. Tide"]
+  expect screen.press(keys).contains("1 answered")
+}
+
+test "Enter in a list changes nothing if it can't be saved, or the progress was changed elsewhere" {
+  var screen = screen_for(numbered_entries(9))
+  _ = screen.press("w" + enter + left)
+  list = screen.press(each("a", "w", "w" + down))
+  before = copy screen.app.judging
+  if each(true, false) {
+    io.save("stories.txt.progress.json", "edited")
+  } else {
+    Disk.denied = ["stories.txt.progress.json"]
+  }
+
+  text = screen.press(enter)
+  expect text.contains("it didn't count") and rows_of(text) == rows_of(list)
+  expect screen.app.judging == before
+}
+
+test "the help line has every key, on one row of eighty columns" {
+  var screen = screen_for(numbered_entries(2))
+  expect has_row(screen.press(each("", left)), "↑ ↓", "a answers  w withdraw  u undo  q quit")
+}
+
 test "no other key acts in a list, and Esc goes back to the same screen" {
   var screen = screen_for(numbered_entries(9))
   _ = screen.press(left.repeat(each(3, 19)) + down)
   screen.app.close_list()
   before = screen.press()
-  list = screen.press("a")
+  list = screen.press(each("a", "w"))
   expect list != before and screen.press(left + right + "u\x7fsaw") == list
   expect screen.press(escape) == before and not io.exists("stories.txt.ranking.txt")
 }
@@ -332,7 +392,8 @@ fn check_against_plain_list(steps: [Step]) {
         expect shown_stories(screen.press("u")) == (asked.pop() else pair)
       }
       :reopen => {
-        screen.app = App.new("stories.txt", storage.load_progress("stories.txt", listed.reversed()))
+        saved = storage.load_progress("stories.txt", listed.reversed())
+        screen.app = App.new("stories.txt", saved, listed.reversed())
         expect shown_stories(screen.press()) == pair
       }
     }
@@ -385,7 +446,7 @@ test "a key counts just when its window has seen all that's saved" (turns: Turns
         _ = window.press("u")
         if is_up_to_date and not saved.answers.given.is_empty() { saved.take_back() }
       }
-      :reopen => window.app = App.new("stories.txt", saved)
+      :reopen => window.app = App.new("stories.txt", saved, listed)
     }
 
     if is_up_to_date or step is :reopen { shown = saved }
