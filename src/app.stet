@@ -191,6 +191,14 @@ pub fn App.save_results(edit self) {
   @notice = :results_saved
 }
 
+// This reads the file each time, since anything may have changed it.
+pub fn App.are_results_out_of_date(self) -> Bool {
+  claim never uses files except [files.read]
+
+  :ranked(ranking) = @judging.stage else panic("there are no results yet")
+  storage.results_differ_from(@entries_path, results.report(@judging, ranking))
+}
+
 // A change is shown only once it's on the disk, so there's never anything to save on the way out.
 fn App.move_on(edit self, take next: Judging, take notice: Notice) {
   storage.check_progress_is(@entries_path, @own_versions) catch e {

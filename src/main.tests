@@ -5,6 +5,7 @@ import server/scenarios {
   CommandResult, HostProcess, becomes_true, main_host, power_loss, read_file, remove_file,
   run_command, set_disk_fault, start_command, write_file,
 }
+import ./helpers { three_after }
 
 const left = "\x1b[D"
 const right = "\x1b[C"
@@ -75,6 +76,43 @@ test "s saves the results, but only once there are some" with scenarios {
     second = read_file("stories.txt.ranking.txt") else ""
     expect [first.lines()[1], second.lines()[1]].sorted() == ["1. Rain", "1. Salt"]
     quit(program)
+  })
+}
+
+test "the ranking says when the saved results are out of date, in later sittings too"
+    with scenarios {
+  warning = "The saved results are out of date"
+  with_stories(() => {
+    write_file("stories.txt", "Rain\nSalt\nTide\n")
+    write_file("stories.txt.progress.json", progress.encode(three_after([
+      ("Rain", "Salt"),
+      ("Salt", "Tide"),
+    ])))
+    first = open_stories()
+    expect not screen(first).contains(warning)
+    press(first, "sw" + down + enter, warning)
+    quit(first)
+
+    second = open_stories()
+    expect screen(second).contains(warning)
+    press(second, "s", "Saved the results")
+    expect not screen(second).contains(warning)
+    expect read_file("stories.txt.ranking.txt") == """
+      Ranking, best first
+      1. Rain
+      2. Tide
+
+      Withdrawn
+      Salt
+
+      Answers, in the order given
+      1. “Rain” over “Salt”
+      2. “Salt” over “Tide”
+
+      """
+    press(second, "w" + down + enter, warning)
+    expect screen(second).contains("3. Tide")
+    quit(second)
   })
 }
 

@@ -118,3 +118,14 @@ pub fn save_results(entries_path: Path, report: Str) {
     io.save(path, report)
   })
 }
+
+// Returns whether there's a results file that can be read, and holds anything but this report.
+pub fn results_differ_from(entries_path: Path, report: Str) -> Bool {
+  claim never uses files except [files.read]
+
+  saved = io.read(results_path(entries_path), max_bytes: report.size) catch e {
+    return e.reason is :too_large
+  }
+
+  saved != report.bytes
+}

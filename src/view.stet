@@ -29,6 +29,7 @@ pub fn show(edit app: App) {
     App.withdraw,
     App.reinstate,
     App.save_results,
+    App.are_results_out_of_date,
   ]
   claim never uses App.new
 
@@ -123,6 +124,7 @@ fn ranking_screen(edit app: App, ranking: [Size]) {
     ui.component("{app.selected}", () => place_panel(app.judging, ranking, app.selected))
   })
 
+  if app.are_results_out_of_date() { ui.text("The saved results are out of date", style: caution) }
   notice_line(app)
   key_line([
     ("↑ ↓", "browse"),

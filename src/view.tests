@@ -341,6 +341,23 @@ test "Enter in a list changes nothing if it can't be saved, or the progress was 
   expect screen.app.judging == before
 }
 
+test "the results are out of date just when a file that can be read differs from them" {
+  var screen = finished_screen(numbered_entries(4))
+  expect not screen.press("s").contains("out of date")
+  saved = io.read("stories.txt.ranking.txt")
+  edits: List<List<u8>> = [[], [0xff], concat([saved, "\n"]), saved.replace("001", "00l")]
+  io.save("stories.txt.ranking.txt", edits[each(0..4)])
+  expect screen.press(down).contains("The saved results are out of date")
+
+  match each("put back", "removed", "unreadable") {
+    "put back" => io.save("stories.txt.ranking.txt", saved)
+    "removed" => io.remove("stories.txt.ranking.txt")
+    else => Disk.denied = ["stories.txt.ranking.txt"]
+  }
+
+  expect not screen.press(down).contains("out of date")
+}
+
 test "the help line has every key, on one row of eighty columns" {
   var screen = screen_for(numbered_entries(2))
   expect has_row(screen.press(each("", left)), "↑ ↓", "a answers  w withdraw  u undo  q quit")
