@@ -19,6 +19,7 @@
 - No entry that's added while no answer stands is late, and taking back every answer leaves none late.
 - A reinstated entry waits behind all the others, as a late one does, unless withdrawing it was my last change.
 - A withdrawn entry with no standing answer can be removed from the file. It's then forgotten, and is a new entry if its line comes back.
+- If I remove the lines of all the entries that aren't withdrawn, the program doesn't start until one is put back or added.
 - `u` stops at an answer about a withdrawn entry, and doesn't skip to an older one.
 - `a` opens no list if there's no answer to show. In a list, `a`, `w`, `s`, `u` and Backspace do nothing.
 - The entries are read once, at the start of a sitting. One that's added during it isn't in that sitting's ranking or results.

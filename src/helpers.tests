@@ -103,3 +103,9 @@ pub fn three_after(pairs: [(Str, Str)]) -> Judging {
     `{"seed":1,"order":["Rain","Salt","Tide"],"on_time":3,"answers":[` + named.join(",") + "]}"
   progress.restore(saved, ["Rain", "Salt", "Tide"].map(name => Entry { name }))
 }
+
+pub fn is_judged(judging: Judging, name: Str) -> Bool {
+  judging.answers.given.any(answer => {
+    judging.name_of(answer.winner) == name or judging.name_of(answer.loser) == name
+  })
+}

@@ -1,7 +1,7 @@
 // Contests whose entries change between sittings.
 import ./entries { Entry }
 import ./helpers {
-  after_pick, better_side, errors_of, finish, gauge_readings, in_order_of_arrival,
+  after_pick, better_side, errors_of, finish, gauge_readings, in_order_of_arrival, is_judged,
   joined_when_finished, most_by_halving, most_questions_left, numbered_entries, ranked_names,
   reopen, shown_names, sticks_at_one,
 }
@@ -35,12 +35,6 @@ test "five undos in a row go back past three late entries, each to its own pair"
 type Count = Int where 1 <= it <= 12
 type Step = pick(Side, times: Count) | undo(times: Count) | add(Count) | remove(Count) | reorder
 type Steps = List<Step> where it.size <= 30
-
-fn is_judged(judging: Judging, name: Str) -> Bool {
-  judging.answers.given.any(answer => {
-    judging.name_of(answer.winner) == name or judging.name_of(answer.loser) == name
-  })
-}
 
 // Every step ends with a quit, so whatever is expected has to come back from the saved progress.
 fn check_undos(seed: u32, at_first: Count, steps: [Step]) {

@@ -32,6 +32,7 @@ pub type ProgressError =
   | unreadable(json.Error)
   | missing_entry(name: Text)
   | impossible_answer(number: Int)
+  | all_withdrawn
 
 pub ProgressError is Shown {
   fn text(self) -> LogLine {
@@ -39,6 +40,7 @@ pub ProgressError is Shown {
       :unreadable(problem) => "it can't be read as progress: {problem}"
       :missing_entry(name) => "it has answers about {name}, which is no longer among the entries"
       :impossible_answer(number) => "answer {number} repeats or contradicts what came before it"
+      :all_withdrawn => "every entry that's still in the entries file is withdrawn"
     }
   }
 }
@@ -244,11 +246,16 @@ fn lineup_now(
   were_on_time: Size,
 ) -> Lineup {
   number_of = numbers_by_name(entries.map(entry => copy entry.name))
+  withdrawn = still_listed(number_of, progress.withdrawn)
+  if not withdrawn.is_empty() and withdrawn.size >= entries.size {
+    fail ProgressError.all_withdrawn
+  }
+
   var lineup = Lineup.new(
     entries.size,
     on_time_now(progress, answers, were_on_time),
     still_listed(number_of, progress.deferred),
-    still_listed(number_of, progress.withdrawn),
+    withdrawn,
     progress.method,
   )
 

@@ -88,6 +88,12 @@ test "an entry can be removed only if it hasn't been judged" {
   expect restore(saved, three[..2]) fails :missing_entry("Tide")
 }
 
+test "a file that has only withdrawn entries left is refused" {
+  var judging = Judging.new(three, 1)
+  judging.withdraw(0)
+  expect restore(encode(judging), judging.entries[..1]) fails :all_withdrawn
+}
+
 test "a reopened pair isn't asked if an edit to the progress has settled it" {
   reopened = each(`{"left":"Tide","right":"Rain"}`, `{"left":"Salt","right":"Salt"}`)
   saved = saved_with([("Rain", "Tide")]).replace(`"seed"`, "\"reopened\":{reopened},\"seed\"")
