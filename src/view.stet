@@ -152,6 +152,8 @@ fn place_panel(judging: Judging, ranking: [Size], place: Size) {
 fn evidence_list(judging: Judging, ranking: [Size], place: Size) {
   if judging.entries.size == 1 { return ui.text("It's the only entry.") }
 
+  if place > 0 { chain_to_neighbor(judging, ranking, place, place - 1) }
+  if place + 1 < ranking.size { chain_to_neighbor(judging, ranking, place, place + 1) }
   ui.column(() => {
     for found in evidence.for_place(judging.answers.given, ranking, place) {
       evidence_row(found, match found.opponent_place {
@@ -163,8 +165,6 @@ fn evidence_list(judging: Judging, ranking: [Size], place: Size) {
 
   if ranking.size == 1 { return ui.text("It's the only entry remaining.") }
 
-  if place > 0 { chain_to_neighbor(judging, ranking, place, place - 1) }
-  if place + 1 < ranking.size { chain_to_neighbor(judging, ranking, place, place + 1) }
   ui.text("The answers marked {decisive_mark} fix its place.", style: muted)
 }
 
