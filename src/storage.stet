@@ -123,9 +123,12 @@ pub fn save_results(entries_path: Path, report: Str) {
 pub fn results_differ_from(entries_path: Path, report: Str) -> Bool {
   claim never uses files except [files.read]
 
-  saved = io.read(results_path(entries_path), max_bytes: report.size) catch e {
-    return e.reason is :too_large
-  }
+  // Reading a pipe or a device could wait for ever.
+  path = results_path(entries_path)
+  found = io.stat(path) catch _ { return false }
+  if found?.kind != :file { return false }
+
+  saved = io.read(path, max_bytes: report.size) catch e { return e.reason is :too_large }
 
   saved != report.bytes
 }
