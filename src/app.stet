@@ -1,7 +1,9 @@
 // The state of the interface, and what the judge can do to it.
 import ./answers { Answer }
 import ./entries { Entry }
-import ./judging { Judging, Refusal, Side, is_correction, is_pick, is_undo }
+import ./judging {
+  Judging, Refusal, Side, is_about_withdrawn, is_correction, is_pick, is_undo, only_withdraws,
+}
 import ./progress
 import ./results
 import ./storage
@@ -86,7 +88,8 @@ pub fn App.take_back(edit self) {
   claim never uses files except [storage.check_progress_is, storage.save_progress]
   claim storage.save_progress.calls.size <= 1
   claim (storage.save_progress called or storage.check_progress_is failed)
-    == not (old @judging).answers.given.is_empty()
+    == (not (old @judging).answers.given.is_empty()
+      and not is_about_withdrawn(old @judging, (old @judging).answers.given.size - 1))
   claim before storage.save_progress(path, next) {
     path == old @entries_path and is_undo(old @judging, next) and found_own_progress(old self)
   }
@@ -131,6 +134,7 @@ fn App.switch_to(edit self, take listing: Listing?) {
 pub fn App.correct(edit self, at: Size) {
   claim never uses files except [storage.check_progress_is, storage.save_progress]
   claim storage.save_progress.calls.size <= 1
+  claim storage.save_progress called or storage.check_progress_is failed or Judging.correct failed
   claim before storage.save_progress(path, next) {
     path == old @entries_path
       and is_correction(old @judging, next, at)
@@ -151,6 +155,13 @@ pub fn App.correct(edit self, at: Size) {
 pub fn App.withdraw(edit self, entry: Size) {
   claim never uses files except [storage.check_progress_is, storage.save_progress]
   claim storage.save_progress.calls.size <= 1
+  claim storage.save_progress called or storage.check_progress_is failed or Judging.withdraw failed
+  claim before storage.save_progress(path, next) {
+    path == old @entries_path
+      and only_withdraws(old @judging, next, (old @judging).lineup.withdrawn + [entry])
+      and found_own_progress(old self)
+  }
+
   claim shows_what_was_saved(old self, self)
 
   var next = copy @judging
@@ -165,6 +176,17 @@ pub fn App.withdraw(edit self, entry: Size) {
 pub fn App.reinstate(edit self, entry: Size) {
   claim never uses files except [storage.check_progress_is, storage.save_progress]
   claim storage.save_progress.calls.size <= 1
+  claim storage.save_progress called or storage.check_progress_is failed
+  claim before storage.save_progress(path, next) {
+    path == old @entries_path
+      and only_withdraws(
+        old @judging,
+        next,
+        (old @judging).lineup.withdrawn.filter(other => other != entry),
+      )
+      and found_own_progress(old self)
+  }
+
   claim shows_what_was_saved(old self, self)
 
   var next = copy @judging

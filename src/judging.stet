@@ -4,7 +4,7 @@ import random
 import ./answers { Answer, Answers, chain_is_known, fits_answers, is_chain, nothing_else_is_kept }
 import ./chains
 import ./entries { Entry }
-import ./lineup { Lineup }
+import ./lineup { Lineup, each_has_one_turn, keeps_turns, same_listing, together_in, turns_in }
 import ./mending
 import ./merge_insertion { Pair, Stage, is_right_stage, stage_after }
 import ./proofs/halving {
@@ -40,9 +40,10 @@ pub type Judging {
   claim @answers.entry_count == @entries.size and @sides.size == @answers.given.size
   claim @lineup.entry_count == @entries.size
   claim if @answers.given.is_empty() { @lineup.on_time == @entries.size }
-  claim is_right_stage(@answers, @stage)
+  claim is_right_stage(@answers, turns_in(@lineup), @stage)
+  claim if @reopened is some(pair) { @answers.is_open(pair.first, pair.second) }
   claim @stage == stage_to_show(@answers, @lineup, @seed, @reopened)
-  claim if @reopened is none { halves_if_late(@answers, @lineup.on_time, @stage) }
+  claim if @reopened is none { halves_if_late(@answers, @lineup, @stage) }
 
 // No chain of answers leads from one entry of the pair to the other.
 pub proof fn never_asks_what_is_settled(judging: Judging, chain: [Size]) {
@@ -54,11 +55,22 @@ pub proof fn never_asks_what_is_settled(judging: Judging, chain: [Size]) {
   chain_is_known(judging.answers, chain)
 }
 
-// The ranking has every entry once, and each answer's winner is above its loser.
+pub proof fn never_asks_about_the_withdrawn(judging: Judging) {
+  claim if judging.stage is :asking(pair) {
+    not judging.is_withdrawn(pair.first) and not judging.is_withdrawn(pair.second)
+  }
+
+  each_has_one_turn(judging.lineup)
+}
+
+// The ranking has every entry once, apart from the withdrawn, and each answer's winner is above its
+// loser.
 pub proof fn ranking_agrees_with_answers(judging: Judging) {
   claim if judging.stage is :ranked(ranking) {
-    ranking.size == judging.entries.size
-      and every entry in 0..judging.entries.size { ranking.has(entry) }
+    every entry: Size {
+      ranking.count_of(entry)
+        == if entry < judging.entries.size and not judging.is_withdrawn(entry) { 1 } else { 0 }
+    }
   }
 
   claim if judging.stage is :ranked(ranking) {
@@ -70,6 +82,8 @@ pub proof fn ranking_agrees_with_answers(judging: Judging) {
       }
     }
   }
+
+  each_has_one_turn(judging.lineup)
 }
 
 // Any way of scoring the entries that agrees with the answers gives this same ranking.
@@ -80,7 +94,16 @@ pub proof fn ranking_is_never_a_guess(judging: Judging, scores: List<Int>) {
   }
 }
 
-// The pair and its sides depend on nothing but the draw, the standing answers and any undo.
+pub proof fn withdrawing_from_a_ranking_asks_nothing(was: Judging, now: Judging, entry: Size) {
+  require was.stage is :ranked(_) and only_withdraws(was, now, was.lineup.withdrawn + [entry])
+  claim now.stage is :ranked(_)
+
+  each_has_one_turn(was.lineup)
+  each_has_one_turn(now.lineup)
+}
+
+// The pair and its sides depend on nothing but the draw, the lineup, the standing answers and any
+// undo.
 pub proof fn same_answers_same_pair(one: Judging, other: Judging) {
   require one.entries == other.entries and one.lineup == other.lineup and one.seed == other.seed
   require one.answers.given == other.answers.given and one.sides == other.sides
@@ -96,20 +119,21 @@ pub proof fn same_answers_same_pair(one: Judging, other: Judging) {
 pub proof fn undo_leaves_no_trace(was: Judging, picked: Judging, now: Judging, side: Side) {
   require is_pick(was, picked, side) and is_undo(picked, now)
   claim now.entries == was.entries and now.seed == was.seed and now.stage == was.stage
-  claim now.lineup == was.lineup and now.answers == was.answers and now.sides == was.sides
+  claim now.lineup.on_time == was.lineup.on_time and now.lineup.withdrawn == was.lineup.withdrawn
+  claim was.answers.given.is_empty() or keeps_turns(was.lineup, now.lineup)
+  claim now.answers == was.answers and now.sides == was.sides
 }
 
-// Once the first `ranked` entries are in order, and the rest are late, no run of picks is longer
-// than halving would take for each of the rest in turn.
+// Once the entries with the first `ranked` turns are in order, and the rest are late, no run of
+// picks is longer than halving would take for each of the rest in turn.
 pub proof fn late_entries_cost_no_more_than_halving(run: [Judging], sides: [Side], ranked: Size) {
   require run.size == sides.size + 1
     and every at, side in sides { is_pick(run[at], run[at + 1], side) }
-  require run[0].lineup.on_time <= ranked <= run[0].entries.size
-    and are_ranked(run[0].answers, ranked)
-  require run[0].reopened is none
-  claim sides.size <= range_list(ranked, run[0].entries.size).sum(among => halvings(among))
+  require together_in(run[0].lineup).size <= ranked <= turns_in(run[0].lineup).size
+  require are_ranked(run[0].answers, turns_in(run[0].lineup)[..ranked]) and run[0].reopened is none
+  claim sides.size <= range_list(ranked, turns_in(run[0].lineup).size).sum(among => halvings(among))
 
-  allowance_is_halving_each(run[0].answers, ranked)
+  allowance_is_halving_each(run[0].answers, turns_in(run[0].lineup), ranked)
   picks_use_allowance(run, sides)
 }
 
@@ -152,14 +176,15 @@ pub fn shuffled(entries: [Entry], seed: u32, drawn_before: Size = 0) -> List<Ent
 }
 
 fn stage_to_show(answers: Answers, lineup: Lineup, seed: u32, reopened: Pair?) -> Stage {
-  claim if unless_withdrawn(reopened, lineup) is some(pair) {
-    result == :asking(pair)
-  } else {
-    is_right_stage(answers, result)
+  claim if unless_withdrawn(reopened, lineup) is some(pair) { result == :asking(pair) }
+
+  claim if reopened is not some(pair) or answers.is_open(pair.first, pair.second) {
+    is_right_stage(answers, turns_in(lineup), result)
   }
 
-  claim if reopened is none { halves_if_late(answers, lineup.on_time, result) }
+  claim if reopened is none { halves_if_late(answers, lineup, result) }
 
+  proof each_has_one_turn(lineup)
   if unless_withdrawn(reopened, lineup) is some(pair) { return :asking(pair) }
 
   stage = next_stage(answers, lineup)
@@ -176,12 +201,20 @@ fn unless_withdrawn(reopened: Pair?, lineup: Lineup) -> Pair? {
 }
 
 fn next_stage(answers: Answers, lineup: Lineup) -> Stage {
+  require lineup.entry_count == answers.entry_count
+  claim is_right_stage(answers, turns_in(lineup), result)
+    and halves_if_late(answers, lineup, result)
+
+  proof each_has_one_turn(lineup)
   together = lineup.together()
   if lineup.needs_mending(answers) and mending.closest_pair(answers, together) is some(pair) {
     return :asking(pair)
   }
 
-  stage_after(answers, together, lineup.late())
+  late = lineup.late()
+  prove together + late == turns_in(lineup)
+  proof same_listing(together + late, turns_in(lineup), lineup.entry_count)
+  stage_after(answers, together, late)
 }
 
 // Each question has a coin toss of its own, which comes out the same if it's asked again.
@@ -202,7 +235,7 @@ pub fn side_of_winner(answers: Answers, lineup: Lineup, seed: u32, next: Answer)
 pub spec fn is_pick(was: Judging, now: Judging, side: Side) -> Bool {
   now.entries == was.entries
     and now.seed == was.seed
-    and now.lineup == was.lineup
+    and keeps_turns(was.lineup, now.lineup)
     and now.sides == was.sides + [side]
     and now.reopened is none
     and was.stage is :asking(pair)
@@ -219,6 +252,7 @@ pub spec fn is_pick(was: Judging, now: Judging, side: Side) -> Bool {
 pub spec fn is_correction(was: Judging, now: Judging, at: Int) -> Bool {
   now.entries == was.entries
     and now.seed == was.seed
+    and now.lineup.withdrawn == was.lineup.withdrawn
     and was.answers.given.get(at) is some(Answer { winner, loser })
     and now.answers.given == was.answers.given.without(at)
     and was.sides.get(at) is some(side)
@@ -236,10 +270,24 @@ pub spec fn is_correction(was: Judging, now: Judging, at: Int) -> Bool {
 pub spec fn is_undo(was: Judging, now: Judging) -> Bool {
   is_correction(was, now, was.answers.given.size - 1)
     and if now.answers.given.is_empty() {
-      now.lineup.deferred.is_empty()
+      every entry in now.lineup.deferred { now.is_withdrawn(entry) }
     } else {
-      now.lineup == was.lineup
+      keeps_turns(was.lineup, now.lineup)
     }
+}
+
+// No answer has changed, and these are now the withdrawn entries.
+pub spec fn only_withdraws(was: Judging, now: Judging, withdrawn: [Size]) -> Bool {
+  now.entries == was.entries
+    and now.seed == was.seed
+    and now.answers == was.answers
+    and now.sides == was.sides
+    and now.lineup.withdrawn == withdrawn
+}
+
+pub spec fn is_about_withdrawn(judging: Judging, at: Int) -> Bool {
+  judging.answers.given.get(at) is some(Answer { winner, loser })
+    and (judging.lineup.withdrawn.has(winner) or judging.lineup.withdrawn.has(loser))
 }
 
 pub fn Judging.pick(edit self, side: Side) {
@@ -258,6 +306,7 @@ pub fn Judging.pick(edit self, side: Side) {
 pub fn Judging.take_back(edit self) {
   require not @answers.given.is_empty()
   claim if succeeds { is_undo(old self, self) } else { self == old self }
+  claim fails == is_about_withdrawn(old self, old @answers.given.size - 1)
 
   last = @answers.given.size - 1
   @check_not_withdrawn(@answers.given[last])
@@ -273,6 +322,15 @@ pub fn Judging.take_back(edit self) {
 pub fn Judging.correct(edit self, at: Size) {
   require at < @answers.given.size
   claim if succeeds { is_correction(old self, self, at) } else { self == old self }
+  claim if is_about_withdrawn(old self, at) { fails }
+
+  // Nothing else is refused without a true chain of other answers to show for it.
+  claim if fails Refusal(refusal) and not is_about_withdrawn(old self, at) {
+    refusal is :still_settled(answer, chain)
+      and answer == @answers.given[at]
+      and chains.is_path(@answers.given, chain, answer.winner, answer.loser)
+      and not chain.has(at)
+  }
 
   answer = @answers.given[at]
   @check_not_withdrawn(answer)
@@ -305,6 +363,12 @@ fn Judging.pair_of(self, at: Size) -> Pair {
 
 pub fn Judging.withdraw(edit self, entry: Size) {
   require @lineup.takes_part(entry)
+  claim fails == (old @lineup.withdrawn.size + 1 == @entries.size)
+  claim if succeeds {
+    only_withdraws(old self, self, old @lineup.withdrawn + [entry])
+  } else {
+    self == old self
+  }
 
   if @lineup.remaining() == 1 { fail Refusal.last_remaining(entry) }
 
@@ -315,6 +379,7 @@ pub fn Judging.withdraw(edit self, entry: Size) {
 
 pub fn Judging.reinstate(edit self, entry: Size) {
   require @is_withdrawn(entry)
+  claim only_withdraws(old self, self, (old @lineup.withdrawn).filter(other => other != entry))
 
   @lineup.reinstate(entry, @answers, is_finished: @stage is :ranked(_))
   @reopened = unless_withdrawn(@reopened, @lineup)

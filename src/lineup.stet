@@ -3,6 +3,8 @@
 //
 // A withdrawn entry keeps its turn until the next change, so that reinstating it at once puts
 // everything back. Every change starts by sending the withdrawn to the back of the line.
+part proofs/lineup
+
 import json { Json }
 import ./answers { Answers }
 
@@ -27,9 +29,37 @@ pub type Lineup {
 }
   claim @on_time <= @entry_count and are_listed_once(@deferred, @entry_count)
   claim are_listed_once(@withdrawn, @entry_count)
+  claim @withdrawn.is_empty() or @withdrawn.size < @entry_count
 
-pub spec fn are_listed_once(entries: [Size], entry_count: Size) -> Bool {
-  every entry in entries { entry < entry_count and entries.count_of(entry) == 1 }
+pub spec fn are_listed_once(entries: [Int], entry_count: Size) -> Bool {
+  every entry in entries { 0 <= entry < entry_count and entries.count_of(entry) == 1 }
+}
+
+spec fn apart_from(entries: [Int], left_out: [Int]) -> [Int] {
+  entries.filter(entry => not left_out.has(entry))
+}
+
+spec fn drawn_in(lineup: Lineup, from: Int, to: Int) -> [Int] {
+  apart_from(range_list(from, to), lineup.deferred + lineup.withdrawn)
+}
+
+spec fn has(entries: [Int], entry: Int) -> Bool { entries.has(entry) }
+
+pub spec fn together_in(lineup: Lineup) -> [Int] { drawn_in(lineup, 0, lineup.on_time) }
+
+spec fn late_in(lineup: Lineup) -> [Int] {
+  drawn_in(lineup, lineup.on_time, lineup.entry_count)
+    + apart_from(lineup.deferred, lineup.withdrawn)
+}
+
+pub spec fn turns_in(lineup: Lineup) -> [Int] { together_in(lineup) + late_in(lineup) }
+
+pub spec fn keeps_turns(was: Lineup, now: Lineup) -> Bool {
+  now.entry_count == was.entry_count
+    and now.on_time == was.on_time
+    and now.withdrawn == was.withdrawn
+    and together_in(now) == together_in(was)
+    and late_in(now) == late_in(was)
 }
 
 pub fn Lineup.new(
@@ -39,21 +69,36 @@ pub fn Lineup.new(
   take withdrawn: List<Size> = [],
   method: Method = :merge_insertion,
 ) -> Lineup {
-  require on_time <= entry_count
+  require on_time <= entry_count and (withdrawn.is_empty() or withdrawn.size < entry_count)
   proved require are_listed_once(deferred, entry_count) and are_listed_once(withdrawn, entry_count)
 
   Lineup { entry_count, on_time, deferred, withdrawn, method }
 }
 
-pub fn Lineup.together(self) -> List<Size> { @keeping_turns(0, @on_time) }
+pub fn Lineup.together(self) -> List<Size> {
+  claim result == together_in(self)
+
+  @keeping_turns(0, @on_time)
+}
 
 pub fn Lineup.late(self) -> List<Size> {
-  @keeping_turns(@on_time, @entry_count) + @deferred.filter(entry => not @withdrawn.has(entry))
+  claim result == late_in(self)
+
+  @keeping_turns(@on_time, @entry_count) + leave_out(@deferred, @withdrawn)
 }
 
 fn Lineup.keeping_turns(self, from: Size, to: Size) -> List<Size> {
+  claim result == drawn_in(self, from, to)
+
   drawn: List<Size> = List.filled_by(to - from, at => from + at)
-  drawn.filter(entry => not @deferred.has(entry) and not @withdrawn.has(entry))
+  prove drawn == range_list(from, to)
+  leave_out(drawn, @deferred + @withdrawn)
+}
+
+fn leave_out(entries: [Size], left_out: [Size]) -> List<Size> {
+  claim result == apart_from(entries, left_out)
+
+  entries.filter(entry => not left_out.has(entry))
 }
 
 // Returns whether the draw alone decides every entry's turn and opponents.
@@ -75,7 +120,7 @@ pub fn Lineup.takes_part(self, entry: Size) -> Bool {
 pub fn Lineup.remaining(self) -> Int { @entry_count - @withdrawn.size }
 
 pub fn Lineup.withdraw(edit self, entry: Size, answers: Answers) {
-  require @takes_part(entry)
+  require @takes_part(entry) and @remaining() > 1
 
   @defer_withdrawn(answers)
   @withdrawn.push(entry)
@@ -90,20 +135,32 @@ pub fn Lineup.reinstate(edit self, entry: Size, answers: Answers, is_finished: B
 }
 
 pub fn Lineup.before_pick(edit self, answers: Answers) {
+  claim keeps_turns(old self, self)
+
   @defer_withdrawn(answers)
   if @method is :mending_next { @method = :mending }
 }
 
 pub fn Lineup.defer_withdrawn(edit self, answers: Answers) {
+  claim keeps_turns(old self, self)
+
   if @needs_mending(answers) { @method = :mending }
-  @deferred = @deferred.filter(entry => not @withdrawn.has(entry)) + @withdrawn
+  proof moved_to_the_back(@deferred, @withdrawn, @entry_count)
+  @deferred = leave_out(@deferred, @withdrawn) + @withdrawn
+  proof same_left_out(range_list(0, @on_time), old @deferred + @withdrawn, @deferred + @withdrawn)
+  proof same_left_out(
+    range_list(@on_time, @entry_count),
+    old @deferred + @withdrawn,
+    @deferred + @withdrawn,
+  )
 }
 
 // Sends the entry behind all the others.
 pub fn Lineup.defer(edit self, entry: Size) {
   require entry < @entry_count
 
-  @deferred = @deferred.filter(other => other != entry) + [entry]
+  proof moved_to_the_back(@deferred, [entry], @entry_count)
+  @deferred = leave_out(@deferred, [entry]) + [entry]
 }
 
 // Leaves no entry late. With no answers, merge insertion can start again too.

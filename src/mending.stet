@@ -2,7 +2,7 @@
 // That sort would begin on new ones, and waste many of the answers that still stand. This goes by
 // what the answers settle, whatever order they came in, and asks about two entries that look equal.
 import ./answers { Answers }
-import ./merge_insertion { Pair }
+import ./merge_insertion { Pair, is_open_among }
 
 // How many of the others are known to be above an entry, and how many below it.
 data Standing { entry: Size, above: Size, below: Size }
@@ -13,6 +13,8 @@ fn Standing.depth(self) -> Int { @above - @below }
 fn Standing.settled(self) -> Int { @above + @below }
 
 fn standings_of(answers: Answers, entries: [Size]) -> List<Standing> {
+  claim every standing in result { entries.has(standing.entry) }
+
   entries.map(entry => Standing {
     entry,
     above: entries.count(other => answers.beats(other, entry)),
@@ -24,6 +26,8 @@ fn standings_of(answers: Answers, entries: [Size]) -> List<Standing> {
 // equally close pairs it takes the most settled, which saved up to three questions among forty in
 // simulated contests.
 pub fn closest_pair(answers: Answers, entries: [Size]) -> Pair? {
+  claim if result is some(pair) { is_open_among(answers, pair, entries) }
+
   likely = standings_of(answers, entries).sorted_by(standing => standing.depth())
   var closest: Pair? = none, least_gap = Int.max_value(), most_settled = 0
   for at, upper in likely {

@@ -19,12 +19,11 @@ pub spec fn is_in_order(answers: Answers, chain: [Size]) -> Bool {
   }
 }
 
-pub spec fn is_right_stage(answers: Answers, stage: Stage) -> Bool {
+// The stage asks an open question about these entries, or ranks just these.
+pub spec fn is_right_stage(answers: Answers, entries: [Int], stage: Stage) -> Bool {
   match stage {
-    :asking(pair) => answers.is_open(pair.first, pair.second)
-    :ranked(ranking) => ranking.size == answers.entry_count
-      and is_in_order(answers, ranking)
-      and every entry in 0..answers.entry_count { ranking.has(entry) }
+    :asking(pair) => is_open_among(answers, pair, entries)
+    :ranked(ranking) => is_permutation(ranking, entries) and is_in_order(answers, ranking)
   }
 }
 
@@ -33,16 +32,16 @@ spec fn are_entries(answers: Answers, entries: [Size]) -> Bool {
   every entry in entries { entry < answers.entry_count and entries.count_of(entry) == 1 }
 }
 
-spec fn is_open_among(answers: Answers, pair: Pair, entries: [Size]) -> Bool {
+pub spec fn is_open_among(answers: Answers, pair: Pair, entries: [Int]) -> Bool {
   answers.is_open(pair.first, pair.second) and entries.has(pair.first) and entries.has(pair.second)
 }
 
 // Sorts some entries together, and then places the late ones in turn.
 pub fn stage_after(answers: Answers, together: [Size], late: [Size] = []) -> Stage {
   proved require are_entries(answers, together + late)
-  claim is_right_stage(answers, result)
-  claim if are_ranked(answers, together.size) and result is :asking(pair) {
-    is_halving(answers, pair)
+  claim is_right_stage(answers, together + late, result)
+  claim if are_ranked(answers, together) and result is :asking(pair) {
+    is_halving(answers, together + late, pair)
   }
 
   var ranking = sort(answers, together) catch pair { return :asking(pair) }
@@ -50,7 +49,7 @@ pub fn stage_after(answers: Answers, together: [Size], late: [Size] = []) -> Sta
     invariant is_permutation(ranking, together + late[..at]) and is_in_order(answers, ranking)
 
     insert(answers, edit ranking, entry) catch pair {
-      proof split_of_all_before(answers, ranking, pair)
+      proof split_of_all_before(answers, together + late, together.size + at, ranking, pair)
       return :asking(pair)
     }
   }

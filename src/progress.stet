@@ -6,7 +6,7 @@ import json { Json }
 import ./answers { Answer, Answers, next_is_open }
 import ./entries { Entry, has_distinct_names, name_key }
 import ./judging { Judging, Side, same_answers_same_pair, shuffled, side_of_winner }
-import ./lineup { Lineup, Method }
+import ./lineup { Lineup, Method, are_listed_once, each_has_one_turn }
 import ./merge_insertion { Pair, can_join_sort, ranked_so_far }
 
 // `order` has the entries as they were drawn, and `answers` has the oldest first.
@@ -103,15 +103,29 @@ spec fn is_reopened(progress: Progress, entries: [Entry], answers: Answers, pair
 spec fn shows_reopened_pair(judging: Judging, progress: Progress) -> Bool {
   every pair: Pair {
     if is_reopened(progress, judging.entries, judging.answers, pair) {
-      judging.reopened == pair and judging.stage == :asking(pair)
+      judging.reopened == pair
+        and (judging.stage == :asking(pair)
+          or judging.is_withdrawn(pair.first)
+          or judging.is_withdrawn(pair.second))
     }
   }
+}
+
+spec fn are_named(entries: [Entry], numbers: [Size], names: [Text]) -> Bool {
+  numbers.size == names.size and every at, name in names { is_named(entries, numbers[at], name) }
+}
+
+spec fn has_lineup_of(judging: Judging, progress: Progress) -> Bool {
+  progress.on_time == judging.lineup.on_time
+    and progress.method == judging.lineup.method
+    and are_named(judging.entries, judging.lineup.deferred, progress.deferred)
+    and are_named(judging.entries, judging.lineup.withdrawn, progress.withdrawn)
 }
 
 spec fn is_saved_from(was: Judging, progress: Progress, listed: [Entry]) -> Bool {
   has_answers_of(was, progress)
     and has_undos_of(was, progress)
-    and progress.on_time == was.lineup.on_time
+    and has_lineup_of(was, progress)
     and is_draw_of(was.entries, progress, listed)
 }
 
@@ -119,7 +133,7 @@ pub fn encode(judging: Judging) -> Text {
   claim has_answers_of(judging, json.decode_saved<Progress>(result))
   claim has_order_of(judging.entries, json.decode_saved<Progress>(result))
   claim has_undos_of(judging, json.decode_saved<Progress>(result))
-  claim json.decode_saved<Progress>(result).on_time == judging.lineup.on_time
+  claim has_lineup_of(judging, json.decode_saved<Progress>(result))
 
   given = judging.answers.given
   progress = Progress {
@@ -180,11 +194,25 @@ fn carry_on(progress: Progress, listed: [Entry]) -> Judging {
   }
 
   entries = in_drawn_order(listed, progress)
+  proof permutation_distinct(entries, listed, entry => name_key(entry.name))
+  prove every was: Judging {
+    if is_saved_from(was, progress, listed) {
+      was.entries == entries and is_saved_from(was, progress, entries)
+    }
+  }
 
   // If an entry was removed before it was judged, the next in the draw takes its turn.
   were_on_time = min(progress.on_time else progress.order.size, entries.size)
   (answers, sides) = replay(progress, entries, were_on_time)
   lineup = lineup_now(progress, entries, answers, were_on_time)
+  prove every was: Judging {
+    if is_saved_from(was, progress, listed) { were_on_time == was.lineup.on_time }
+  }
+
+  prove every was: Judging {
+    if is_saved_from(was, progress, listed) { lineup == was.lineup }
+  }
+
   reopened = reopened_pair(progress, entries, answers)
   judging = Judging.resume(entries, lineup, progress.seed, answers, sides, reopened)
   prove every was: Judging {
@@ -245,8 +273,16 @@ fn lineup_now(
   answers: Answers,
   were_on_time: Size,
 ) -> Lineup {
-  number_of = numbers_by_name(entries.map(entry => copy entry.name))
-  withdrawn = still_listed(number_of, progress.withdrawn)
+  require answers.entry_count == entries.size and answers.given.size == progress.answers.size
+  claim every was: Judging {
+    if was.entries == entries
+        and is_saved_from(was, progress, entries)
+        and were_on_time == was.lineup.on_time {
+      succeeds and result == was.lineup
+    }
+  }
+
+  withdrawn = still_listed(entries, progress.withdrawn)
   if not withdrawn.is_empty() and withdrawn.size >= entries.size {
     fail ProgressError.all_withdrawn
   }
@@ -254,7 +290,7 @@ fn lineup_now(
   var lineup = Lineup.new(
     entries.size,
     on_time_now(progress, answers, were_on_time),
-    still_listed(number_of, progress.deferred),
+    still_listed(entries, progress.deferred),
     withdrawn,
     progress.method,
   )
@@ -262,18 +298,26 @@ fn lineup_now(
   // Last in the draw would put them ahead of a deferred entry, or in the turn of a withdrawn one
   // whose line has gone.
   if progress.deferred.size + progress.withdrawn.size > 0 and not answers.given.is_empty() {
-    position_of = numbers_by_name(progress.order)
-    for number, entry in entries {
-      if not position_of.has(name_key(entry.name)) { lineup.defer(number) }
-    }
+    defer_new_entries(edit lineup, progress, entries)
   }
 
+  proof each_has_one_turn(lineup)
   has_grown = entries.size > progress.order.size
   if has_grown and (answers.given.is_empty() or can_join_sort(answers, lineup.together())) {
     lineup.bring_together(answers)
   }
 
   lineup
+}
+
+fn defer_new_entries(edit lineup: Lineup, progress: Progress, entries: [Entry]) {
+  claim lineup.entry_count == old lineup.entry_count
+  claim if has_order_of(entries, progress) { lineup == old lineup }
+
+  position_of = numbers_by_name(progress.order)
+  for number, entry in entries {
+    if not position_of.has(name_key(entry.name)) { lineup.defer(number) }
+  }
 }
 
 fn on_time_now(progress: Progress, answers: Answers, were_on_time: Size) -> Size {
@@ -287,10 +331,40 @@ fn on_time_now(progress: Progress, answers: Answers, were_on_time: Size) -> Size
 }
 
 // Returns the numbers of these entries, leaving out any that were removed before they were judged.
-fn still_listed(number_of: Map<Text, Size>, names: [Text]) -> List<Size> {
+fn still_listed(entries: [Entry], names: [Text]) -> List<Size> {
+  claim are_listed_once(result, entries.size)
+  claim every saved: List<Size> {
+    if has_distinct_names(entries)
+        and are_listed_once(saved, entries.size)
+        and are_named(entries, saved, names) {
+      result == saved
+    }
+  }
+
+  number_of = numbers_by_name(entries.map(entry => copy entry.name))
   var numbers = List<Size>()
-  for name in names {
-    if number_of.get(name_key(name)) is some(number) { numbers.push_unique(number) }
+  for at, name in names {
+    invariant are_listed_once(numbers, entries.size)
+    invariant every saved: List<Size> {
+      if has_distinct_names(entries)
+          and are_listed_once(saved, entries.size)
+          and are_named(entries, saved, names) {
+        numbers == saved[..at]
+      }
+    }
+
+    found = number_of.get(name_key(name))
+    prove every number: Size {
+      if has_distinct_names(entries) and is_named(entries, number, name) { found == number }
+    }
+
+    prove every saved: List<Size> {
+      if are_listed_once(saved, entries.size) and at < saved.size { not saved[..at].has(saved[at]) }
+    } by {
+      not_listed_earlier(saved, entries.size, at)
+    }
+
+    if found is some(number) { numbers.push_unique(number) }
   }
 
   numbers

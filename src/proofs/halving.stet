@@ -2,6 +2,7 @@
 // half of its rivals, whichever way it's answered, and no answer gives an entry more.
 import ../answers { Answer, Answers }
 import ../judging { Judging, Side, is_pick }
+import ../lineup { Lineup, together_in, turns_in }
 import ../merge_insertion { Pair, Stage, is_in_order }
 
 spec fn is_above(answers: Answers, a: Int, b: Int) -> Bool {
@@ -12,10 +13,10 @@ spec fn is_rival(answers: Answers, a: Int, b: Int) -> Bool {
   a != b and not is_above(answers, a, b) and not is_above(answers, b, a)
 }
 
-// The answers put the first `count` entries of the draw in order.
-pub spec fn are_ranked(answers: Answers, count: Int) -> Bool {
-  every a in 0..count {
-    every b in 0..count { not is_rival(answers, a, b) }
+// The answers put these entries in order.
+pub spec fn are_ranked(answers: Answers, entries: [Int]) -> Bool {
+  every a in entries {
+    every b in entries { not is_rival(answers, a, b) }
   }
 }
 
@@ -26,13 +27,14 @@ pub spec fn halvings(among: Int) -> Int {
   if among <= 0 { 0 } else { 1 + halvings(among / 2) }
 }
 
-spec fn rivals(answers: Answers, entry: Int) -> Int {
-  range_list(0, entry).count(other => is_rival(answers, entry, other))
+spec fn rivals(answers: Answers, turns: [Int], turn: Int) -> Int {
+  entry = turns.get(turn) else return 0
+  turns[..turn].count(other => is_rival(answers, entry, other))
 }
 
 // What halving would take, to place each entry among those before it that it's still open against.
-spec fn allowance(answers: Answers) -> Int {
-  range_list(0, answers.entry_count).sum(entry => halvings(rivals(answers, entry)))
+spec fn allowance(answers: Answers, turns: [Int]) -> Int {
+  range_list(0, turns.size).sum(turn => halvings(rivals(answers, turns, turn)))
 }
 
 spec fn is_rival_after_win(answers: Answers, pair: Pair, other: Int) -> Bool {
@@ -50,21 +52,26 @@ pub spec fn splits(answers: Answers, pair: Pair, others: [Int]) -> Bool {
     and 2 * others.count(other => is_rival_after_loss(answers, pair, other)) <= all
 }
 
-pub spec fn is_halving(answers: Answers, pair: Pair) -> Bool {
-  pair.second < pair.first
-    and are_ranked(answers, pair.first)
-    and splits(answers, pair, range_list(0, pair.first))
+spec fn halves_in_turn(answers: Answers, turns: [Int], turn: Int, pair: Pair) -> Bool {
+  0 <= turn < turns.size
+    and turns[turn] == pair.first
+    and turns[..turn].has(pair.second)
+    and are_ranked(answers, turns[..turn])
+    and splits(answers, pair, turns[..turn])
 }
 
-spec fn later_first(pair: Pair) -> Pair {
-  Pair { first: max(pair.first, pair.second), second: min(pair.first, pair.second) }
+pub spec fn is_halving(answers: Answers, turns: [Int], pair: Pair) -> Bool {
+  any turn in 0..turns.size { halves_in_turn(answers, turns, turn, pair) }
 }
 
-// Once the entries that were on time are ranked, the question halves, whichever way round it's
-// shown.
-pub spec fn halves_if_late(answers: Answers, on_time: Size, stage: Stage) -> Bool {
-  if are_ranked(answers, on_time) and stage is :asking(pair) {
-    is_halving(answers, later_first(pair))
+spec fn swapped(pair: Pair) -> Pair { Pair { first: pair.second, second: pair.first } }
+
+// Once the entries that are sorted together are ranked, the question halves, whichever way round
+// it's shown.
+pub spec fn halves_if_late(answers: Answers, lineup: Lineup, stage: Stage) -> Bool {
+  if are_ranked(answers, together_in(lineup)) and stage is :asking(pair) {
+    is_halving(answers, turns_in(lineup), pair)
+      or is_halving(answers, turns_in(lineup), swapped(pair))
   }
 }
 
@@ -91,12 +98,19 @@ pub proof fn middle_splits(answers: Answers, chain: [Size], pair: Pair, highest:
   count_between(chain, middle + 1, lowest, other => is_rival_after_loss(answers, pair, other))
 }
 
-pub proof fn split_of_all_before(answers: Answers, chain: [Size], pair: Pair) {
-  require is_in_order(answers, chain) and is_permutation(chain, range_list(0, pair.first))
-  require pair.first < answers.entry_count
-    and chain.has(pair.second)
-    and splits(answers, pair, chain)
-  claim is_halving(answers, pair)
+pub proof fn split_of_all_before(
+  answers: Answers,
+  turns: [Int],
+  turn: Int,
+  chain: [Size],
+  pair: Pair,
+) {
+  require 0 <= turn < turns.size and turns[turn] == pair.first
+  require is_in_order(answers, chain) and is_permutation(chain, turns[..turn])
+  require chain.has(pair.second) and splits(answers, pair, chain)
+  claim is_halving(answers, turns, pair)
+
+  prove halves_in_turn(answers, turns, turn, pair)
 }
 
 proof fn fewer_halvings(a: Int, b: Int) {
@@ -119,34 +133,34 @@ proof fn smaller_sum(count: Int, at: Int, now: fn(Int) -> Int, was: fn(Int) -> I
   claim range_list(0, count).sum(now) < range_list(0, count).sum(was)
 }
 
-proof fn answer_uses_allowance(was: Answers, now: Answers, pair: Pair, answer: Answer) {
-  require is_halving(was, pair) and was.is_open(pair.first, pair.second)
+proof fn answer_uses_allowance(
+  was: Answers,
+  now: Answers,
+  turns: [Int],
+  turn: Int,
+  pair: Pair,
+  answer: Answer,
+) {
+  require halves_in_turn(was, turns, turn, pair) and was.is_open(pair.first, pair.second)
   require now.entry_count == was.entry_count and now.given == was.given + [answer]
   require (answer.winner, answer.loser) == (pair.first, pair.second)
     or (answer.winner, answer.loser) == (pair.second, pair.first)
-  claim allowance(now) < allowance(was)
-  claim every count: Int {
-    if are_ranked(was, count) { are_ranked(now, count) }
-  }
+  claim allowance(now, turns) < allowance(was, turns)
 
-  prove every a: Int {
-    every b: Int {
-      if is_above(was, a, b) { is_above(now, a, b) }
-    }
-  }
-
-  prove every entry in 0..was.entry_count {
-    halvings(rivals(now, entry)) <= halvings(rivals(was, entry))
+  answer_unsettles_nothing(was, now, answer)
+  prove every at in 0..turns.size {
+    halvings(rivals(now, turns, at)) <= halvings(rivals(was, turns, at))
   } by {
+    entry = turns[at]
     fewer_pass(
-      range_list(0, entry),
+      turns[..at],
       other => is_rival(now, entry, other),
       other => is_rival(was, entry, other),
     )
-    fewer_halvings(rivals(now, entry), rivals(was, entry))
+    fewer_halvings(rivals(now, turns, at), rivals(was, turns, at))
   }
 
-  before = range_list(0, pair.first)
+  before = turns[..turn]
   if answer.winner == pair.first {
     fewer_pass(
       before,
@@ -161,37 +175,44 @@ proof fn answer_uses_allowance(was: Answers, now: Answers, pair: Pair, answer: A
     )
   }
 
-  prove is_rival(was, pair.first, before[pair.second])
-  prove rivals(was, pair.first) > 0
-  fewer_halvings(rivals(now, pair.first), rivals(was, pair.first) / 2)
+  prove is_rival(was, pair.first, pair.second)
+  prove rivals(was, turns, turn) > 0
+  fewer_halvings(rivals(now, turns, turn), rivals(was, turns, turn) / 2)
   smaller_sum(
-    was.entry_count,
-    pair.first,
-    entry => halvings(rivals(now, entry)),
-    entry => halvings(rivals(was, entry)),
+    turns.size,
+    turn,
+    at => halvings(rivals(now, turns, at)),
+    at => halvings(rivals(was, turns, at)),
   )
 }
 
-pub proof fn allowance_is_halving_each(answers: Answers, ranked: Size) {
-  require ranked <= answers.entry_count and are_ranked(answers, ranked)
-  claim 0
-    <= allowance(answers)
-    <= range_list(ranked, answers.entry_count).sum(among => halvings(among))
+proof fn answer_unsettles_nothing(was: Answers, now: Answers, answer: Answer) {
+  require now.entry_count == was.entry_count and now.given == was.given + [answer]
+  claim every a: Int {
+    every b: Int {
+      if is_above(was, a, b) { is_above(now, a, b) }
+    }
+  }
+}
 
-  range_list_join(0, ranked, answers.entry_count)
-  prove every entry in 0..ranked { rivals(answers, entry) == 0 }
-  prove every entry in ranked..answers.entry_count {
-    halvings(rivals(answers, entry)) <= halvings(entry)
+pub proof fn allowance_is_halving_each(answers: Answers, turns: [Int], ranked: Size) {
+  require ranked <= turns.size and are_ranked(answers, turns[..ranked])
+  claim allowance(answers, turns) <= range_list(ranked, turns.size).sum(among => halvings(among))
+
+  range_list_join(0, ranked, turns.size)
+  prove every turn in 0..ranked { rivals(answers, turns, turn) == 0 }
+  prove every turn in ranked..turns.size {
+    halvings(rivals(answers, turns, turn)) <= halvings(turn)
   } by {
-    fewer_halvings(rivals(answers, entry), entry)
+    fewer_halvings(rivals(answers, turns, turn), turn)
   }
 }
 
 pub proof fn picks_use_allowance(run: [Judging], sides: [Side]) {
   require run.size == sides.size + 1
     and every at, side in sides { is_pick(run[at], run[at + 1], side) }
-  require are_ranked(run[0].answers, run[0].lineup.on_time) and run[0].reopened is none
-  claim sides.size <= allowance(run[0].answers)
+  require are_ranked(run[0].answers, together_in(run[0].lineup)) and run[0].reopened is none
+  claim sides.size <= allowance(run[0].answers, turns_in(run[0].lineup))
 
   if sides.size > 0 {
     pick_uses_allowance(run[0], run[1], sides[0])
@@ -201,13 +222,22 @@ pub proof fn picks_use_allowance(run: [Judging], sides: [Side]) {
 
 proof fn pick_uses_allowance(was: Judging, now: Judging, side: Side) {
   require is_pick(was, now, side)
-    and are_ranked(was.answers, was.lineup.on_time)
+    and are_ranked(was.answers, together_in(was.lineup))
     and was.reopened is none
-  claim allowance(now.answers) < allowance(was.answers)
-    and are_ranked(now.answers, now.lineup.on_time)
+  claim allowance(now.answers, turns_in(now.lineup)) < allowance(was.answers, turns_in(was.lineup))
+  claim are_ranked(now.answers, together_in(now.lineup))
 
-  if was.stage is :asking(pair) {
+  if was.stage is :asking(shown) {
+    turns = turns_in(was.lineup)
     answer = now.answers.given[was.answers.given.size]
-    answer_uses_allowance(was.answers, now.answers, later_first(pair), answer)
+    answer_unsettles_nothing(was.answers, now.answers, answer)
+    pair = if is_halving(was.answers, turns, shown) { shown } else { swapped(shown) }
+    prove every turn in 0..turns.size {
+      if halves_in_turn(was.answers, turns, turn, pair) {
+        allowance(now.answers, turns) < allowance(was.answers, turns)
+      }
+    } by {
+      answer_uses_allowance(was.answers, now.answers, turns, turn, pair, answer)
+    }
   }
 }
