@@ -212,7 +212,6 @@ fn next_stage(answers: Answers, lineup: Lineup) -> Stage {
   }
 
   late = lineup.late()
-  prove together + late == turns_in(lineup)
   proof same_listing(together + late, turns_in(lineup), lineup.entry_count)
   stage_after(answers, together, late)
 }

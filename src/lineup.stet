@@ -91,7 +91,6 @@ fn Lineup.keeping_turns(self, from: Size, to: Size) -> List<Size> {
   claim result == drawn_in(self, from, to)
 
   drawn: List<Size> = List.filled_by(to - from, at => from + at)
-  prove drawn == range_list(from, to)
   leave_out(drawn, @deferred + @withdrawn)
 }
 
@@ -159,7 +158,6 @@ pub fn Lineup.defer_withdrawn(edit self, answers: Answers) {
 pub fn Lineup.defer(edit self, entry: Size) {
   require entry < @entry_count
 
-  proof moved_to_the_back(@deferred, [entry], @entry_count)
   @deferred = leave_out(@deferred, [entry]) + [entry]
 }
 

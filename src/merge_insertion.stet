@@ -46,6 +46,7 @@ pub fn stage_after(answers: Answers, together: [Size], late: [Size] = []) -> Sta
 
   var ranking = sort(answers, together) catch pair { return :asking(pair) }
   for at, entry in late {
+    // Each is placed among all whose turns came before its own.
     invariant is_permutation(ranking, together + late[..at]) and is_in_order(answers, ranking)
 
     insert(answers, edit ranking, entry) catch pair {

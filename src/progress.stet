@@ -195,24 +195,11 @@ fn carry_on(progress: Progress, listed: [Entry]) -> Judging {
 
   entries = in_drawn_order(listed, progress)
   proof permutation_distinct(entries, listed, entry => name_key(entry.name))
-  prove every was: Judging {
-    if is_saved_from(was, progress, listed) {
-      was.entries == entries and is_saved_from(was, progress, entries)
-    }
-  }
 
   // If an entry was removed before it was judged, the next in the draw takes its turn.
   were_on_time = min(progress.on_time else progress.order.size, entries.size)
   (answers, sides) = replay(progress, entries, were_on_time)
   lineup = lineup_now(progress, entries, answers, were_on_time)
-  prove every was: Judging {
-    if is_saved_from(was, progress, listed) { were_on_time == was.lineup.on_time }
-  }
-
-  prove every was: Judging {
-    if is_saved_from(was, progress, listed) { lineup == was.lineup }
-  }
-
   reopened = reopened_pair(progress, entries, answers)
   judging = Judging.resume(entries, lineup, progress.seed, answers, sides, reopened)
   prove every was: Judging {
@@ -301,7 +288,6 @@ fn lineup_now(
     defer_new_entries(edit lineup, progress, entries)
   }
 
-  proof each_has_one_turn(lineup)
   has_grown = entries.size > progress.order.size
   if has_grown and (answers.given.is_empty() or can_join_sort(answers, lineup.together())) {
     lineup.bring_together(answers)
@@ -344,7 +330,6 @@ fn still_listed(entries: [Entry], names: [Text]) -> List<Size> {
   number_of = numbers_by_name(entries.map(entry => copy entry.name))
   var numbers = List<Size>()
   for at, name in names {
-    invariant are_listed_once(numbers, entries.size)
     invariant every saved: List<Size> {
       if has_distinct_names(entries)
           and are_listed_once(saved, entries.size)
@@ -360,8 +345,6 @@ fn still_listed(entries: [Entry], names: [Text]) -> List<Size> {
 
     prove every saved: List<Size> {
       if are_listed_once(saved, entries.size) and at < saved.size { not saved[..at].has(saved[at]) }
-    } by {
-      not_listed_earlier(saved, entries.size, at)
     }
 
     if found is some(number) { numbers.push_unique(number) }

@@ -109,8 +109,6 @@ pub proof fn split_of_all_before(
   require is_in_order(answers, chain) and is_permutation(chain, turns[..turn])
   require chain.has(pair.second) and splits(answers, pair, chain)
   claim is_halving(answers, turns, pair)
-
-  prove halves_in_turn(answers, turns, turn, pair)
 }
 
 proof fn fewer_halvings(a: Int, b: Int) {
@@ -175,8 +173,6 @@ proof fn answer_uses_allowance(
     )
   }
 
-  prove is_rival(was, pair.first, pair.second)
-  prove rivals(was, turns, turn) > 0
   fewer_halvings(rivals(now, turns, turn), rivals(was, turns, turn) / 2)
   smaller_sum(
     turns.size,

@@ -25,7 +25,6 @@ proof fn count_turns(lineup: Lineup, entry: Int) {
 
   count_drawn(lineup, 0, lineup.on_time, entry)
   count_drawn(lineup, lineup.on_time, lineup.entry_count, entry)
-  count_apart_from(lineup.deferred, lineup.withdrawn, entry)
 }
 
 proof fn count_drawn(lineup: Lineup, from: Int, to: Int, entry: Int) {
@@ -39,19 +38,11 @@ proof fn count_drawn(lineup: Lineup, from: Int, to: Int, entry: Int) {
         }
 
   range_has_each_once(from, to)
-  count_apart_from(range_list(from, to), lineup.deferred + lineup.withdrawn, entry)
-}
-
-proof fn count_apart_from(entries: [Int], left_out: [Int], entry: Int) {
-  claim apart_from(entries, left_out).count_of(entry)
-    == if left_out.has(entry) { 0 } else { entries.count_of(entry) }
 }
 
 proof fn same_left_out(entries: [Int], one: [Int], other: [Int]) {
   require every entry in entries { one.has(entry) == other.has(entry) }
   claim apart_from(entries, one) == apart_from(entries, other)
-
-  filter_same(entries, entry => not one.has(entry), entry => not other.has(entry))
 }
 
 proof fn moved_to_the_back(entries: [Int], moved: [Int], entry_count: Size) {
@@ -60,13 +51,7 @@ proof fn moved_to_the_back(entries: [Int], moved: [Int], entry_count: Size) {
   claim apart_from(apart_from(entries, moved) + moved, moved) == apart_from(entries, moved)
 
   rest = apart_from(entries, moved)
-  prove every entry in rest + moved { (rest + moved).count_of(entry) == 1 } by {
-    count_apart_from(entries, moved, entry)
-  }
-
-  filter_join(rest, moved, entry => not moved.has(entry))
-  filter_all(rest, entry => not moved.has(entry))
-  filter_none(moved, entry => not moved.has(entry))
+  prove every entry in rest + moved { (rest + moved).count_of(entry) == 1 }
 }
 
 proof fn range_has_each_once(from: Int, to: Int) {
@@ -82,17 +67,4 @@ proof fn range_has_each_once(from: Int, to: Int) {
 pub proof fn same_listing(entries: [Size], turns: [Int], entry_count: Size) {
   require entries == turns and are_listed_once(turns, entry_count)
   claim every entry in entries { entry < entry_count and entries.count_of(entry) == 1 }
-
-  prove every entry in entries { entries.count_of(entry) == turns.count_of(entry) } by {
-    same_count(entries, turns, entry)
-  }
-}
-
-proof fn same_count(entries: [Size], turns: [Int], entry: Size) {
-  require entries == turns
-  claim entries.count_of(entry) == turns.count_of(entry)
-
-  if entries.size > 0 {
-    same_count(entries[..entries.size - 1], turns[..turns.size - 1], entry)
-  }
 }

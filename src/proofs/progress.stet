@@ -69,8 +69,3 @@ proof fn sorted_by_position<T: Exact>(ordered: [T], drawn: [T], key: fn(T) -> In
   require every at in 0..drawn.size { key(drawn[at]) == at }
   claim identical(ordered, drawn)
 }
-
-proof fn not_listed_earlier(numbers: [Size], entry_count: Size, at: Int) {
-  require are_listed_once(numbers, entry_count) and 0 <= at < numbers.size
-  claim not numbers[..at].has(numbers[at])
-}
