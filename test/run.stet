@@ -1,5 +1,5 @@
 // Judges a large competition with the built program, PROGRAM, on a real terminal and a real disk.
-// It reads each pair off the screen, and is killed halfway through.
+// It reads each pair off the screen, and is killed halfway through. Then it puts the contest right.
 import exec
 import io
 import settings
@@ -95,4 +95,25 @@ fn main() {
   for at, line in results.lines()[1..=entry_count] {
     if line.trim() != "{at + 1}. Story {at + 1}" { panic("the results have {line}") }
   }
+
+  put_right(answered)
+}
+
+// Reverses the answer between the two best stories, and then withdraws the one that had won.
+fn put_right(answered: Int) {
+  var window = Window.open()
+  _ = window.wait_for(["Ranked in"])
+
+  // Chains settle the best story's other answers, so Enter is refused on each row but that one.
+  window.press("a" + "\r\x1b[B".repeat(20))
+  (on_left, _) = window.pair_after(answered - 1) else panic("the pair didn't come back")
+  window.press(if on_left == 1 { "\x1b[C" } else { "\x1b[D" })
+  window.press("w\r")
+  _ = window.wait_for(["Withdrew “Story 1”"])
+  _ = window.wait_for(["The saved results are out of date"])
+  window.press("s")
+  _ = window.wait_for(["Saved the results"])
+  window.quit()
+  results = io.read_text("contest/stories.txt.ranking.txt")
+  if not results.contains("199. Story 200\n\nWithdrawn\nStory 1\n") { panic("it saved {results}") }
 }
