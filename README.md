@@ -17,32 +17,59 @@ Build it, list the entries in a UTF-8 text file, and open that. Each line has a 
 | Tab | | Switch to those answers, to scroll them, and back |
 | s | | Save the results |
 | u or Backspace | Take back the last answer, as often as you like | The same |
+| a | List every answer, to take one back | List the chosen entry's answers |
+| w | List the entries, to withdraw or reinstate one | The same |
 | q | Quit | Quit |
+
+In either list, ↑ and ↓ choose, Enter makes the change, Esc goes back and `q` quits.
 
 It keeps three files beside the entries:
 
-- `stories.txt.progress.json` is saved at every answer. Open the entries again to carry on from the same pair, or remove this file to start over.
-- `stories.txt.ranking.txt` is what `s` writes: the ranking, and then every answer.
+- `stories.txt.progress.json` is saved at every answer or other change. Open the entries again to carry on from the same pair, or remove this file to start over.
+- `stories.txt.ranking.txt` is what `s` writes: the ranking, any withdrawn entries, and then every answer. The ranking screen says when this file is out of date.
 - `stories.txt.lock` is empty, and keeps a second window off the same entries. There's no need to remove it. If you're told that another window is open, look for one that was suspended with Ctrl-Z.
 
 Between sittings you can change notes, reorder lines and add late entries. For several judges, give each a copy of the entries file.
 
 Entries that join a finished ranking are placed one at a time by halving it, which takes at most log2(m + 1) questions, rounded up, for one among m. Those that arrive partway through wait their turn for the same, unless the contest has only just begun. In simulated contests, forty entries took under 164 questions on average in every way of arriving that was tried, and about 161 when each joined a finished ranking.
 
+## Putting a contest right
+
+**To correct an answer,** take it back with `a`. Its pair comes back on its old sides, the other answers stand, and your new one goes last. If other answers would still settle that pair, you're shown a shortest chain of them instead, and one of those has to go first.
+
+**To withdraw an entry,** use `w`. It's then in no pair and has no place, but its answers still count, and can't be taken back until it's reinstated. Reinstating it straight away puts everything back as it was. Later on, it's placed by halving, as a late entry is.
+
+Either change upsets merge insertion's pairings, so from then on the program asks about the two entries that look closest. These figures are for forty entries, from 1,000 simulated contests each. The gauge's error is averaged over every question from the change on.
+
+| Answers before the change | One slip corrected: answers at the end | Gauge out by | At worst | One entry withdrawn: answers at the end | Gauge out by | At worst |
+|-|-|-|-|-|-|-|
+| 1 | 159.7 | 0.8 | 5 | 157.9 | 1.9 | 12 |
+| 10 | 163.5 | 1.9 | 14 | 158.4 | 1.9 | 15 |
+| 20 | 164.5 | 2.1 | 20 | 159.8 | 2.0 | 19 |
+| 30 | 163.9 | 2.2 | 21 | 159.5 | 2.0 | 22 |
+| 60 | 163.1 | 1.3 | 10 | 158.0 | 1.3 | 8 |
+| 100 | 163.1 | 0.8 | 6 | 158.1 | 0.8 | 6 |
+| 140 | 163.4 | 0.4 | 6 | 159.1 | 0.3 | 3 |
+| All | 163.3 | 0.4 | 4 | 159.7 | Nothing is asked | |
+
+After a change at 20 to 30 answers, the gauge starts several too high, and a contest's worst reading is typically out by 7 to 9.
+
 ## Limits
 
-- An entry that has been judged has to stay. If it's removed or renamed, the program refuses to start and names it. To correct its name, change it everywhere in the progress file too.
+- An entry that has been judged has to keep its line, even if it's withdrawn. If it's removed or renamed, the program refuses to start and names it. To correct its name, change it everywhere in the progress file too.
 - Entries are known by name alone, so changed notes bring no warning. To reuse a file for a new contest, remove its progress.
 - Progress goes by the entries file's name. Entries that are renamed, moved or opened through a link start a new contest, and the old progress stays under the old name.
 - New progress and results files get the usual permissions, even if the entries file is private. The lock is its maker's alone, so another user of the same folder has to remove it to carry on.
 - A save that was reported as failed isn't rolled back. If the disk failed only after taking the write, that change is there at the next sitting.
+- After a correction or a withdrawal, the time for a key grows with the square of the entries. It measured 6 ms for 600, and a quarter of a second for 5,000.
+- Earlier releases can't open progress once this one has saved it.
 - Only LF, CR LF and CR end a line.
 - A file that holds a zero byte, as UTF-16 usually does, is refused as not UTF-8 text.
-- Progress from the first release opens with every answer, but that release can't open it again afterwards. Late entries that it had already drawn keep its cost and its gauge, unless they joined a finished ranking of three or more and none has been judged yet. If its entries had changed, an undo may show a pair the other way round.
+- Progress from the first release opens with every answer. Late entries that it had already drawn keep its cost and its gauge, unless they joined a finished ranking of three or more and none has been judged yet. If its entries had changed, an undo may show a pair the other way round.
 
 ## How far to trust the gauge
 
-These figures come from 1,000 or more simulated contests for each row, and aren't guarantees.
+These figures come from 1,000 or more simulated contests for each row, and aren't guarantees. They're for contests with no correction or withdrawal.
 
 With no late entries, the gauge counts down from the number of questions that no method can promise to beat. So it's out by as much as your own total differs from that, and if you need more, it waits at "about 1 to go" until the end.
 
@@ -67,22 +94,25 @@ For late entries it counts what halving takes on average, and corrects itself as
 
 The questions and the ranking:
 
-- No pair is asked about if a chain of standing answers already leads from one to the other.
-- The final ranking has every entry once and agrees with every standing answer. It's also the only order that does, so none of it is a guess or rests on an answer that was taken back.
-- Once the entries that were on time are ranked, and any pair that an undo brought back is answered, no run of picks takes more questions than halving would for each late entry in turn. That entries added to a finished ranking are counted as late is only tested.
+- No pair is asked about if a chain of standing answers already leads from one to the other, even through a withdrawn entry.
+- A withdrawn entry is never in a pair or in the ranking, and withdrawing from a finished ranking asks nothing.
+- The final ranking has every other entry once and agrees with every standing answer. It's also the only order that does, so none of it is a guess or rests on an answer that was taken back.
+- Once the entries that were on time are ranked, and any pair that an undo or a correction brought back is answered, no run of picks takes more questions than halving would for each late entry in turn, among those not withdrawn. That entries added or reinstated to a finished ranking are counted as late is only tested.
 - The answers found for a place are all of those about its entry and no others, each with its own number, winner and opponent.
 
-Picking and undoing:
+Making changes:
 
 - A pick saves just one more answer, for the side that was picked, and an undo saves all but the last answer.
-- If that save succeeds, the change is durably in this contest's progress file, and takes effect. If it fails or is refused, the answers in this sitting stay as they were, with a notice that it wasn't saved.
-- A pick records its side, and an undo shows the pair of the answer that it took back, on the sides that were recorded.
+- A correction saves all but the chosen answer, in order. Withdrawing or reinstating saves the same answers, and changes whether that one entry is withdrawn.
+- An undo or a correction is refused if its answer is about a withdrawn entry. Otherwise only a correction is ever refused, and it comes with a true chain of other answers. That no chain is shorter is only tested. A withdrawal is refused just when one entry remains.
+- If a save succeeds, the change is durably in this contest's progress file, and takes effect. If it fails or is refused, the answers in this sitting stay as they were, with a notice that it wasn't saved.
+- A pick records its side, and an undo or a correction shows the pair of the answer that it took back, on the sides that were recorded.
 
 Coming back:
 
-- Progress that the program saved is always accepted once it has been read, and brings back the same answers and the same pair on the same sides, if the entries and their notes are the same, in any order of lines.
+- Progress that the program saved is always accepted once it has been read, and brings back the same answers, the same withdrawn entries and the same pair on the same sides, if the entries and their notes are the same, in any order of lines.
 - Whatever has changed in the entries, progress is either refused, or every saved answer is kept, in order, with its side and between entries of the same names.
-- A pair that an undo brought back is shown again, on the same sides, if both of its entries are still listed and the saved answers leave it open. That a change of entries leaves it open is only tested.
+- A pair that an undo or a correction brought back is shown again, on the same sides, if both of its entries are still listed, neither is withdrawn, and the saved answers leave it open. That a change of entries leaves it open is only tested.
 - A contest starts afresh only if its progress file is missing, and then from a random seed. No progress is saved unless that file was missing or was read and accepted.
 
 Files:
@@ -95,7 +125,7 @@ Files:
 ### Where the proofs stop
 
 - They end at the calls that the keys make and at the values that the screen is drawn from. Which key makes which call, and what's drawn, are only tested.
-- They rely on the disk giving back what was durably written, and on no other program changing the files meanwhile. Each pick and undo does look for such a change first, but would miss one in the instant before its save.
+- They rely on the disk giving back what was durably written, and on no other program changing the files meanwhile. Each save of the progress during a sitting does look for such a change first, but would miss one in the instant before it writes.
 - "Every entry" means every one that was read from the file. Reading them is only tested.
 - They're about calls that return, so they don't rule out a crash or a hang.
 
@@ -103,6 +133,10 @@ Files:
 
 - The number of questions: every order of up to 8 entries, and samples of 9 to 90 and of 200, and the average for 40 that arrive in many ways.
 - That progress from the first release comes back to the same pair, with the right sides for its undos, and that a contest whose entries never change is asked what that release asked.
+- That a contest which uses neither list has the questions and the gauge of the release before them, and that its progress opens at the same pair.
+- The cost and the gauge after a correction or a withdrawal. The tests sample the bounds of 166, 163 and 6, and the figures above were measured by hand.
+- That reinstating straight away restores the pair, its sides and the gauge, and that entries stay withdrawn when others are added or removed.
+- What the two lists hold, the chains shown for a place, and when the results are called out of date.
 - That the draw and the sides are fair, for late entries too.
 - The gauge's count and its bar. That includes its bound after late entries, and that for those that arrive partway through it's no worse than the first release's. Of the tables above, the tests sample the rows for 40 entries with no late ones or a finished ranking, and the figures themselves were measured by hand.
 - Returning to the same pair after a quit, a kill, a power cut or a failing disk, and after changes to notes or capitals.
@@ -111,4 +145,4 @@ Files:
 
 ## What's checked as it runs
 
-The entries file is refused if a name is missing or repeated. Saved answers are checked as they're loaded, and refused if they repeat or contradict each other, or name an entry that has gone.
+The entries file is refused if a name is missing or repeated. Saved answers are checked as they're loaded, and refused if they repeat or contradict each other, or name an entry that has gone. Progress is refused if every entry that's left is withdrawn.
