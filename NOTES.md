@@ -1,16 +1,18 @@
 # Notes
 
 ## Open questions about the spec
-- Withdrawing the only entry that's still unplaced finishes the ranking. If it's reinstated straight away, two rules apply: the pair comes back, and it costs no more than halving. They clash if that pair isn't one that halving would ask, as when an undo or a correction brought it back, or if late entries were placed ahead of it. I put everything back as it was, so it costs what was left before the withdrawal, which can be more than halving. Is that the right one to keep?
+- What should `--rename OLD NEW` do if the progress already has an entry called NEW, or if two renames give the same NEW? The ticket's three refusals don't cover these, but two entries would become one, which breaks rule 8. I refuse both with exit code 1, even if the other NEW has no answers. Should a NEW with no answers be dropped instead, as though its line had been removed?
 
 ## Rules that must always hold
 1. I'm never asked something that my standing answers already settle, directly or through a chain of them, even one through a withdrawn entry.
 2. A withdrawn entry is never asked about or ranked. The final ranking has every other entry once, in the only order that my standing answers allow.
-3. I'm asked close to the fewest questions possible. Entries added or reinstated to a finished ranking never cost me more than halving would for each in turn, among those not withdrawn.
+3. I'm asked close to the fewest questions possible. Entries added or reinstated to a finished ranking never cost me more than halving would for each in turn, among those not withdrawn. The exception is reinstating straight after withdrawing, which puts everything back, even where that costs more than halving.
 4. Taking back an answer, by an undo or a correction, removes that answer alone, leaves no trace of it, and shows me its pair again, on the same sides, whatever has changed in the entries. Withdrawing or reinstating removes no answer.
 5. However the program stops, I lose no answer or other change that it has accepted, and I come back to the same pair, including one that an undo or a correction brought back.
 6. Late or not, no entry is favored by its place in the file, or by the side that it's shown on.
 7. My entries file is never changed, and progress that can't be read is never overwritten.
+8. A renamed entry keeps all its answers, with their numbers and sides. From then on, I'm asked just what I would have been asked under its old name.
+9. If the program refuses to start, no rename has been made, and the progress is unchanged.
 
 ## Other rules
 - Adding, removing, withdrawing or reinstating entries can change which pair comes next, unless an undo or a correction brought that pair back. It then stays until it's answered, or until one of its entries is withdrawn or, having no standing answer, removed. Reinstating that entry brings the pair back only if I've made no other change in between.
@@ -20,6 +22,8 @@
 - A reinstated entry waits behind all the others, as a late one does, unless withdrawing it was my last change.
 - A withdrawn entry with no standing answer can be removed from the file. It's then forgotten, and is a new entry if its line comes back.
 - If I remove the lines of all the entries that aren't withdrawn, the program doesn't start until one is put back or added.
+- A rename doesn't count as a change between a withdrawal and its reinstatement.
+- The notice of a rename spells OLD as I typed it, and stays until another takes its place or a list is opened.
 - `u` stops at an answer about a withdrawn entry, and doesn't skip to an older one.
 - `a` opens no list if there's no answer to show. In a list, `a`, `w`, `s`, `u` and Backspace do nothing.
 - The entries are read once, at the start of a sitting. One that's added during it isn't in that sitting's ranking or results.
@@ -33,4 +37,4 @@
 - The results file is compared afresh each time that the ranking is drawn, so an edit from outside is noticed at the next key. One that's missing or can't be read isn't called out of date.
 - The results give a withdrawn entry's name without its note.
 - The gauge shows at least 1 to go until the ranking is finished. When a finished ranking is reopened by late entries, a correction or a reinstatement, it never reads "about 1 to go" for more than three questions running.
-- The exit code is 0 after `q`, 130 after Ctrl-C, 1 for a problem with a file or the terminal, and 2 for a wrong command line.
+- The exit code is 0 after `q`, 130 after Ctrl-C, 1 for a problem with a file, a rename or the terminal, and 2 for a wrong command line.
