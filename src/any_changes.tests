@@ -54,7 +54,7 @@ fn Model.toggle(edit self, edit judging: Judging, entry: Size) {
   before = copy judging
   name = before.entries[entry].name
   if @withdrawn.has(name) {
-    // NOTES.md's open question says why this one may cost more.
+    // This puts everything back, even where that costs more than halving.
     if @just_withdrawn == name { @allowance = none }
     @allow_for_one_more()
     @withdrawn.retain(other => other != name)

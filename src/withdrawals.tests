@@ -1,10 +1,12 @@
 // Contests in which entries are withdrawn and reinstated.
 import random
+import ./entries
 import ./helpers {
   better_side, errors_of, finish, gauge_readings, in_order_of_arrival, most_by_halving,
   most_questions_left, numbered_entries, ranked_names, reopen, sticks_at_one,
 }
 import ./judging { Judging }
+import ./progress
 
 const at_the_end = 1000
 
@@ -44,6 +46,23 @@ test "reinstating straight away restores the pair, its sides and the gauge, even
   reopen(edit judging, numbered_entries(12))
   judging.reinstate(entry)
   expect judging.stage == before.stage and judging.questions_left() == before.questions_left()
+}
+
+test "it does so even where that costs more than halving" {
+  // Salt is still to be placed, and halving would start it in the middle of the other three.
+  saved = """
+    \{"seed":1,"order":["Rain","Tide","Wind","Salt"],"on_time":3,
+    "answers":[\{"winner":"Rain","loser":"Tide"},\{"winner":"Tide","loser":"Wind"}],
+    "reopened":\{"left":"Salt","right":"Rain"}}
+    """
+  before = progress.restore(saved, entries.parse("Rain\nSalt\nTide\nWind"))
+  var judging = copy before
+  judging.withdraw(3)
+  expect ranked_names(judging) == ["Rain", "Tide", "Wind"]
+
+  judging.reinstate(3)
+  expect judging.stage == before.stage and judging.questions_left() == before.questions_left()
+  expect most_questions_left(judging) > most_by_halving(3, 1)
 }
 
 test "an entry added to a finished 32, of which one is withdrawn, takes 5 questions at most" {
