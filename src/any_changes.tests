@@ -3,8 +3,18 @@ import random
 import ./entries { Entry }
 import ./helpers { is_judged, most_by_halving, numbered_entries, ranked_names, reopen, shown_names }
 import ./judging { Judging, Side }
+import ./progress
+import ./renames { Renames }
 
-type Step = pick(Side) | undo | correct(nth: u8) | toggle(nth: u8) | add | remove(nth: u8)
+type Step =
+  | pick(Side)
+  | undo
+  | correct(nth: u8)
+  | toggle(nth: u8)
+  | add
+  | remove(nth: u8)
+  | rename(nth: u8)
+
 type Steps = List<Step> where it.size <= 60
 type Count = Int where 1 <= it <= 8
 
@@ -77,6 +87,24 @@ fn Model.toggle(edit self, edit judging: Judging, entry: Size) {
   }
 }
 
+fn Model.rename(edit self, edit judging: Judging, line: Size, new_name: Str) {
+  old_name = replace(edit @listed[line].name, new_name)
+  for edit answer in @standing {
+    if answer.winner == old_name { answer.winner = new_name }
+    if answer.loser == old_name { answer.loser = new_name }
+    if answer.shown.0 == old_name { answer.shown.0 = new_name }
+    if answer.shown.1 == old_name { answer.shown.1 = new_name }
+  }
+
+  if @withdrawn.find(old_name) is some(at) { @withdrawn[at] = new_name }
+  if @just_withdrawn == old_name { @just_withdrawn = new_name }
+
+  before = copy judging
+  judging = progress.restore(progress.encode(before), @listed, Renames.of([(old_name, new_name)]))
+  expect judging.stage == before.stage and judging.reopened == before.reopened
+  expect judging.lineup == before.lineup and judging.questions_left() == before.questions_left()
+}
+
 fn Model.apply(edit self, edit judging: Judging, step: Step, number: Int) {
   match step {
     :pick(side) => if judging.stage is :asking(_) {
@@ -106,6 +134,7 @@ fn Model.apply(edit self, edit judging: Judging, step: Step, number: Int) {
       @withdrawn.retain(other => other != name)
       reopen(edit judging, @listed)
     }
+    :rename(nth) => @rename(edit judging, nth % @listed.size, "Renamed {number}")
   }
 }
 
@@ -155,14 +184,15 @@ test "so do long contests that are finished and reopened many times" {
   set_time_limit(120s)
   seed = each(0..300)
   var lots = random.new(seed)
-  steps: List<Step> = List.filled_by(80, _ => {
+  steps: List<Step> = List.filled_by(85, _ => {
     nth = u8(lots.below(256))
-    match lots.below(12 + seed % 20) {
+    match lots.below(13 + seed % 20) {
       0 => Step.undo
       1 | 2 => :correct(nth)
       3..=6 => :toggle(nth)
       7 => :add
       8 => :remove(nth)
+      9 => :rename(nth)
       else => :pick(Side.all[nth % 2])
     }
   })

@@ -9,6 +9,7 @@ import extra/term_ui as ui
 import ./app { App }
 import ./entries { EntriesError }
 import ./progress { ProgressError }
+import ./renames { RenameError }
 import ./storage
 import ./view
 
@@ -87,6 +88,7 @@ fn judge(path: Path) -> ui.Ending fails Failure {
   judging = storage.load_progress(path, listed) catch e {
     fail match e {
       io.Error(problem) => Failure { message: "can't read progress: {problem}" }
+      RenameError(problem) => Failure { message: "can't rename: {problem}" }
       ProgressError(problem) => Failure {
         message: "{storage.progress_path(path)}: {problem}. {remedy(problem)}, or remove this file to start again",
       }

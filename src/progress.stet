@@ -8,6 +8,7 @@ import ./entries { Entry, has_distinct_names, name_key }
 import ./judging { Judging, Side, same_answers_same_pair, shuffled, side_of_winner }
 import ./lineup { Lineup, Method, are_listed_once, each_has_one_turn }
 import ./merge_insertion { Pair, can_join_sort, ranked_so_far }
+import ./renames { Renames }
 
 // `order` has the entries as they were drawn, and `answers` has the oldest first.
 data Progress {
@@ -158,7 +159,7 @@ pub fn encode(judging: Judging) -> Text {
 }
 
 // Carries on from what was saved, with the entries that the file lists now.
-pub fn restore(saved: [u8], listed: [Entry]) -> Judging {
+pub fn restore(saved: [u8], listed: [Entry], renames: Renames = Renames.new()) -> Judging {
   claim if succeeds {
     is_permutation(result.entries, listed)
       and has_answers_of(result, json.decode_saved<Progress>(saved))
@@ -180,7 +181,37 @@ pub fn restore(saved: [u8], listed: [Entry]) -> Judging {
   }
 
   progress = json.decode_saved<Progress>(saved) catch e { fail ProgressError.unreadable(e) }
-  carry_on(progress, listed)
+  if renames.is_empty() { return carry_on(progress, listed) }
+
+  renames.check(names_in(progress), listed)
+  carry_on(renamed(progress, renames), listed)
+}
+
+// The draw has every name, unless the file has been edited by hand.
+fn names_in(progress: Progress) -> List<Text> {
+  progress.order
+    + progress.answers.map(named => copy named.winner)
+    + progress.answers.map(named => copy named.loser)
+}
+
+fn renamed(progress: Progress, renames: Renames) -> Progress {
+  Progress {
+    seed: progress.seed,
+    order: progress.order.map(name => renames.name_after(name)),
+    on_time: progress.on_time,
+    answers: progress.answers.map(named => NamedAnswer {
+      winner: renames.name_after(named.winner),
+      loser: renames.name_after(named.loser),
+      side: named.side,
+    }),
+    reopened: progress.reopened.map(named => NamedPair {
+      left: renames.name_after(named.left),
+      right: renames.name_after(named.right),
+    }),
+    deferred: progress.deferred.map(name => renames.name_after(name)),
+    withdrawn: progress.withdrawn.map(name => renames.name_after(name)),
+    method: progress.method,
+  }
 }
 
 fn carry_on(progress: Progress, listed: [Entry]) -> Judging {
