@@ -1,17 +1,20 @@
 // The state of the interface, and what the judge can do to it.
 import ./answers { Answer }
-import ./entries { Entry }
+import ./entries { Entry, name_key }
 import ./judging {
   Judging, Refusal, Side, is_about_withdrawn, is_correction, is_pick, is_undo, only_withdraws,
 }
 import ./progress
+import ./renames { Renames }
 import ./results
 import ./storage
 
 const changed_elsewhere = "progress was changed elsewhere. Quit, and open the entries again"
 
-// What the last key did.
+// What the last key did, or else the command line.
 pub type Notice =
+  | renamed(old_name: Text, entry: Size)
+  | renamed_several(count: Size)
   | picked(Answer)
   | took_back(Answer)
   | withdrew(entry: Size)
@@ -59,13 +62,31 @@ spec fn found_own_progress(app: App) -> Bool {
   storage.check_progress_is(app.entries_path, app.own_versions) returned _
 }
 
-pub fn App.new(take entries_path: Path, take judging: Judging, listed: [Entry]) -> App {
+pub fn App.new(
+  take entries_path: Path,
+  take judging: Judging,
+  listed: [Entry],
+  renames: Renames = Renames.new(),
+) -> App {
   claim result.entries_path == entries_path and result.judging == judging
 
   var number_of = Map<Text, Size>()
   for number, entry in judging.entries { number_of[entry.name] = number }
   file_order = listed.map(entry => number_of[entry.name])
-  App { entries_path, file_order, own_versions: [progress.encode(judging)], judging }
+  notice = notice_of(renames, judging)
+  App { entries_path, file_order, notice, own_versions: [progress.encode(judging)], judging }
+}
+
+fn notice_of(renames: Renames, judging: Judging) -> Notice? {
+  match renames.by_old_key.values() {
+    [] => none
+    [rename] => {
+      key = name_key(rename.new_name)
+      entry = judging.entries.find_where(entry => name_key(entry.name) == key)
+      :renamed(rename.old_name, entry else panic("a new name is always listed"))
+    }
+    else => :renamed_several(renames.by_old_key.size)
+  }
 }
 
 pub fn App.pick(edit self, side: Side) {

@@ -1,4 +1,4 @@
-// pairrank FILE
+// pairrank FILE [--rename OLD NEW]...
 //
 // Ranks the entries in FILE by asking a judge about two at a time.
 import cli
@@ -9,15 +9,19 @@ import extra/term_ui as ui
 import ./app { App }
 import ./entries { EntriesError }
 import ./progress { ProgressError }
-import ./renames { RenameError }
+import ./renames { RenameError, Renames }
 import ./storage
 import ./view
 
 // Ranks the entries in FILE, by asking which of two is better. Each line of FILE has a name, and
 // may go on with | and a note. Every answer is saved at once, in FILE.progress.json.
-data Options { file: cli.File }
+data Options {
+  file: cli.File,
+  // keep OLD's progress, once its line in FILE says NEW
+  renames: List<(Text, Text)>,
+}
 
-Options is cli.Cli { file as "FILE" }
+Options is cli.Cli { file as "FILE", renames as "--rename OLD NEW" }
 
 type Failure { message: LogLine }
 
@@ -36,15 +40,15 @@ claim never uses files except [
 ]
 
 // Progress is read only once the lock is taken, and is never saved unless it could be read.
-claim before storage.load_progress(path, listed) {
+claim before storage.load_progress(path, listed, _) {
   storage.read_entries(path) returned listed and storage.lock(path) returned _
 }
 
 claim before storage.save_progress(_, _) { storage.load_progress returned _ }
 
 // The judge carries on from just what was loaded, once that has been saved.
-claim before App.new(path, judging, listed) {
-  storage.load_progress(path, listed) returned judging
+claim before App.new(path, judging, listed, renames) {
+  storage.load_progress(path, listed, renames) returned judging
     and storage.save_progress(path, judging) returned _
 }
 
@@ -63,13 +67,13 @@ fn run_on_screen(edit app: App) -> ui.Ending {
 
 fn remedy(problem: ProgressError) -> LogLine {
   if problem is :missing_entry(_) {
-    "Put it back and use `w` to withdraw it"
+    "Put it back and use `w` to withdraw it, use `--rename OLD NEW` if only its name changed"
   } else {
     "Put that right"
   }
 }
 
-fn judge(path: Path) -> ui.Ending fails Failure {
+fn judge(path: Path, renames: Renames) -> ui.Ending fails Failure {
   listed = storage.read_entries(path) catch e {
     fail match e {
       io.Error(problem) => Failure { message: "{problem}" }
@@ -85,7 +89,7 @@ fn judge(path: Path) -> ui.Ending fails Failure {
     fail Failure { message: "can't save progress: {e}" }
   }
 
-  judging = storage.load_progress(path, listed) catch e {
+  judging = storage.load_progress(path, listed, renames) catch e {
     fail match e {
       io.Error(problem) => Failure { message: "can't read progress: {problem}" }
       RenameError(problem) => Failure { message: "can't rename: {problem}" }
@@ -100,13 +104,17 @@ fn judge(path: Path) -> ui.Ending fails Failure {
     fail Failure { message: "can't save progress: {e}" }
   }
 
-  var app = App.new(path, judging, listed)
+  var app = App.new(path, judging, listed, renames)
   run_on_screen(edit app) catch e { fail Failure { message: "can't use the terminal: {e}" } }
 }
 
 fn main() -> u8 {
   options = cli.read<Options>("pairrank") catch e { return cli.report(e) }
-  ending = judge(options.file.path()) catch failure {
+  renames = Renames.of(options.renames) catch e {
+    return cli.report(cli.invalid("pairrank", "--rename was given twice for {e.name}"))
+  }
+
+  ending = judge(options.file.path(), renames) catch failure {
     return io.report(1, "pairrank: {failure.message}")
   }
 

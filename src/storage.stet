@@ -4,6 +4,7 @@ import io
 import ./entries { Entry }
 import ./judging { Judging }
 import ./progress
+import ./renames { Renames }
 
 pub fn progress_path(entries_path: Path) -> Path { "{entries_path}.progress.json" }
 
@@ -32,31 +33,38 @@ pub fn lock(entries_path: Path) -> io.Lock {
 }
 
 // Carries on from the saved progress, or starts afresh if there's none.
-pub fn load_progress(entries_path: Path, listed: [Entry]) -> Judging {
+pub fn load_progress(
+  entries_path: Path,
+  listed: [Entry],
+  renames: Renames = Renames.new(),
+) -> Judging {
   claim before io.read(path, _) { path == progress_path(entries_path) }
 
   // It starts afresh only if the file isn't there, and then from a seed that nobody chose.
   claim if succeeds {
-    (any io.read(_, _) returned saved { result == progress.restore(saved, listed) })
+    (any io.read(_, _) returned saved { result == progress.restore(saved, listed, renames) })
       or (io.read failed io.Error { reason: :missing, .. }
+        and renames.is_empty()
         and any Random.below(seeds) returned seed {
           seeds == 1 << 32 and result == Judging.new(listed, u32(seed))
         })
   }
 
-  // It turns the judge away only if the file is there, and can't be read or restored.
+  // It turns the judge away only if the file can't be read or restored. A missing file counts only
+  // if there's something to rename.
   claim if fails {
     (io.read failed or progress.restore failed)
-      and io.read never failed io.Error { reason: :missing, .. }
+      and (io.read never failed io.Error { reason: :missing, .. } or not renames.is_empty())
   }
 
-  claim before progress.restore(saved, entries) { io.read returned saved and entries == listed }
+  claim before progress.restore(saved, entries, _) { io.read returned saved and entries == listed }
 
   saved = io.read(progress_path(entries_path)) catch io.Error { reason: :missing, .. } {
+    renames.check(in_progress: [], listed: listed)
     return Judging.new(listed, u32(Random.below(1 << 32)))
   }
 
-  progress.restore(saved, listed)
+  progress.restore(saved, listed, renames)
 }
 
 // The lock can be removed, and doesn't keep an editor out. So this fails with `changed` if the

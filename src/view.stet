@@ -258,6 +258,9 @@ fn key_line(keys: [(Str, Str)]) {
 fn notice_line(app: App) {
   notice = app.notice else return ui.label("")
   match notice {
+    :renamed(old_name, entry) =>
+      ui.text("Renamed “{old_name}” to “{app.judging.name_of(entry)}”", style: success)
+    :renamed_several(count) => ui.label("Renamed {count} entries", style: success)
     :picked(answer) => ui.label("You picked {describe_answer(app.judging, answer)}", style: muted)
     :took_back(answer) =>
       ui.label("Took back {describe_answer(app.judging, answer)}", style: caution)
