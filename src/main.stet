@@ -4,10 +4,12 @@
 import cli
 import io
 import screen_io { ScreenIo }
+import system
 import terminal
 import extra/term_ui as ui
 import ./app { App }
-import ./entries { EntriesError }
+import ./entries { EntriesError, Entry }
+import ./judging { Judging }
 import ./progress { ProgressError }
 import ./renames { RenameError, Renames }
 import ./storage
@@ -53,8 +55,13 @@ claim before App.new(path, judging, listed, renames) {
 }
 
 // Takes over the terminal, runs the view until it ends, and then puts the terminal back.
-fn run_on_screen(edit app: App) -> ui.Ending {
+fn run_on_screen(path: Path, judging: Judging, listed: [Entry], renames: Renames) -> ui.Ending {
   (ending, received) = terminal.full_screen(time_to_stop, screen => with ScreenIo = screen.io() {
+    // The draw is saved now, so that even a judge who quits without answering gets the same pair.
+    // Any sooner, a start that's refused for want of a terminal would change the progress.
+    storage.save_progress(path, judging)
+
+    var app = App.new(path, judging, listed, renames)
     ui.run(edit app, screen_options, (edit draft, edit provider) => with ui.View = edit provider {
       view.show(edit draft)
     })
@@ -99,13 +106,13 @@ fn judge(path: Path, renames: Renames) -> ui.Ending fails Failure {
     }
   }
 
-  // The draw is saved now, so that even a judge who quits without answering gets the same pair.
-  storage.save_progress(path, judging) catch e {
-    fail Failure { message: "can't save progress: {e}" }
+  run_on_screen(path, judging, listed, renames) catch e {
+    fail match e {
+      io.Error(problem) => Failure { message: "can't save progress: {problem}" }
+      terminal.NoTerminal(problem) => Failure { message: "can't use the terminal: {problem}" }
+      system.FsError(problem) => Failure { message: "can't use the terminal: {problem}" }
+    }
   }
-
-  var app = App.new(path, judging, listed, renames)
-  run_on_screen(edit app) catch e { fail Failure { message: "can't use the terminal: {e}" } }
 }
 
 fn main() -> u8 {

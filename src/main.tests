@@ -6,7 +6,6 @@ import server/scenarios {
   run_command, set_disk_fault, start_command, write_file,
 }
 import ./helpers { better_side, numbered_entries, three_after }
-import ./judging { Judging }
 
 const left = "\x1b[D"
 const right = "\x1b[C"
@@ -624,5 +623,16 @@ test "no rename is made until every judged entry is accounted for" with scenario
 test "the help describes renaming" with scenarios {
   with_stories(() => {
     expect run_command("--help").stdout.contains("--rename OLD NEW")
+  })
+}
+
+test "with no terminal to start on, the progress is left as it was" with scenarios {
+  (lines, options) = each(("Rain\nSalt\nTide", "--rename Slat Salt"), ("Rain\nSlat\nTide\nFog", ""))
+  with_slat(() => {
+    saved = read_file("stories.txt.progress.json")
+    write_file("stories.txt", lines)
+    outcome = run_command("stories.txt {options}")
+    expect outcome.exit_code == 1 and outcome.stderr.contains("can't use the terminal")
+    expect read_file("stories.txt.progress.json") == saved
   })
 }
