@@ -38,6 +38,7 @@ claim never uses files except [
   files.read,
   storage.lock,
   storage.save_progress,
+  storage.save_or_put_back,
   storage.save_results,
 ]
 
@@ -47,6 +48,7 @@ claim before storage.load_progress(path, listed, _) {
 }
 
 claim before storage.save_progress(_, _) { storage.load_progress returned _ }
+claim before storage.save_or_put_back(_, _) { storage.load_progress returned _ }
 
 // The judge carries on from just what was loaded, once that has been saved.
 claim before App.new(path, judging, listed, renames) {
@@ -59,7 +61,11 @@ fn run_on_screen(path: Path, judging: Judging, listed: [Entry], renames: Renames
   (ending, received) = terminal.full_screen(time_to_stop, screen => with ScreenIo = screen.io() {
     // The draw is saved now, so that even a judge who quits without answering gets the same pair.
     // Any sooner, a start that's refused for want of a terminal would change the progress.
-    storage.save_progress(path, judging)
+    if renames.is_empty() {
+      storage.save_progress(path, judging)
+    } else {
+      storage.save_or_put_back(path, judging)
+    }
 
     var app = App.new(path, judging, listed, renames)
     ui.run(edit app, screen_options, (edit draft, edit provider) => with ui.View = edit provider {
@@ -109,6 +115,9 @@ fn judge(path: Path, renames: Renames) -> ui.Ending fails Failure {
   run_on_screen(path, judging, listed, renames) catch e {
     fail match e {
       io.Error(problem) => Failure { message: "can't save progress: {problem}" }
+      storage.NotPutBack(problem) => Failure {
+        message: "can't save progress: {problem.cause}. It may have the new names all the same",
+      }
       terminal.NoTerminal(problem) => Failure { message: "can't use the terminal: {problem}" }
       system.FsError(problem) => Failure { message: "can't use the terminal: {problem}" }
     }

@@ -2,8 +2,8 @@
 import tasks
 import extra/tui
 import server/scenarios {
-  CommandResult, HostProcess, becomes_true, main_host, power_loss, read_file, remove_file,
-  run_command, set_disk_fault, start_command, write_file,
+  CommandResult, DiskFault, HostProcess, becomes_true, main_host, power_loss, read_file,
+  remove_file, run_command, set_disk_fault, start_command, write_file,
 }
 import ./helpers { better_side, numbered_entries, three_after }
 
@@ -634,5 +634,34 @@ test "with no terminal to start on, the progress is left as it was" with scenari
     outcome = run_command("stories.txt {options}")
     expect outcome.exit_code == 1 and outcome.stderr.contains("can't use the terminal")
     expect read_file("stories.txt.progress.json") == saved
+  })
+}
+
+test "a rename that can't be saved isn't made" with scenarios {
+  fault = each(DiskFault.full, :error)
+  with_slat(() => {
+    quit(open_stories())
+    saved = read_file("stories.txt.progress.json")
+    correct_line("Slat", "Salt")
+    set_disk_fault(fault)
+    outcome = run_command("stories.txt --rename Slat Salt", has_terminal: true)
+    expect outcome.exit_code == 1 and outcome.stderr.contains("can't save progress")
+    expect not outcome.stderr.contains("new names")
+    expect read_file("stories.txt.progress.json") == saved
+  })
+}
+
+test "it says so if the disk takes a rename, and then fails for good" with scenarios {
+  with_slat(() => {
+    quit(open_stories())
+    correct_line("Slat", "Salt")
+    set_disk_fault(:error_after(1))
+    outcome = run_command("stories.txt --rename Slat Salt", has_terminal: true)
+    expect outcome.exit_code == 1 and outcome.stderr.contains("It may have the new names")
+
+    set_disk_fault(:ok)
+    again = open_stories()
+    expect screen(again).contains("2. Salt")
+    quit(again)
   })
 }

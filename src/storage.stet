@@ -6,6 +6,9 @@ import ./judging { Judging }
 import ./progress
 import ./renames { Renames }
 
+// A save failed, and the progress file may hold it all the same.
+pub data NotPutBack { cause: io.Error }
+
 pub fn progress_path(entries_path: Path) -> Path { "{entries_path}.progress.json" }
 
 pub fn results_path(entries_path: Path) -> Path { "{entries_path}.ranking.txt" }
@@ -82,23 +85,58 @@ pub fn check_progress_is(entries_path: Path, versions: [Text]) {
   })
 }
 
-// A signal that arrives just after a key doesn't stop this.
 pub fn save_progress(entries_path: Path, judging: Judging) {
-  claim never uses files except [files.read, io.save]
-  claim before io.save(saved_to, data, _) {
-    saved_to == progress_path(entries_path)
-      and data == progress.encode(judging).bytes
-      and io.is_same_file(saved_to, entries_path) returned false
+  claim never uses files except [write_progress]
+  claim before write_progress(path, text) {
+    path == entries_path and text == progress.encode(judging)
   }
 
   claim if succeeds {
     io.save(progress_path(entries_path), progress.encode(judging).bytes, true) returned _
   }
 
+  write_progress(entries_path, progress.encode(judging))
+}
+
+// A save can fail after it has replaced the file, so this one then puts back what was there.
+pub fn save_or_put_back(entries_path: Path, judging: Judging) {
+  claim never uses files except [files.read, write_progress]
+  claim succeeds == (save_progress(entries_path, judging) returned _)
+  claim before write_progress(path, text) {
+    path == entries_path
+      and (text == progress.encode(judging)
+        or io.read_text(progress_path(entries_path), _) returned text)
+  }
+
+  previous = io.read_text(progress_path(entries_path))
+  save_progress(entries_path, judging) catch cause {
+    check_progress_is(entries_path, [previous]) catch _ {
+      // This can fail after it has worked too, so only reading the file tells.
+      write_progress(entries_path, previous) catch _ {}
+      check_progress_is(entries_path, [previous]) catch _ { fail NotPutBack { cause } }
+    }
+
+    fail cause
+  }
+}
+
+// A signal that arrives just after a key doesn't stop this.
+fn write_progress(entries_path: Path, text: Str) {
+  claim never uses files except [files.read, io.save]
+  claim before io.save(saved_to, data, _) {
+    saved_to == progress_path(entries_path)
+      and data == text.bytes
+      and io.is_same_file(saved_to, entries_path) returned false
+  }
+
+  claim if succeeds {
+    io.save(progress_path(entries_path), text.bytes, true) returned _
+  }
+
   path = progress_path(entries_path)
   as_cleanup(() => {
     if io.is_same_file(path, entries_path) { fail io.error(path, :link) }
-    io.save(path, progress.encode(judging))
+    io.save(path, text)
   })
 }
 

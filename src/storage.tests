@@ -73,3 +73,18 @@ test "progress never replaces the entries by way of a link, even if they read as
   expect save_progress("stories.txt", judging) fails io.Error { reason: :link, .. }
   expect io.read_text("stories.txt") == text
 }
+
+test "whichever of the disk's calls fails, progress is either saved or put back" {
+  previous = "\u{feff}what was there"
+  io.save("stories.txt.progress.json", previous)
+  judging = Judging.new(numbered_entries(3), 1)
+  var expected = progress.encode(judging)
+  Disk.failing_calls = [each(0..30)]
+  save_or_put_back("stories.txt", judging) catch e {
+    expect e is io.Error(_)
+    expected = previous
+  }
+
+  Disk.failing_calls = []
+  expect io.read("stories.txt.progress.json") == expected.bytes
+}
