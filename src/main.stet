@@ -48,7 +48,10 @@ claim before storage.load_progress(path, listed, _) {
 }
 
 claim before storage.save_progress(_, _) { storage.load_progress returned _ }
-claim before storage.save_or_put_back(_, _) { storage.load_progress returned _ }
+
+claim before storage.save_or_put_back(path, judging) {
+  storage.load_progress(path, _, _) returned judging
+}
 
 // The judge carries on from just what was loaded, once that has been saved.
 claim before App.new(path, judging, listed, renames) {

@@ -123,11 +123,56 @@ spec fn has_lineup_of(judging: Judging, progress: Progress) -> Bool {
     and are_named(judging.entries, judging.lineup.withdrawn, progress.withdrawn)
 }
 
+spec fn holds_all_of(judging: Judging, progress: Progress) -> Bool {
+  has_answers_of(judging, progress)
+    and has_undos_of(judging, progress)
+    and has_lineup_of(judging, progress)
+    and has_order_of(judging.entries, progress)
+}
+
 spec fn is_saved_from(was: Judging, progress: Progress, listed: [Entry]) -> Bool {
   has_answers_of(was, progress)
     and has_undos_of(was, progress)
     and has_lineup_of(was, progress)
     and is_draw_of(was.entries, progress, listed)
+}
+
+// Each entry has the name that the renames give it, and nothing else is different.
+spec fn is_renaming(was: Judging, now: Judging, renames: Renames) -> Bool {
+  now.seed == was.seed
+    and now.lineup == was.lineup
+    and now.answers == was.answers
+    and now.sides == was.sides
+    and now.reopened == was.reopened
+    and now.entries.size == was.entries.size
+    and every number, entry in was.entries {
+      renames.turns_into(entry.name, now.entries[number].name)
+    }
+}
+
+spec fn are_new_names(was: [Text], now: [Text], renames: Renames) -> Bool {
+  now.size == was.size and every at, name in was { renames.turns_into(name, now[at]) }
+}
+
+spec fn has_new_names(was: Progress, now: Progress, renames: Renames) -> Bool {
+  now.seed == was.seed
+    and now.on_time == was.on_time
+    and now.method == was.method
+    and are_new_names(was.order, now.order, renames)
+    and are_new_names(was.deferred, now.deferred, renames)
+    and are_new_names(was.withdrawn, now.withdrawn, renames)
+    and now.answers.size == was.answers.size
+    and (every at, named in was.answers {
+      renames.turns_into(named.winner, now.answers[at].winner)
+        and renames.turns_into(named.loser, now.answers[at].loser)
+        and now.answers[at].side == named.side
+    })
+    and match was.reopened {
+      some(named) => now.reopened is some(pair)
+        and renames.turns_into(named.left, pair.left)
+        and renames.turns_into(named.right, pair.right)
+      none => now.reopened is none
+    }
 }
 
 pub fn encode(judging: Judging) -> Text {
@@ -162,11 +207,15 @@ pub fn encode(judging: Judging) -> Text {
 pub fn restore(saved: [u8], listed: [Entry], renames: Renames = Renames.new()) -> Judging {
   claim if succeeds {
     is_permutation(result.entries, listed)
-      and has_answers_of(result, json.decode_saved<Progress>(saved))
+      and has_answers_of(result, renamed(json.decode_saved<Progress>(saved), renames))
   }
 
   claim if succeeds and has_distinct_names(listed) {
-    shows_reopened_pair(result, json.decode_saved<Progress>(saved))
+    shows_reopened_pair(result, renamed(json.decode_saved<Progress>(saved), renames))
+  }
+
+  claim if succeeds {
+    renames.are_allowed(names_in(json.decode_saved<Progress>(saved)), listed)
   }
 
   // What was saved is always accepted, and brings back the same pair on the same sides, even if
@@ -174,17 +223,78 @@ pub fn restore(saved: [u8], listed: [Entry], renames: Renames = Renames.new()) -
   claim every was: Judging {
     if encode(was) returns text
         and text.bytes == saved
+        and renames.is_empty()
         and is_permutation(was.entries, listed)
         and has_distinct_names(listed) {
       succeeds and result == was
     }
   }
 
-  progress = json.decode_saved<Progress>(saved) catch e { fail ProgressError.unreadable(e) }
-  if renames.is_empty() { return carry_on(progress, listed) }
+  // So it does after any renames that are allowed, with nothing changed but the names.
+  claim every was: Judging {
+    every now: Judging {
+      if encode(was) returns text
+          and text.bytes == saved
+          and is_renaming(was, now, renames)
+          and is_permutation(now.entries, listed)
+          and has_distinct_names(listed) {
+        if succeeds {
+          result == now and result.stage == was.stage
+        } else {
+          not renames.are_allowed(names_in(json.decode_saved<Progress>(saved)), listed)
+        }
+      }
+    }
+  }
 
-  renames.check(names_in(progress), listed)
-  carry_on(renamed(progress, renames), listed)
+  progress = json.decode_saved<Progress>(saved) catch e { fail ProgressError.unreadable(e) }
+  prove every was: Judging {
+    if encode(was) returns text and text.bytes == saved { holds_all_of(was, progress) }
+  }
+
+  if not renames.is_empty() { renames.check(names_in(progress), listed) }
+  carry_on_renamed(progress, listed, renames)
+}
+
+fn carry_on_renamed(progress: Progress, listed: [Entry], renames: Renames) -> Judging {
+  claim if succeeds {
+    is_permutation(result.entries, listed) and has_answers_of(result, renamed(progress, renames))
+  }
+
+  claim if succeeds and has_distinct_names(listed) {
+    shows_reopened_pair(result, renamed(progress, renames))
+  }
+
+  claim every was: Judging {
+    if renames.is_empty() and is_saved_from(was, progress, listed) { succeeds and result == was }
+  }
+
+  claim every was: Judging {
+    every now: Judging {
+      if holds_all_of(was, progress)
+          and is_renaming(was, now, renames)
+          and is_permutation(now.entries, listed)
+          and has_distinct_names(listed) {
+        succeeds and result == now and result.stage == was.stage
+      }
+    }
+  }
+
+  with_new_names = renamed(progress, renames)
+  prove every was: Judging {
+    every now: Judging {
+      if holds_all_of(was, progress)
+          and is_renaming(was, now, renames)
+          and is_permutation(now.entries, listed)
+          and has_distinct_names(listed) {
+        is_saved_from(now, with_new_names, listed) and now.stage == was.stage
+      }
+    }
+  } by {
+    renaming_keeps_all(was, now, progress, with_new_names, renames)
+  }
+
+  carry_on(with_new_names, listed)
 }
 
 // The draw has every name, unless the file has been edited by hand.
@@ -195,6 +305,11 @@ fn names_in(progress: Progress) -> List<Text> {
 }
 
 fn renamed(progress: Progress, renames: Renames) -> Progress {
+  claim if renames.is_empty() { identical(result, progress) }
+  claim has_new_names(progress, result, renames)
+
+  if renames.is_empty() { return progress }
+
   Progress {
     seed: progress.seed,
     order: progress.order.map(name => renames.name_after(name)),

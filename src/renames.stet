@@ -28,8 +28,23 @@ pub fn Renames.new() -> Renames { Renames { by_old_key: Map() } }
 
 // Each pair has an old name, and then the new one.
 pub fn Renames.of(pairs: [(Text, Text)]) -> Renames {
+  claim succeeds == pairs.all_distinct(pair => name_key(pair.0))
+  claim if succeeds {
+    every pair in pairs { result.turns_into(pair.0, pair.1) }
+  }
+
+  claim if succeeds {
+    every name: Text {
+      pairs.any(pair => name_key(pair.0) == name_key(name)) or result.turns_into(name, name)
+    }
+  }
+
   var by_old_key = Map<Text, Rename>()
-  for (old_name, new_name) in pairs {
+  for at, (old_name, new_name) in pairs {
+    invariant every key, _ in by_old_key {
+      any earlier in 0..at { name_key(pairs[earlier].0) == key }
+    }
+
     key = name_key(old_name)
     if by_old_key.has(key) { fail RenamedTwice { name: old_name } }
     by_old_key[key] = Rename { old_name, new_name }
@@ -40,14 +55,37 @@ pub fn Renames.of(pairs: [(Text, Text)]) -> Renames {
 
 pub fn Renames.is_empty(self) -> Bool { @by_old_key.is_empty() }
 
+// As with any name, its capitals don't count.
+pub spec fn Renames.turns_into(self, was: Str, now: Str) -> Bool {
+  name_key(now)
+    == name_key(if @by_old_key.get(name_key(was)) is some(rename) { rename.new_name } else { was })
+}
+
 pub fn Renames.name_after(self, name: Str) -> Text {
+  claim @turns_into(name, result)
+
   if @by_old_key.get(name_key(name)) is some(rename) { rename.new_name } else { name }
 }
 
-// Fails unless each rename takes a name that only the progress has to one that only the file has.
+// Each takes a name that only the progress has to one of its own, which only the file has.
+pub spec fn Renames.are_allowed(self, in_progress: [Text], listed: [Entry]) -> Bool {
+  every key, rename in @by_old_key {
+    new_key = name_key(rename.new_name)
+    in_progress.any(name => name_key(name) == key)
+      and not listed.any(entry => name_key(entry.name) == key)
+      and listed.any(entry => name_key(entry.name) == new_key)
+      and not in_progress.any(name => name_key(name) == new_key)
+      and every other_key, other in @by_old_key {
+        other_key == key or name_key(other.new_name) != new_key
+      }
+  }
+}
+
 pub fn Renames.check(self, in_progress: [Text], listed: [Entry]) {
+  claim succeeds == @are_allowed(in_progress, listed)
+
   listed_keys = Set.of(listed.map(entry => name_key(entry.name)))
-  var saved_keys = Set.of(in_progress.map(name => name_key(name)))
+  saved_keys = Set.of(in_progress.map(name => name_key(name)))
   for key, Rename { old_name, new_name } in @by_old_key {
     if not saved_keys.has(key) { fail RenameError.not_in_progress(old_name) }
     if listed_keys.has(key) { fail RenameError.still_listed(old_name) }
@@ -55,7 +93,23 @@ pub fn Renames.check(self, in_progress: [Text], listed: [Entry]) {
   }
 
   // Two entries with one name would share their answers.
-  for _, rename in @by_old_key {
-    if not saved_keys.add(name_key(rename.new_name)) { fail RenameError.taken(rename.new_name) }
+  var old_key_of = Map<Text, Text>()
+  for key, rename in @by_old_key {
+    invariant every done, other in @by_old_key {
+      _rest.has(done) or old_key_of.get(name_key(other.new_name)) == done
+    }
+
+    invariant every given, done in old_key_of {
+      not _rest.has(done)
+        and @by_old_key.get(done) is some(other)
+        and name_key(other.new_name) == given
+    }
+
+    new_key = name_key(rename.new_name)
+    if saved_keys.has(new_key) or old_key_of.has(new_key) {
+      fail RenameError.taken(rename.new_name)
+    }
+
+    old_key_of[new_key] = key
   }
 }

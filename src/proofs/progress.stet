@@ -41,6 +41,26 @@ proof fn saved_judging_is_unique(was: Judging, now: Judging, progress: Progress,
   same_answers_same_pair(now, was)
 }
 
+// Renamed progress is what the judging would have saved if it had always had the new names.
+proof fn renaming_keeps_all(
+  was: Judging,
+  now: Judging,
+  saved: Progress,
+  renamed_to: Progress,
+  renames: Renames,
+) {
+  require holds_all_of(was, saved) and is_renaming(was, now, renames)
+  require has_new_names(saved, renamed_to, renames)
+  claim holds_all_of(now, renamed_to)
+
+  prove has_order_of(now.entries, renamed_to)
+  prove are_first_answers(now.entries, now.answers.given, renamed_to)
+  prove are_first_sides(now.sides, renamed_to)
+  prove has_undos_of(now, renamed_to)
+  prove are_named(now.entries, now.lineup.deferred, renamed_to.deferred)
+  prove are_named(now.entries, now.lineup.withdrawn, renamed_to.withdrawn)
+}
+
 spec fn position(entry: Entry, position_of: Map<Text, Size>, progress: Progress) -> Int {
   position_of.get(name_key(entry.name)) else progress.order.size
 }
