@@ -1,8 +1,8 @@
 // Judges a large competition with the built program, PROGRAM, on a real terminal and a real disk.
-// It reads each pair off the screen, and is killed halfway through. Then it puts the contest right.
+// It reads each pair off the screen, and is killed halfway through. Then it puts the contest right,
+// and corrects a name.
 import exec
 import io
-import settings
 import tasks
 import extra/tui
 
@@ -14,8 +14,14 @@ const most_questions = 1264
 // `screen` is a terminal emulator, on which the program's output is played.
 type Window { child: exec.Child, screen: tui.Pane }
 
-fn Window.open() -> Window {
-  program = settings.program("PROGRAM") else panic("PROGRAM isn't set")
+fn Window.open(rename: (Str, Str)? = none) -> Window {
+  program = Env.get("PROGRAM") else panic("PROGRAM isn't set")
+  command: exec.Command = match rename {
+    some((from, to)) =>
+      "{program} contest/stories.txt --rename {exec.any_argument(from)} {exec.any_argument(to)}"
+    none => "{program} contest/stories.txt"
+  }
+
   options = exec.Start {
     input: :terminal,
     output: :terminal,
@@ -24,8 +30,7 @@ fn Window.open() -> Window {
     input_permit: exec.any_input(),
   }
 
-  :started(child) =
-    exec.start("{program} contest/stories.txt", options) else panic("it didn't start")
+  :started(child) = exec.start(command, options) else panic("it didn't start")
   Window { child, screen: tui.Pane.new(80, 24, 0) }
 }
 
@@ -97,6 +102,7 @@ fn main() {
   }
 
   put_right(answered)
+  correct_name()
 }
 
 // Reverses the answer between the two best stories, and then withdraws the one that had won.
@@ -116,4 +122,21 @@ fn put_right(answered: Int) {
   window.quit()
   results = io.read_text("contest/stories.txt.ranking.txt")
   if not results.contains("199. Story 200\n\nWithdrawn\nStory 1\n") { panic("it saved {results}") }
+}
+
+// The results change in that name and nothing else, and the next sitting needs no option.
+fn correct_name() {
+  expected = io.read_text("contest/stories.txt.ranking.txt").replace("Story 200", "Café")
+  io.save("contest/stories.txt", io.read_text("contest/stories.txt").replace("Story 200", "Café"))
+  var window = Window.open(rename: ("Story 200", "CAFÉ"))
+  _ = window.wait_for(["Renamed “Story 200” to “Café”"])
+  window.quit()
+
+  window = Window.open()
+  _ = window.wait_for(["The saved results are out of date"])
+  window.press("s")
+  _ = window.wait_for(["Saved the results"])
+  window.quit()
+  results = io.read_text("contest/stories.txt.ranking.txt")
+  if results != expected { panic("it saved {results}") }
 }
