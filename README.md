@@ -29,7 +29,7 @@ It keeps three files beside the entries:
 - `stories.txt.ranking.txt` is what `s` writes: the ranking, any withdrawn entries, and then every answer. The ranking screen says when this file is out of date.
 - `stories.txt.lock` is empty, and keeps a second window off the same entries. There's no need to remove it. If you're told that another window is open, look for one that was suspended with Ctrl-Z.
 
-Between sittings you can change notes, reorder lines and add late entries. For several judges, give each a copy of the entries file.
+Between sittings you can change notes, reorder lines, add late entries and correct names. For several judges, give each a copy of the entries file.
 
 Entries that join a finished ranking are placed one at a time by halving it, which takes at most log2(m + 1) questions, rounded up, for one among m. Those that arrive partway through wait their turn for the same, unless the contest has only just begun. In simulated contests, forty entries took under 164 questions on average in every way of arriving that was tried, and about 161 when each joined a finished ranking.
 
@@ -37,7 +37,7 @@ Entries that join a finished ranking are placed one at a time by halving it, whi
 
 **To correct an answer,** take it back with `a`. Its pair comes back on its old sides, the other answers stand, and your new one goes last. If other answers would still settle that pair, you're shown a shortest chain of them instead, and one of those has to go first.
 
-**To withdraw an entry,** use `w`. It's then in no pair and has no place, but its answers still count, and can't be taken back until it's reinstated. Reinstating it straight away puts everything back as it was. Later on, it's placed by halving, as a late entry is.
+**To withdraw an entry,** use `w`. It's then in no pair and has no place, but its answers still count, and can't be taken back until it's reinstated. Reinstating it straight away puts everything back as it was, even where that costs more than halving. Later on, it's placed by halving, as a late entry is.
 
 Either change upsets merge insertion's pairings, so from then on the program asks about the two entries that look closest. These figures are for forty entries, from 1,000 simulated contests each. The gauge's error is averaged over every question from the change on.
 
@@ -54,13 +54,25 @@ Either change upsets merge insertion's pairings, so from then on the program ask
 
 After a change at 20 to 30 answers, the gauge starts several too high, and a contest's worst reading is typically out by 7 to 9.
 
+## Correcting a name
+
+Correct the entry's line yourself, and then open the entries once with `--rename OLD NEW`. Give it several times for several names.
+
+    tmp/main tmp/stories.txt --rename Slat Salt --rename Tide "Low Tide"
+
+The entry keeps its answers, its turn and any withdrawal, and you're asked just what you would have been. That's saved before the first screen, so later sittings need no option, and `u` doesn't reverse it. Capitals don't matter in either name, and NEW is spelled as its line is. A change of capitals alone needs no rename.
+
+It's refused, with exit code 1, if the progress has no OLD, if the entries file still has OLD, or if the entries file has no NEW. It's also refused if two entries would be called NEW, because the progress already has one or another rename gives it. If the program refuses to start, none of the renames is made. A missing value, or the same OLD twice, exits with 2.
+
+If NEW is in the progress only because you once opened the entries with both lines, take back any answers about it, open them once with just OLD's line, and then rename it. To swap two names, go by way of a third, in separate sittings.
+
 ## Limits
 
-- An entry that has been judged has to keep its line, even if it's withdrawn. If it's removed or renamed, the program refuses to start and names it. To correct its name, change it everywhere in the progress file too.
+- An entry that has been judged has to keep its line, even if it's withdrawn. If it's removed, or its name is changed without `--rename`, the program refuses to start and names it. One that hasn't been judged counts as a new entry if its name is changed that way.
 - Entries are known by name alone, so changed notes bring no warning. To reuse a file for a new contest, remove its progress.
-- Progress goes by the entries file's name. Entries that are renamed, moved or opened through a link start a new contest, and the old progress stays under the old name.
+- Progress goes by the entries file's name. A file that's renamed, moved or opened through a link starts a new contest, and the old progress stays under the old name.
 - New progress and results files get the usual permissions, even if the entries file is private. The lock is its maker's alone, so another user of the same folder has to remove it to carry on.
-- A save that was reported as failed isn't rolled back. If the disk failed only after taking the write, that change is there at the next sitting.
+- A save that was reported as failed isn't rolled back. If the disk failed only after taking the write, that change is there at the next sitting. The exception is a rename, for which the old progress is put back. If the disk won't take that either, the refusal says that the progress may have the new names.
 - After a correction or a withdrawal, the time for a key grows with the square of the entries. It measured 6 ms for 600, and a quarter of a second for 5,000.
 - Earlier releases can't open progress once this one has saved it.
 - Only LF, CR LF and CR end a line.
@@ -110,10 +122,16 @@ Making changes:
 
 Coming back:
 
-- Progress that the program saved is always accepted once it has been read, and brings back the same answers, the same withdrawn entries and the same pair on the same sides, if the entries and their notes are the same, in any order of lines.
-- Whatever has changed in the entries, progress is either refused, or every saved answer is kept, in order, with its side and between entries of the same names.
+- Progress that the program saved is always accepted once it has been read, and brings back the same answers, the same withdrawn entries and the same pair on the same sides, if nothing is renamed, and the entries and their notes are the same, in any order of lines.
+- Whatever has changed in the entries, progress is either refused, or every saved answer is kept, in order, with its side and between entries of the same names, apart from any renames.
 - A pair that an undo or a correction brought back is shown again, on the same sides, if both of its entries are still listed, neither is withdrawn, and the saved answers leave it open. That a change of entries leaves it open is only tested.
 - A contest starts afresh only if its progress file is missing, and then from a random seed. No progress is saved unless that file was missing or was read and accepted.
+
+Renaming:
+
+- Renames are made only if each OLD is in the progress and not in the entries file, each NEW is in the entries file and not in the progress, and no two give the same NEW.
+- Such renames of progress that the program saved are always accepted, if no entry was added or removed. The entries then keep their turns and withdrawals, the answers keep their numbers and sides, and the pair or the ranking is the same. That the later questions are the same too is only tested.
+- A rename is durably saved before the first screen. Nothing is saved if a rename is refused, or if the renamed progress is.
 
 Files:
 
@@ -136,6 +154,8 @@ Files:
 - That a contest which uses neither list has the questions and the gauge of the release before them, and that its progress opens at the same pair.
 - The cost and the gauge after a correction or a withdrawal. The tests sample the bounds of 166, 163 and 6, and the figures above were measured by hand.
 - That reinstating straight away restores the pair, its sides and the gauge, and that entries stay withdrawn when others are added or removed.
+- Renaming while entries are added, reading `--rename` from the command line, and the notice that follows.
+- That the progress is unchanged when there's no terminal, and is put back when a rename's save fails.
 - What the two lists hold, the chains shown for a place, and when the results are called out of date.
 - That the draw and the sides are fair, for late entries too.
 - The gauge's count and its bar. That includes its bound after late entries, and that for those that arrive partway through it's no worse than the first release's. Of the tables above, the tests sample the rows for 40 entries with no late ones or a finished ranking, and the figures themselves were measured by hand.
