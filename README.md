@@ -109,7 +109,7 @@ The questions and the ranking:
 - No pair is asked about if a chain of standing answers already leads from one to the other, even through a withdrawn entry.
 - A withdrawn entry is never in a pair or in the ranking, and withdrawing from a finished ranking asks nothing.
 - The final ranking has every other entry once and agrees with every standing answer. It's also the only order that does, so none of it is a guess or rests on an answer that was taken back.
-- Once the entries that were on time are ranked, and any pair that an undo or a correction brought back is answered, no run of picks takes more questions than halving would for each late entry in turn, among those not withdrawn. That entries added or reinstated to a finished ranking are counted as late is only tested.
+- Whatever you pick, late entries take no more questions than halving would for each in turn, among those not withdrawn. This counts from when the others are ranked, and any pair that an undo or a correction brought back is answered. Which entries count as late is only tested, even for those added or reinstated to a finished ranking.
 - The answers found for a place are all of those about its entry and no others, each with its own number, winner and opponent.
 
 Making changes:
@@ -117,12 +117,12 @@ Making changes:
 - A pick saves just one more answer, for the side that was picked, and an undo saves all but the last answer.
 - A correction saves all but the chosen answer, in order. Withdrawing or reinstating saves the same answers, and changes whether that one entry is withdrawn.
 - An undo or a correction is refused if its answer is about a withdrawn entry. Otherwise only a correction is ever refused, and it comes with a true chain of other answers. That no chain is shorter is only tested. A withdrawal is refused just when one entry remains.
-- If a save succeeds, the change is durably in this contest's progress file, and takes effect. If it fails or is refused, the answers in this sitting stay as they were, with a notice that it wasn't saved.
+- If a save succeeds, the change is durably in this contest's progress file, and takes effect. If the save fails, or the progress was changed elsewhere, the answers in this sitting stay as they were, with a notice that the change wasn't saved.
 - A pick records its side, and an undo or a correction shows the pair of the answer that it took back, on the sides that were recorded.
 
 Coming back:
 
-- Progress that the program saved is always accepted once it has been read, and brings back the same answers, the same withdrawn entries and the same pair on the same sides, if nothing is renamed, and the entries and their notes are the same, in any order of lines.
+- If the entries and their notes are unchanged, in any order of lines, and nothing is renamed, progress that the program saved is always accepted once it has been read. It brings back the same answers, the same withdrawn entries, and the same pair on the same sides.
 - Whatever has changed in the entries, progress is either refused, or every saved answer is kept, in order, with its side and between entries of the same names, apart from any renames.
 - A pair that an undo or a correction brought back is shown again, on the same sides, if both of its entries are still listed, neither is withdrawn, and the saved answers leave it open. That a change of entries leaves it open is only tested.
 - A contest starts afresh only if its progress file is missing, and then from a random seed. No progress is saved unless that file was missing or was read and accepted.
@@ -130,8 +130,9 @@ Coming back:
 Renaming:
 
 - Renames are made only if each OLD is in the progress and not in the entries file, each NEW is in the entries file and not in the progress, and no two give the same NEW.
-- Such renames of progress that the program saved are always accepted, if no entry was added or removed. The entries then keep their turns and withdrawals, the answers keep their numbers and sides, and the pair or the ranking is the same. That the later questions are the same too is only tested.
-- A rename is durably saved before the first screen. Nothing is saved if a rename is refused, or if the renamed progress is.
+- Renames that meet those conditions are always accepted, if the program saved the progress and no entry was added or removed. The entries then keep their turns and withdrawals, the answers keep their numbers and sides, and the pair or the ranking is the same. That the later questions are the same too is only tested.
+- Both of those rules rely on finding which names are in the progress, and that's only tested.
+- A rename is durably saved before the first screen. Nothing is saved if any rename is refused, or if the progress can't be used even with the new names.
 
 Files:
 
