@@ -665,3 +665,61 @@ test "it says so if the disk takes a rename, and then fails for good" with scena
     quit(again)
   })
 }
+
+// Slat was withdrawn before any answer, and then Rain beat Tide.
+fn with_slat_withdrawn(scene: fn()) {
+  with_stories(() => {
+    write_file("stories.txt", "Rain\nSlat\nTide\n")
+    program = open_stories()
+    press(program, "w" + down + enter, "Withdrew “Slat”")
+    press(program, if names_on(program).0 == "Rain" { left } else { right }, "1. Rain")
+    quit(program)
+    scene()
+  })
+}
+
+fn expect_refusal_for_slat() {
+  saved = read_file("stories.txt.progress.json")
+  expect run_command("stories.txt", has_terminal: true) == refusal(
+    `"stories.txt.progress.json": Slat is withdrawn, but is no longer among the entries. Put its `
+      + "line back, use `--rename OLD NEW` if only its name changed, or remove this file to start "
+      + "again"
+  )
+  expect read_file("stories.txt.progress.json") == saved
+}
+
+test "a withdrawn entry that was never judged doesn't come back under a new name" with scenarios {
+  with_slat_withdrawn(() => {
+    correct_line("Slat", "Salt")
+    expect_refusal_for_slat()
+
+    program = open_stories("--rename Slat Salt")
+    for text in ["Ranked in 1 answer", "1. Rain", "2. Tide"] {
+      expect screen(program).contains(text)
+    }
+
+    press(program, "w", "Salt (withdrawn)")
+    quit(program)
+  })
+}
+
+test "its line can be removed only once it's reinstated" with scenarios {
+  with_slat_withdrawn(() => {
+    write_file("stories.txt", "Rain\nTide\n")
+    expect_refusal_for_slat()
+
+    write_file("stories.txt", "Rain\nSLAT\nTide\n")
+    first = open_stories()
+    press(first, "w", "SLAT (withdrawn)")
+    press(first, down + enter, "Reinstated “SLAT”")
+    quit(first)
+
+    write_file("stories.txt", "Rain\nTide\n")
+    second = open_stories()
+    for text in ["Ranked in 1 answer", "1. Rain", "2. Tide"] {
+      expect screen(second).contains(text)
+    }
+
+    quit(second)
+  })
+}
