@@ -123,6 +123,16 @@ spec fn has_lineup_of(judging: Judging, progress: Progress) -> Bool {
     and are_named(judging.entries, judging.lineup.withdrawn, progress.withdrawn)
 }
 
+// Every name that the progress has withdrawn is that of a withdrawn entry, and no other name is.
+spec fn are_withdrawals_of(progress: Progress, entries: [Entry], withdrawn: [Size]) -> Bool {
+  (every name in progress.withdrawn {
+    any number in withdrawn { is_named(entries, number, name) }
+  })
+    and every number in withdrawn {
+      any name in progress.withdrawn { is_named(entries, number, name) }
+    }
+}
+
 spec fn holds_all_of(judging: Judging, progress: Progress) -> Bool {
   has_answers_of(judging, progress)
     and has_undos_of(judging, progress)
@@ -212,6 +222,15 @@ pub fn restore(saved: [u8], listed: [Entry], renames: Renames = Renames.new()) -
 
   claim if succeeds and has_distinct_names(listed) {
     shows_reopened_pair(result, renamed(json.decode_saved<Progress>(saved), renames))
+  }
+
+  // Whatever has been done to their lines, the withdrawn stay out.
+  claim if succeeds {
+    are_withdrawals_of(
+      renamed(json.decode_saved<Progress>(saved), renames),
+      result.entries,
+      result.lineup.withdrawn,
+    )
   }
 
   claim if succeeds {
