@@ -5,7 +5,7 @@
 
 ## Rules that must always hold
 1. I'm never asked something that my standing answers already settle, directly or through a chain of them, even one through a withdrawn entry.
-2. A withdrawn entry is never asked about or ranked. The final ranking has every other entry once, in the only order that my standing answers allow.
+2. A withdrawn entry is never asked about or ranked. It stays out until I reinstate it, whatever I do to its line. The final ranking has every other entry once, in the only order that my standing answers allow.
 3. I'm asked close to the fewest questions possible. Entries added or reinstated to a finished ranking never cost me more than halving would for each in turn, among those not withdrawn. The exception is reinstating straight after withdrawing, which puts everything back, even where that costs more than halving.
 4. Taking back an answer, by an undo or a correction, removes that answer alone, leaves no trace of it, and shows me its pair again, on the same sides, whatever has changed in the entries. Withdrawing or reinstating removes no answer.
 5. However the program stops, I lose no answer or other change that it has accepted, and I come back to the same pair, including one that an undo or a correction brought back.
@@ -20,7 +20,7 @@
 - Entries that arrive partway through join the sort if it's unfinished, and has had either fewer than three answers for every two of its entries, or no more than the square root of ten times all the entries (20 answers for 40). Any that were waiting join with them. Otherwise they wait until all before them are ranked, and are then placed by halving.
 - No entry that's added while no answer stands is late, and taking back every answer leaves none late.
 - A reinstated entry waits behind all the others, as a late one does, unless withdrawing it was my last change.
-- A withdrawn entry with no standing answer can be removed from the file. It's then forgotten, and is a new entry if its line comes back.
+- An entry with no standing answer that isn't withdrawn can be removed from the file. It's then forgotten, and is a new entry if its line comes back.
 - If I remove the lines of all the entries that aren't withdrawn, the program doesn't start until one is put back or added.
 - A rename doesn't count as a change between a withdrawal and its reinstatement.
 - The notice of a rename spells OLD as I typed it, and stays until another takes its place or a list is opened.

@@ -64,11 +64,11 @@ The entry keeps its answers, its turn and any withdrawal, and you're asked just 
 
 It's refused, with exit code 1, if the progress has no OLD, if the entries file still has OLD, or if the entries file has no NEW. It's also refused if two entries would be called NEW, because the progress already has one or another rename gives it. If the program refuses to start, none of the renames is made. A missing value, or the same OLD twice, exits with 2.
 
-If NEW is in the progress only because you once opened the entries with both lines, take back any answers about it, open them once with just OLD's line, and then rename it. To swap two names, go by way of a third, in separate sittings.
+If NEW is in the progress only because you once opened the entries with both lines, reinstate it if it's withdrawn, take back any answers about it, open them once with just OLD's line, and then rename it. To swap two names, go by way of a third, in separate sittings.
 
 ## Limits
 
-- An entry that has been judged has to keep its line, even if it's withdrawn. If it's removed, or its name is changed without `--rename`, the program refuses to start and names it. One that hasn't been judged counts as a new entry if its name is changed that way.
+- An entry that has been judged, or is withdrawn, has to keep its line. If it's removed, or its name is changed without `--rename`, the program refuses to start and names it. Any other counts as a new entry if its name is changed that way. To drop a withdrawn entry for good, if it hasn't been judged, reinstate it and then remove its line.
 - Entries are known by name alone, so changed notes bring no warning. To reuse a file for a new contest, remove its progress.
 - Progress goes by the entries file's name. A file that's renamed, moved or opened through a link starts a new contest, and the old progress stays under the old name.
 - New progress and results files get the usual permissions, even if the entries file is private. The lock is its maker's alone, so another user of the same folder has to remove it to carry on.
@@ -124,6 +124,7 @@ Coming back:
 
 - If the entries and their notes are unchanged, in any order of lines, and nothing is renamed, progress that the program saved is always accepted once it has been read. It brings back the same answers, the same withdrawn entries, and the same pair on the same sides.
 - Whatever has changed in the entries, progress is either refused, or every saved answer is kept, in order, with its side and between entries of the same names, apart from any renames.
+- If progress is accepted, just the entries that it had withdrawn are still withdrawn, under any new names, whatever was done to their lines.
 - A pair that an undo or a correction brought back is shown again, on the same sides, if both of its entries are still listed, neither is withdrawn, and the saved answers leave it open. That a change of entries leaves it open is only tested.
 - A contest starts afresh only if its progress file is missing, and then from a random seed. No progress is saved unless that file was missing or was read and accepted.
 
@@ -154,7 +155,7 @@ Files:
 - That progress from the first release comes back to the same pair, with the right sides for its undos, and that a contest whose entries never change is asked what that release asked.
 - That a contest which uses neither list has the questions and the gauge of the release before them, and that its progress opens at the same pair.
 - The cost and the gauge after a correction or a withdrawal. The tests sample the bounds of 166, 163 and 6, and the figures above were measured by hand.
-- That reinstating straight away restores the pair, its sides and the gauge, and that entries stay withdrawn when others are added or removed.
+- That reinstating straight away restores the pair, its sides and the gauge.
 - Renaming while entries are added, reading `--rename` from the command line, and the notice that follows.
 - That the progress is unchanged when there's no terminal, and is put back when a rename's save fails.
 - What the two lists hold, the chains shown for a place, and when the results are called out of date.
@@ -166,4 +167,4 @@ Files:
 
 ## What's checked as it runs
 
-The entries file is refused if a name is missing or repeated. Saved answers are checked as they're loaded, and refused if they repeat or contradict each other, or name an entry that has gone. Progress is refused if every entry that's left is withdrawn.
+The entries file is refused if a name is missing or repeated. Saved answers are checked as they're loaded, and refused if they repeat or contradict each other, or name an entry that has gone. Progress is refused if a withdrawn entry has gone, or every entry that's left is withdrawn.

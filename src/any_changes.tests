@@ -127,11 +127,16 @@ fn Model.apply(edit self, edit judging: Judging, step: Step, number: Int) {
     }
     :remove(nth) => {
       name = copy @listed[nth % @listed.size].name
+      others = @listed.filter(entry => entry.name != name)
+      if @withdrawn.has(name) {
+        expect progress.restore(progress.encode(judging), others) fails :missing_withdrawn(_)
+        return
+      }
+
       if is_judged(judging, name) or @remaining() == [name] { return }
 
-      if not @withdrawn.has(name) { @allowance = none }
-      @listed.retain(entry => entry.name != name)
-      @withdrawn.retain(other => other != name)
+      @allowance = none
+      @listed = others
       reopen(edit judging, @listed)
     }
     :rename(nth) => @rename(edit judging, nth % @listed.size, "Renamed {number}")

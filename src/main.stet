@@ -82,10 +82,11 @@ fn run_on_screen(path: Path, judging: Judging, listed: [Entry], renames: Renames
 }
 
 fn remedy(problem: ProgressError) -> LogLine {
-  if problem is :missing_entry(_) {
-    "Put it back and use `w` to withdraw it, use `--rename OLD NEW` if only its name changed"
-  } else {
-    "Put that right"
+  match problem {
+    :missing_entry(_) =>
+      "Put it back and use `w` to withdraw it, use `--rename OLD NEW` if only its name changed"
+    :missing_withdrawn(_) => "Put its line back, use `--rename OLD NEW` if only its name changed"
+    else => "Put that right"
   }
 }
 

@@ -305,8 +305,8 @@ test "a withdrawn entry that was judged has to keep its line" with scenarios {
 
     write_file("stories.txt", stories.replace("Salt\n", ""))
     outcome = run_command("stories.txt", has_terminal: true)
-    expect outcome.exit_code == 1 and outcome.stderr.contains("answers about Salt")
-    expect outcome.stderr.contains("Put it back and use `w`")
+    expect outcome.exit_code == 1 and outcome.stderr.contains("the withdrawn Salt")
+    expect outcome.stderr.contains("Put its line back, use `--rename OLD NEW`")
     expect read_file("stories.txt.progress.json") == saved
   })
 }
@@ -681,7 +681,7 @@ fn with_slat_withdrawn(scene: fn()) {
 fn expect_refusal_for_slat() {
   saved = read_file("stories.txt.progress.json")
   expect run_command("stories.txt", has_terminal: true) == refusal(
-    `"stories.txt.progress.json": Slat is withdrawn, but is no longer among the entries. Put its `
+    `"stories.txt.progress.json": the withdrawn Slat is no longer among the entries. Put its `
       + "line back, use `--rename OLD NEW` if only its name changed, or remove this file to start "
       + "again"
   )

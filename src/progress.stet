@@ -32,6 +32,7 @@ Progress is Json { is_saved = true }
 pub type ProgressError =
   | unreadable(json.Error)
   | missing_entry(name: Text)
+  | missing_withdrawn(name: Text)
   | impossible_answer(number: Int)
   | all_withdrawn
 
@@ -40,6 +41,7 @@ pub ProgressError is Shown {
     match self {
       :unreadable(problem) => "it can't be read as progress: {problem}"
       :missing_entry(name) => "it has answers about {name}, which is no longer among the entries"
+      :missing_withdrawn(name) => "the withdrawn {name} is no longer among the entries"
       :impossible_answer(number) => "answer {number} repeats or contradicts what came before it"
       :all_withdrawn => "every entry that's still in the entries file is withdrawn"
     }
@@ -284,6 +286,10 @@ fn carry_on_renamed(progress: Progress, listed: [Entry], renames: Renames) -> Ju
     shows_reopened_pair(result, renamed(progress, renames))
   }
 
+  claim if succeeds {
+    are_withdrawals_of(renamed(progress, renames), result.entries, result.lineup.withdrawn)
+  }
+
   claim every was: Judging {
     if renames.is_empty() and is_saved_from(was, progress, listed) { succeeds and result == was }
   }
@@ -321,6 +327,7 @@ fn names_in(progress: Progress) -> List<Text> {
   progress.order
     + progress.answers.map(named => copy named.winner)
     + progress.answers.map(named => copy named.loser)
+    + progress.withdrawn
 }
 
 fn renamed(progress: Progress, renames: Renames) -> Progress {
@@ -354,6 +361,10 @@ fn carry_on(progress: Progress, listed: [Entry]) -> Judging {
   }
 
   claim if succeeds and has_distinct_names(listed) { shows_reopened_pair(result, progress) }
+  claim if succeeds {
+    are_withdrawals_of(progress, result.entries, result.lineup.withdrawn)
+  }
+
   claim every was: Judging {
     if is_saved_from(was, progress, listed) { succeeds and result == was }
   }
@@ -361,10 +372,12 @@ fn carry_on(progress: Progress, listed: [Entry]) -> Judging {
   entries = in_drawn_order(listed, progress)
   proof permutation_distinct(entries, listed, entry => name_key(entry.name))
 
+  withdrawn = find_withdrawn(progress, entries)
+
   // If an entry was removed before it was judged, the next in the draw takes its turn.
   were_on_time = min(progress.on_time else progress.order.size, entries.size)
   (answers, sides) = replay(progress, entries, were_on_time)
-  lineup = lineup_now(progress, entries, answers, were_on_time)
+  lineup = lineup_now(progress, entries, answers, were_on_time, withdrawn)
   reopened = reopened_pair(progress, entries, answers)
   judging = Judging.resume(entries, lineup, progress.seed, answers, sides, reopened)
   prove every was: Judging {
@@ -424,17 +437,20 @@ fn lineup_now(
   entries: [Entry],
   answers: Answers,
   were_on_time: Size,
+  withdrawn: [Size],
 ) -> Lineup {
   require answers.entry_count == entries.size and answers.given.size == progress.answers.size
+  proved require are_listed_once(withdrawn, entries.size)
+  claim if succeeds { result.withdrawn == withdrawn }
   claim every was: Judging {
     if was.entries == entries
         and is_saved_from(was, progress, entries)
-        and were_on_time == was.lineup.on_time {
+        and were_on_time == was.lineup.on_time
+        and withdrawn == was.lineup.withdrawn {
       succeeds and result == was.lineup
     }
   }
 
-  withdrawn = still_listed(entries, progress.withdrawn)
   if not withdrawn.is_empty() and withdrawn.size >= entries.size {
     fail ProgressError.all_withdrawn
   }
@@ -447,9 +463,9 @@ fn lineup_now(
     progress.method,
   )
 
-  // Last in the draw would put them ahead of a deferred entry, or in the turn of a withdrawn one
-  // whose line has gone.
-  if progress.deferred.size + progress.withdrawn.size > 0 and not answers.given.is_empty() {
+  // Last in the draw would put them ahead of a deferred entry, or in the turn of one whose line has
+  // gone.
+  if not progress.deferred.is_empty() and not answers.given.is_empty() {
     defer_new_entries(edit lineup, progress, entries)
   }
 
@@ -462,7 +478,7 @@ fn lineup_now(
 }
 
 fn defer_new_entries(edit lineup: Lineup, progress: Progress, entries: [Entry]) {
-  claim lineup.entry_count == old lineup.entry_count
+  claim lineup.entry_count == old lineup.entry_count and lineup.withdrawn == old lineup.withdrawn
   claim if has_order_of(entries, progress) { lineup == old lineup }
 
   position_of = numbers_by_name(progress.order)
@@ -481,9 +497,40 @@ fn on_time_now(progress: Progress, answers: Answers, were_on_time: Size) -> Size
   if answers.given.is_empty() { answers.entry_count } else { were_on_time }
 }
 
+// A withdrawn entry has to keep its line, judged or not, since a corrected line looks like a new
+// entry.
+fn find_withdrawn(progress: Progress, entries: [Entry]) -> List<Size> {
+  claim if succeeds {
+    are_listed_once(result, entries.size) and are_withdrawals_of(progress, entries, result)
+  }
+
+  claim every was: Judging {
+    if was.entries == entries and is_saved_from(was, progress, entries) {
+      succeeds and result == was.lineup.withdrawn
+    }
+  }
+
+  number_of = numbers_by_name(entries.map(entry => copy entry.name))
+  for name in progress.withdrawn {
+    if not number_of.has(name_key(name)) { fail ProgressError.missing_withdrawn(name) }
+  }
+
+  still_listed(entries, progress.withdrawn)
+}
+
 // Returns the numbers of these entries, leaving out any that were removed before they were judged.
 fn still_listed(entries: [Entry], names: [Text]) -> List<Size> {
   claim are_listed_once(result, entries.size)
+  claim every number in result {
+    any name in names { is_named(entries, number, name) }
+  }
+
+  claim every name in names {
+    if entries.any(entry => name_key(entry.name) == name_key(name)) {
+      any number in result { is_named(entries, number, name) }
+    }
+  }
+
   claim every saved: List<Size> {
     if has_distinct_names(entries)
         and are_listed_once(saved, entries.size)
@@ -495,6 +542,10 @@ fn still_listed(entries: [Entry], names: [Text]) -> List<Size> {
   number_of = numbers_by_name(entries.map(entry => copy entry.name))
   var numbers = List<Size>()
   for at, name in names {
+    invariant every done in names[..at] {
+      if number_of.get(name_key(done)) is some(number) { numbers.has(number) }
+    }
+
     invariant every saved: List<Size> {
       if has_distinct_names(entries)
           and are_listed_once(saved, entries.size)

@@ -58,6 +58,12 @@ test "a name that only an answer has, after an edit by hand, can be renamed too"
   expect ranked_names(after) == ["Rain", "Salt"]
 }
 
+test "so can one that's only among the withdrawn" {
+  saved = `{"seed":1,"order":["Rain"],"answers":[],"withdrawn":["Slat"]}`
+  after = progress.restore(saved, entries.parse("Rain\nSalt"), Renames.of([("Slat", "Salt")]))
+  expect ranked_names(after) == ["Rain"]
+}
+
 test "a rename needs an old name that only the progress has, and a new one that the file has" {
   (before, listed) = (ranked_three(), entries.parse("Rain\nSea\nTide"))
   expect reopened_with(before, listed, [("Moth", "Sea")]) fails :not_in_progress("Moth")

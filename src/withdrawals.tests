@@ -106,12 +106,13 @@ test "so does one whose withdrawal is what finished the ranking" {
   }
 }
 
-test "so do those whose lines replace that of a withdrawn entry that was never judged" {
+test "so do those whose lines replace that of a reinstated entry that was never judged" {
   (ranked, joined) = (each(2..=15), each(1, 2))
   var everyone = in_order_of_arrival(1 + ranked + joined, 1)
   var judging = Judging.new(everyone[..1 + ranked], 1)
   judging.withdraw(0)
   finish(edit judging)
+  judging.reinstate(0)
   everyone.retain(entry => entry != judging.entries[0])
   reopen(edit judging, everyone)
   expect judging.lineup.withdrawn.is_empty()
