@@ -1,6 +1,9 @@
 // What's asked after a reinstatement, once entries are added or answers are taken back.
+import random
 import ./entries { Entry }
-import ./helpers { reopen, shown_names }
+import ./helpers {
+  better_side, errors_of, gauge_readings, in_order_of_arrival, reopen, shown_names, sticks_at_one,
+}
 import ./judging { Judging, Side }
 import ./progress
 
@@ -40,4 +43,68 @@ test "an entry that's added after a reinstatement wastes no answers, and the gau
   asked = answer_until(edit judging)
   expect judging.answers.given.size <= 165
   expect asked.count(question => question.to_go == 1) <= 6
+}
+
+// Of `count` entries in the end, some are withdrawn after one number of answers, and some are added
+// when those are reinstated, after another.
+type Plan {
+  count: Size = 40,
+  withdrawn: Size = 1,
+  added: Size = 1,
+  out_after: Size = 0,
+  back_after: Size,
+}
+
+// Averages over several contests, and the share of them in which the gauge stuck.
+type Outcome { answers: F64, gauge_error: F64, stuck: F64 }
+
+fn judge_until(edit judging: Judging, answered: Size) {
+  while judging.stage is :asking(_) and judging.answers.given.size < answered {
+    judging.pick(better_side(judging))
+  }
+}
+
+fn Plan.outcome(self, adds_first: Bool, samples: Size) -> Outcome {
+  var answers = 0, errors = List<Int>(), stuck = 0
+  for seed in 0..samples {
+    everyone = in_order_of_arrival(@count, u32(seed))
+    var judging = Judging.new(everyone[@added..], u32(seed)), lots = random.new(seed)
+    judge_until(edit judging, @out_after)
+    var chosen = judging.lineup.together()
+    lots.shuffle(edit chosen)
+    for entry in chosen[..@withdrawn] { judging.withdraw(entry) }
+    judge_until(edit judging, @back_after)
+    if adds_first { reopen(edit judging, everyone) }
+    for entry in chosen[..@withdrawn] { judging.reinstate(entry) }
+    reopen(edit judging, everyone)
+
+    readings = gauge_readings(judging)
+    answers += judging.answers.given.size + readings.size
+    errors.append(errors_of(readings))
+    if sticks_at_one(readings) { stuck += 1 }
+  }
+
+  Outcome {
+    answers: F64(answers) / F64(samples),
+    gauge_error: F64(errors.sum()) / F64(errors.size),
+    stuck: F64(stuck) / F64(samples),
+  }
+}
+
+test "nor does it with any draw, among forty or a hundred" {
+  set_time_limit(120s)
+  (count, back_after, most, samples) =
+    each((40, 20, 162.0, 60), (40, 50, 162.0, 60), (100, 140, 530.0, 15))
+  outcome = Plan { count, back_after }.outcome(adds_first: false, samples: samples)
+  expect outcome.answers <= most and outcome.stuck <= 0.2
+}
+
+test "reinstating and adding cost about the same in either order, with as good a gauge" {
+  set_time_limit(120s)
+  (out_after, back_after) = each((0, 20), (0, 50), (10, 30), (30, 50))
+  plan = Plan { withdrawn: each(1, 8), added: each(1, 10), out_after, back_after }
+  one = plan.outcome(adds_first: true, samples: 30)
+  other = plan.outcome(adds_first: false, samples: 30)
+  expect max(one.answers, other.answers) <= 165.0 and (one.answers - other.answers).abs() <= 2.0
+  expect (one.gauge_error - other.gauge_error).abs() <= 1.0 and max(one.stuck, other.stuck) <= 0.2
 }
