@@ -6,7 +6,7 @@
 ## Rules that must always hold
 1. I'm never asked something that my standing answers already settle, directly or through a chain of them, even one through a withdrawn entry.
 2. A withdrawn entry is never asked about or ranked. It stays out until I reinstate it, whatever I do to its line. The final ranking has every other entry once, in the only order that my standing answers allow.
-3. I'm asked close to the fewest questions possible. Entries added or reinstated to a finished ranking never cost me more than halving would for each in turn, among those not withdrawn. The exception is reinstating straight after withdrawing, which puts everything back, even where that costs more than halving.
+3. I'm asked close to the fewest questions possible, whichever order I reinstate and add in. Entries added or reinstated to a finished ranking never cost me more than halving would for each in turn, among those not withdrawn. The exception is reinstating straight after withdrawing, which puts everything back, even where that costs more than halving.
 4. Taking back an answer, by an undo or a correction, removes that answer alone, leaves no trace of it, and shows me its pair again, on the same sides, whatever has changed in the entries. Withdrawing or reinstating removes no answer.
 5. However the program stops, I lose no answer or other change that it has accepted, and I come back to the same pair, including one that an undo or a correction brought back.
 6. Late or not, no entry is favored by its place in the file, or by the side that it's shown on.
@@ -17,7 +17,7 @@
 ## Other rules
 - Adding, removing, withdrawing or reinstating entries can change which pair comes next, unless an undo or a correction brought that pair back. It then stays until it's answered, or until one of its entries is withdrawn or, having no standing answer, removed. Reinstating that entry brings the pair back only if I've made no other change in between.
 - Late entries are shuffled among themselves, and go after the others in the draw.
-- Entries that arrive partway through join the sort if it's unfinished, and has had either fewer than three answers for every two of its entries, or no more than the square root of ten times all the entries (20 answers for 40). Any that were waiting join with them. Otherwise they wait until all before them are ranked, and are then placed by halving.
+- Entries that arrive partway through join the sort if it's unfinished, and has had either fewer than three answers for every two of its entries, or no more than the square root of ten times all the entries (20 answers for 40). Any that were waiting join with them, except one that merge insertion began without because it was withdrawn. Otherwise they wait until all before them are ranked, and are then placed by halving.
 - No entry that's added while no answer stands is late, and taking back every answer leaves none late.
 - A reinstated entry waits behind all the others, as a late one does, unless withdrawing it was my last change.
 - An entry with no standing answer that isn't withdrawn can be removed from the file. It's then forgotten, and is a new entry if its line comes back.

@@ -37,7 +37,7 @@ Entries that join a finished ranking are placed one at a time by halving it, whi
 
 **To correct an answer,** take it back with `a`. Its pair comes back on its old sides, the other answers stand, and your new one goes last. If other answers would still settle that pair, you're shown a shortest chain of them instead, and one of those has to go first.
 
-**To withdraw an entry,** use `w`. It's then in no pair and has no place, but its answers still count, and can't be taken back until it's reinstated. Reinstating it straight away puts everything back as it was, even where that costs more than halving. Later on, it's placed by halving, as a late entry is.
+**To withdraw an entry,** use `w`. It's then in no pair and has no place, but its answers still count, and can't be taken back until it's reinstated. Reinstating it straight away puts everything back as it was, even where that costs more than halving. Later on, it's placed by halving, as a late entry is. If you're adding entries too, either order costs about the same.
 
 Either change upsets merge insertion's pairings, so from then on the program asks about the two entries that look closest. These figures are for forty entries, from 1,000 simulated contests each. The gauge's error is averaged over every question from the change on.
 
@@ -155,6 +155,7 @@ Files:
 - That progress from the first release comes back to the same pair, with the right sides for its undos, and that a contest whose entries never change is asked what that release asked.
 - That a contest which uses neither list has the questions and the gauge of the release before them, and that its progress opens at the same pair.
 - The cost and the gauge after a correction or a withdrawal. The tests sample the bounds of 166, 163 and 6, and the figures above were measured by hand.
+- That reinstating and adding cost about the same in either order, with as good a gauge.
 - That reinstating straight away restores the pair, its sides and the gauge.
 - Renaming while entries are added, reading `--rename` from the command line, and the notice that follows.
 - That the progress is unchanged when there's no terminal, and is put back when a rename's save fails.

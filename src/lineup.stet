@@ -161,10 +161,15 @@ pub fn Lineup.defer(edit self, entry: Size) {
   @deferred = leave_out(@deferred, [entry]) + [entry]
 }
 
-// Leaves no entry late. With no answers, merge insertion can start again too.
+// Has the late entries join the sort. With no answers, merge insertion can start again too.
+//
+// Merge insertion pairs entries off in the order of the draw. So an entry that it began without
+// stays late, or all those after it would get new opponents.
 pub fn Lineup.bring_together(edit self, answers: Answers) {
+  has_pairings = @method is not :mending and not answers.given.is_empty()
+  @deferred =
+    @deferred.filter(entry => @withdrawn.has(entry) or (has_pairings and entry < @on_time))
   @on_time = @entry_count
-  @deferred = @deferred.filter(entry => @withdrawn.has(entry))
   if answers.given.is_empty() { @method = :merge_insertion }
 }
 

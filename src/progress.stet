@@ -465,16 +465,18 @@ fn lineup_now(
 
   // Last in the draw would put them ahead of a deferred entry, or in the turn of one whose line has
   // gone.
+  var if_late = copy lineup
   if not progress.deferred.is_empty() and not answers.given.is_empty() {
-    defer_new_entries(edit lineup, progress, entries)
+    defer_new_entries(edit if_late, progress, entries)
   }
 
   has_grown = entries.size > progress.order.size
-  if has_grown and (answers.given.is_empty() or can_join_sort(answers, lineup.together())) {
+  if has_grown and (answers.given.is_empty() or can_join_sort(answers, if_late.together())) {
     lineup.bring_together(answers)
+    return lineup
   }
 
-  lineup
+  if_late
 }
 
 fn defer_new_entries(edit lineup: Lineup, progress: Progress, entries: [Entry]) {

@@ -108,3 +108,12 @@ test "reinstating and adding cost about the same in either order, with as good a
   expect max(one.answers, other.answers) <= 165.0 and (one.answers - other.answers).abs() <= 2.0
   expect (one.gauge_error - other.gauge_error).abs() <= 1.0 and max(one.stuck, other.stuck) <= 0.2
 }
+
+test "entries that are added as a reinstated one is dropped all join the sort" {
+  var judging = drawn_as_listed(39)
+  judging.withdraw(0)
+  _ = answer_until(edit judging, 20)
+  judging.reinstate(0)
+  reopen(edit judging, lettered(41)[1..])
+  expect judging.lineup.together().size == 40
+}
