@@ -117,3 +117,36 @@ test "entries that are added as a reinstated one is dropped all join the sort" {
   reopen(edit judging, lettered(41)[1..])
   expect judging.lineup.together().size == 40
 }
+
+fn withdraw_and_reinstate(edit judging: Judging, entry: Size, is_killed_between: Bool) {
+  judging.withdraw(entry)
+  if is_killed_between { reopen(edit judging, lettered(judging.entries.size)) }
+  judging.reinstate(entry)
+}
+
+fn undo_until(edit judging: Judging, answered: Size) {
+  while judging.answers.given.size > answered { judging.take_back() }
+}
+
+test "after reinstating at once, a long run of undos brings the same questions as it would have" {
+  var plain = drawn_as_listed(40)
+  expect answer_until(edit plain).size == 161
+  var judging = copy plain
+  withdraw_and_reinstate(edit judging, 0, each(false, true))
+  undo_until(edit judging, 30)
+  undo_until(edit plain, 30)
+  asked = answer_until(edit judging)
+  expect asked[1].to_go == 129 and judging.answers.given.size == 161
+  expect asked == answer_until(edit plain)
+}
+
+test "so do entries that are added in a later sitting" {
+  var plain = drawn_as_listed(3)
+  _ = answer_until(edit plain, 1)
+  var judging = copy plain
+  withdraw_and_reinstate(edit judging, 2, each(false, true))
+  reopen(edit judging, lettered(40))
+  reopen(edit plain, lettered(40))
+  asked = answer_until(edit judging)
+  expect judging.answers.given.size == 161 and asked == answer_until(edit plain)
+}
