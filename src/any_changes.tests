@@ -83,7 +83,7 @@ fn Model.toggle(edit self, edit judging: Judging, entry: Size) {
 
     var back = copy judging
     back.reinstate(entry)
-    expect back.stage == before.stage and back.questions_left() == before.questions_left()
+    expect back == before
   }
 }
 

@@ -124,6 +124,18 @@ pub proof fn undo_leaves_no_trace(was: Judging, picked: Judging, now: Judging, s
   claim now.answers == was.answers and now.sides == was.sides
 }
 
+// Reinstating at once gives back the very same judging, so nothing that's asked later can differ.
+// This isn't a `proof fn`, since those can't make calls that edit.
+pub fn reinstating_at_once_leaves_no_trace(was: Judging, entry: Size) -> Bool {
+  require was.lineup.takes_part(entry) and was.lineup.remaining() > 1
+  claim succeeds and result
+
+  var now = copy was
+  now.withdraw(entry)
+  now.reinstate(entry)
+  now == was
+}
+
 // Once the entries with the first `ranked` turns are in order, and the rest are late, no run of
 // picks is longer than halving would take for each of the rest in turn.
 pub proof fn late_entries_cost_no_more_than_halving(run: [Judging], sides: [Side], ranked: Size) {
