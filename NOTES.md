@@ -13,16 +13,17 @@
 7. My entries file is never changed, and progress that can't be read is never overwritten.
 8. A renamed entry keeps all its answers, with their numbers and sides. From then on, I'm asked just what I would have been asked under its old name.
 9. If the program refuses to start, no rename has been made, and the progress is unchanged.
+10. Withdrawing and reinstating at once changes nothing that I'm asked afterwards: no pair, side or gauge, in any sitting.
 
 ## Other rules
 - Adding, removing, withdrawing or reinstating entries can change which pair comes next, unless an undo or a correction brought that pair back. It then stays until it's answered, or until one of its entries is withdrawn or, having no standing answer, removed. Reinstating that entry brings the pair back only if I've made no other change in between.
 - Late entries are shuffled among themselves, and go after the others in the draw.
 - Entries that arrive partway through join the sort if it's unfinished, and has had either fewer than three answers for every two of its entries, or no more than the square root of ten times all the entries (20 answers for 40). Any that were waiting join with them, except one that merge insertion began without because it was withdrawn. Otherwise they wait until all before them are ranked, and are then placed by halving.
 - No entry that's added while no answer stands is late, and taking back every answer leaves none late.
-- A reinstated entry waits behind all the others, as a late one does, unless withdrawing it was my last change.
+- A reinstated entry waits behind all the others, as a late one does, unless withdrawing it was my last change. A withdrawal that was reversed at once doesn't count as a change, so withdrawing A and B, and then reinstating B and A, puts everything back.
 - An entry with no standing answer that isn't withdrawn can be removed from the file. It's then forgotten, and is a new entry if its line comes back.
 - If I remove the lines of all the entries that aren't withdrawn, the program doesn't start until one is put back or added.
-- A rename doesn't count as a change between a withdrawal and its reinstatement.
+- A rename doesn't count as a change between a withdrawal and its reinstatement. Nor does the entry lose its turn if other lines are added or removed meanwhile.
 - The notice of a rename spells OLD as I typed it, and stays until another takes its place or a list is opened.
 - `u` stops at an answer about a withdrawn entry, and doesn't skip to an older one.
 - `a` opens no list if there's no answer to show. In a list, `a`, `w`, `s`, `u` and Backspace do nothing.
@@ -36,5 +37,5 @@
 - The results file changes only when `s` is pressed, which replaces it without asking. If a link makes it the same file as the entries, the progress or the lock, the results aren't saved, and the screen says so.
 - The results file is compared afresh each time that the ranking is drawn, so an edit from outside is noticed at the next key. One that's missing or can't be read isn't called out of date.
 - The results give a withdrawn entry's name without its note.
-- The gauge shows at least 1 to go until the ranking is finished. When a finished ranking is reopened by late entries, a correction or a reinstatement, it never reads "about 1 to go" for more than three questions running.
+- The gauge shows at least 1 to go until the ranking is finished. When a finished ranking is reopened by late entries, a correction or a reinstatement, it never reads "about 1 to go" for more than three questions running, unless that reinstatement put everything back.
 - The exit code is 0 after `q`, 130 after Ctrl-C, 1 for a problem with a file, a rename or the terminal, and 2 for a wrong command line.

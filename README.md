@@ -37,7 +37,7 @@ Entries that join a finished ranking are placed one at a time by halving it, whi
 
 **To correct an answer,** take it back with `a`. Its pair comes back on its old sides, the other answers stand, and your new one goes last. If other answers would still settle that pair, you're shown a shortest chain of them instead, and one of those has to go first.
 
-**To withdraw an entry,** use `w`. It's then in no pair and has no place, but its answers still count, and can't be taken back until it's reinstated. Reinstating it straight away puts everything back as it was, even where that costs more than halving. Later on, it's placed by halving, as a late entry is. If you're adding entries too, either order costs about the same.
+**To withdraw an entry,** use `w`. It's then in no pair and has no place, but its answers still count, and can't be taken back until it's reinstated. Reinstating it straight away puts everything back as it was, even where that costs more than halving or the gauge then waits at 1. So does reinstating several straight away, the newest first. Later on, it's placed by halving, as a late entry is. If you're adding entries too, either order costs about the same.
 
 Either change upsets merge insertion's pairings, so from then on the program asks about the two entries that look closest. These figures are for forty entries, from 1,000 simulated contests each. The gauge's error is averaged over every question from the change on.
 
@@ -116,6 +116,7 @@ Making changes:
 
 - A pick saves just one more answer, for the side that was picked, and an undo saves all but the last answer.
 - A correction saves all but the chosen answer, in order. Withdrawing or reinstating saves the same answers, and changes whether that one entry is withdrawn.
+- Withdrawing an entry and reinstating it at once gives back just the contest that you had, so no later pair, side or gauge can differ.
 - An undo or a correction is refused if its answer is about a withdrawn entry. Otherwise only a correction is ever refused, and it comes with a true chain of other answers. That no chain is shorter is only tested. A withdrawal is refused just when one entry remains.
 - If a save succeeds, the change is durably in this contest's progress file, and takes effect. If the save fails, or the progress was changed elsewhere, the answers in this sitting stay as they were, with a notice that the change wasn't saved.
 - A pick records its side, and an undo or a correction shows the pair of the answer that it took back, on the sides that were recorded.
@@ -156,7 +157,6 @@ Files:
 - That a contest which uses neither list has the questions and the gauge of the release before them, and that its progress opens at the same pair.
 - The cost and the gauge after a correction or a withdrawal. The tests sample the bounds of 166, 163 and 6, and the figures above were measured by hand.
 - That reinstating and adding cost about the same in either order, with as good a gauge.
-- That reinstating straight away restores the pair, its sides and the gauge.
 - Renaming while entries are added, reading `--rename` from the command line, and the notice that follows.
 - That the progress is unchanged when there's no terminal, and is put back when a rename's save fails.
 - What the two lists hold, the chains shown for a place, and when the results are called out of date.

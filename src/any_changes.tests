@@ -26,7 +26,8 @@ type Model {
   withdrawn: List<Text> = [],
   // The most questions left, while entries that joined a finished ranking are being placed.
   allowance: Int? = none,
-  just_withdrawn: Text? = none,
+  // Those that were withdrawn with no other change since, the newest last.
+  just_withdrawn: List<Text> = [],
 }
 
 fn leads_down(standing: [Standing], from: Str, to: Str) -> Bool {
@@ -56,7 +57,7 @@ fn Model.take_back(edit self, edit judging: Judging, at: Size, is_undo: Bool) {
     expect shown_names(judging) == shown
     @standing = others
     @allowance = none
-    @just_withdrawn = none
+    @just_withdrawn = []
   }
 }
 
@@ -65,16 +66,15 @@ fn Model.toggle(edit self, edit judging: Judging, entry: Size) {
   name = before.entries[entry].name
   if @withdrawn.has(name) {
     // This puts everything back, even where that costs more than halving.
-    if @just_withdrawn == name { @allowance = none }
+    if @just_withdrawn.pop() == name { @allowance = none } else { @just_withdrawn = [] }
     @allow_for_one_more()
     @withdrawn.retain(other => other != name)
-    @just_withdrawn = none
     judging.reinstate(entry)
   } else if @remaining().size == 1 {
     expect judging.withdraw(entry) fails :last_remaining(_)
   } else {
     @withdrawn.push(name)
-    @just_withdrawn = name
+    @just_withdrawn.push(name)
     @allowance = none
     judging.withdraw(entry)
     if before.stage is :ranked(ranking) {
@@ -97,7 +97,7 @@ fn Model.rename(edit self, edit judging: Judging, line: Size, new_name: Str) {
   }
 
   if @withdrawn.find(old_name) is some(at) { @withdrawn[at] = new_name }
-  if @just_withdrawn == old_name { @just_withdrawn = new_name }
+  if @just_withdrawn.find(old_name) is some(at) { @just_withdrawn[at] = new_name }
 
   before = copy judging
   judging = progress.restore(progress.encode(before), @listed, Renames.of([(old_name, new_name)]))
@@ -112,7 +112,7 @@ fn Model.apply(edit self, edit judging: Judging, step: Step, number: Int) {
       (winner, loser) = if side is :left { (left, right) } else { (right, left) }
       @standing.push(Standing { winner, loser, shown: (left, right) })
       @allowance = @allowance.map(most => most - 1)
-      @just_withdrawn = none
+      @just_withdrawn = []
       judging.pick(side)
     }
     :undo => if not @standing.is_empty() { @take_back(edit judging, @standing.size - 1, true) }

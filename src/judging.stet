@@ -32,7 +32,8 @@ pub type Judging {
   // For each answer, the side that its winner was on.
   pub readonly sides: List<Side>,
   // The pair of the answer that was just taken back. It comes before whatever the sort would ask,
-  // which can change with the entries. If one of them is withdrawn, it lasts until the next change.
+  // which can change with the entries. If one of them is withdrawn, it's hidden, and lasts until
+  // the withdrawn are sent to the back of the line.
   pub readonly reopened: Pair?,
   // The first of a pair is shown on the left.
   pub readonly stage: Stage,
@@ -307,7 +308,7 @@ pub fn Judging.pick(edit self, side: Side) {
 
   :asking(Pair { first, second }) = @stage else panic("there's no pair to pick from")
   (winner, loser) = if side is :left { (first, second) } else { (second, first) }
-  @lineup.before_pick(@answers)
+  @lineup.defer_withdrawn(@answers)
   @answers.add(Answer { winner, loser })
   @sides.push(side)
   @reopened = none
@@ -383,8 +384,7 @@ pub fn Judging.withdraw(edit self, entry: Size) {
 
   if @lineup.remaining() == 1 { fail Refusal.last_remaining(entry) }
 
-  @reopened = unless_withdrawn(@reopened, @lineup)
-  @lineup.withdraw(entry, @answers)
+  @lineup.withdraw(entry)
   @stage = stage_to_show(@answers, @lineup, @seed, @reopened)
 }
 
@@ -392,8 +392,8 @@ pub fn Judging.reinstate(edit self, entry: Size) {
   require @is_withdrawn(entry)
   claim only_withdraws(old self, self, (old @lineup.withdrawn).filter(other => other != entry))
 
-  @lineup.reinstate(entry, @answers, is_finished: @stage is :ranked(_))
-  @reopened = unless_withdrawn(@reopened, @lineup)
+  if not @lineup.is_last_withdrawn(entry) { @reopened = unless_withdrawn(@reopened, @lineup) }
+  @lineup.reinstate(entry, @answers)
   @stage = stage_to_show(@answers, @lineup, @seed, @reopened)
 }
 

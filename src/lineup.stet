@@ -1,8 +1,8 @@
 // Which entries take part, and in what turn. Some are sorted together, and the rest are late, and
 // are then placed one at a time.
 //
-// A withdrawn entry keeps its turn until the next change, so that reinstating it at once puts
-// everything back. Every change starts by sending the withdrawn to the back of the line.
+// Withdrawing only lists the entry, and reinstating the last one listed only takes it off, so the
+// two cancel out. Any other change starts by sending the withdrawn to the back of the line.
 part proofs/lineup
 
 import json { Json }
@@ -11,7 +11,7 @@ import ./answers { Answers }
 // What chooses the questions for the entries that are sorted together.
 pub type Method =
   | merge_insertion
-  // Merge insertion's question is still shown, but it's the last.
+  // Only earlier releases saved this. It's the same as merge insertion.
   | mending_next
   | mending
 
@@ -118,34 +118,38 @@ pub fn Lineup.takes_part(self, entry: Size) -> Bool {
 
 pub fn Lineup.remaining(self) -> Int { @entry_count - @withdrawn.size }
 
-pub fn Lineup.withdraw(edit self, entry: Size, answers: Answers) {
+pub fn Lineup.withdraw(edit self, entry: Size) {
   require @takes_part(entry) and @remaining() > 1
 
-  @defer_withdrawn(answers)
   @withdrawn.push(entry)
 }
 
-// Merge insertion's gauge can stick at 1 near the end, and mustn't once a ranking has been
-// finished.
-pub fn Lineup.reinstate(edit self, entry: Size, answers: Answers, is_finished: Bool) {
+pub fn Lineup.is_last_withdrawn(self, entry: Size) -> Bool { @withdrawn.last() == entry }
+
+pub fn Lineup.reinstate(edit self, entry: Size, answers: Answers) {
+  claim @entry_count == old @entry_count and @on_time == old @on_time
+  claim @withdrawn == (old @withdrawn).filter(other => other != entry)
+
+  if @is_last_withdrawn(entry) {
+    _ = @withdrawn.pop()
+    proof only_the_last_goes(old @withdrawn, @withdrawn, entry, @entry_count)
+    return
+  }
+
+  // It goes behind all that are waiting, but ahead of those that are still withdrawn.
+  @defer_withdrawn(answers)
   @withdrawn.retain(other => other != entry)
   @defer_withdrawn(answers)
-  if is_finished and @method is :merge_insertion { @method = :mending_next }
 }
 
-pub fn Lineup.before_pick(edit self, answers: Answers) {
-  claim keeps_turns(old self, self)
-
-  @defer_withdrawn(answers)
-  if @method is :mending_next { @method = :mending }
-}
-
+// The last to be withdrawn goes first, as it's reinstated with no further move.
 pub fn Lineup.defer_withdrawn(edit self, answers: Answers) {
   claim keeps_turns(old self, self)
 
   if @needs_mending(answers) { @method = :mending }
-  proof moved_to_the_back(@deferred, @withdrawn, @entry_count)
-  @deferred = leave_out(@deferred, @withdrawn) + @withdrawn
+  newest_first = @withdrawn.reversed()
+  proof moved_to_the_back(@deferred, @withdrawn, newest_first, @entry_count)
+  @deferred = leave_out(@deferred, @withdrawn) + newest_first
   proof same_left_out(range_list(0, @on_time), old @deferred + @withdrawn, @deferred + @withdrawn)
   proof same_left_out(
     range_list(@on_time, @entry_count),

@@ -150,3 +150,33 @@ test "so do entries that are added in a later sitting" {
   asked = answer_until(edit judging)
   expect judging.answers.given.size == 161 and asked == answer_until(edit plain)
 }
+
+test "several that are reinstated at once, the newest first, put everything back too" {
+  var before = drawn_as_listed(12)
+  _ = answer_until(edit before, each(1, 6, 20, 30))
+  before.take_back()
+  :asking(pair) = before.stage else panic("an answer was taken back")
+  var judging = copy before
+  judging.withdraw(pair.first)
+  withdraw_and_reinstate(edit judging, pair.second, each(false, true))
+  judging.reinstate(pair.first)
+  expect judging == before
+}
+
+test "later on, they wait in the order that they were reinstated" {
+  var judging = drawn_as_listed(12)
+  for entry in 0..3 { judging.withdraw(entry) }
+  _ = answer_until(edit judging, each(1, 30))
+  order: [Size; 3] = each([0, 1, 2], [0, 2, 1], [1, 0, 2], [1, 2, 0], [2, 0, 1], [2, 1, 0])
+  for entry in order { judging.reinstate(entry) }
+  expect judging.lineup.late() == order[..]
+}
+
+// The last release left this mark when it reinstated an entry to a finished ranking.
+test "progress that was marked for mending opens at the same pair, and costs no more" {
+  var plain = drawn_as_listed(40)
+  _ = answer_until(edit plain, 30)
+  saved = progress.encode(plain).replace("merge_insertion", "mending_next")
+  var judging = progress.restore(saved, lettered(40))
+  expect answer_until(edit judging) == answer_until(edit plain)
+}

@@ -119,13 +119,14 @@ test "so do those whose lines replace that of a reinstated entry that was never 
   expect most_questions_left(judging) <= most_by_halving(ranked, joined)
 }
 
-test "the gauge doesn't stick after a reinstatement, even where it would have before" {
+test "the gauge doesn't stick after a later reinstatement, even where it would have before" {
   var judging = judged(100, each(0..20), at_the_end)
   for _ in 0..4 { judging.take_back() }
   :asking(pair) = judging.stage else panic("an answer was taken back")
   entry = each(pair.first, pair.second)
   judging.withdraw(entry)
-  if judging.stage is :ranked(_) {
+  if judging.stage is :ranked(ranking) {
+    judging.withdraw(ranking[0])
     judging.reinstate(entry)
     expect not sticks_at_one(gauge_readings(judging))
   }

@@ -45,13 +45,22 @@ proof fn same_left_out(entries: [Int], one: [Int], other: [Int]) {
   claim apart_from(entries, one) == apart_from(entries, other)
 }
 
-proof fn moved_to_the_back(entries: [Int], moved: [Int], entry_count: Size) {
+proof fn moved_to_the_back(entries: [Int], moved: [Int], back: [Int], entry_count: Size) {
   require are_listed_once(entries, entry_count) and are_listed_once(moved, entry_count)
-  claim are_listed_once(apart_from(entries, moved) + moved, entry_count)
-  claim apart_from(apart_from(entries, moved) + moved, moved) == apart_from(entries, moved)
+  require is_permutation(back, moved)
+  claim are_listed_once(apart_from(entries, moved) + back, entry_count)
+  claim apart_from(apart_from(entries, moved) + back, moved) == apart_from(entries, moved)
 
   rest = apart_from(entries, moved)
-  prove every entry in rest + moved { (rest + moved).count_of(entry) == 1 }
+  prove every entry in rest + back { (rest + back).count_of(entry) == 1 }
+}
+
+proof fn only_the_last_goes(all: [Size], rest: [Size], last: Size, entry_count: Size) {
+  require are_listed_once(all, entry_count) and all == rest + [last]
+  claim all.filter(other => other != last) == rest
+
+  prove all.count_of(last) == 1
+  prove not rest.has(last)
 }
 
 proof fn range_has_each_once(from: Int, to: Int) {
