@@ -496,3 +496,22 @@ test "any keys can be pressed on a screen of any size" (columns: u8, rows: u8, c
     _ = screen.press()
   }
 }
+
+const soft_hyphen = "\u{ad}"
+
+test "soft hyphens aren't drawn, but the progress and the results keep them" {
+  lines = "Rain | A qui~et ghost sto~ry. Words: 12500\nThe Light~house Keep~er's Son, Part 12"
+  var screen = screen_for(entries.parse(lines.replace("~", soft_hyphen)))
+  var plain = screen_for(entries.parse(lines.replace("~", "")))
+  cards = screen.press()
+  expect not cards.contains(soft_hyphen) and cards == plain.press()
+  expect cards.contains("Words: 12500") and cards.contains("Part")
+
+  for keys in [left, "a", escape, "w", escape, down, "s"] {
+    expect not screen.press(keys).contains(soft_hyphen)
+  }
+
+  name = "The Light~house Keep~er's Son, Part 12".replace("~", soft_hyphen)
+  expect io.read_text("stories.txt.ranking.txt").count(name) == 2
+  expect io.read_text("stories.txt.progress.json").contains(name)
+}
