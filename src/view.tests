@@ -1,10 +1,12 @@
 // A Session runs the view with no terminal.
 import io
+import random
 import system { FakeDisk }
 import ./answers { Answer, Answers }
 import ./helpers { finish, numbered_entries, shown_names, three_after }
 import ./judging { Side }
 import ./lineup { Lineup }
+import ./renames { Renames }
 
 const up = "\x1b[A"
 const down = "\x1b[B"
@@ -514,4 +516,88 @@ test "soft hyphens aren't drawn, but the progress and the results keep them" {
   name = "The Light~house Keep~er's Son, Part 12".replace("~", soft_hyphen)
   expect io.read_text("stories.txt.ranking.txt").count(name) == 2
   expect io.read_text("stories.txt.progress.json").contains(name)
+}
+
+// Puts soft hyphens anywhere, even side by side or at either end.
+fn hyphenated(text: Str, edit lots: random.Rng) -> Text {
+  var marked = ""
+  for c in text.chars {
+    while lots.below(4) == 0 { marked.add(soft_hyphen) }
+    marked.push_char(c)
+  }
+
+  marked + soft_hyphen.repeat(lots.below(2))
+}
+
+// Opens four ranked entries just after the first was renamed, and goes to every screen and notice
+// that has a name. Returns each screen on the way.
+fn tour_of(path: Path, lines: [Text], old_name: Str) -> List<Text> {
+  listed = entries.parse(lines.join("\n"))
+  var answers = Answers.new(4)
+  for (winner, loser) in [(0, 2), (1, 2), (0, 1), (2, 3)] { answers.add(Answer { winner, loser }) }
+  (lineup, sides) = (Lineup.new(4, on_time: 4), List.filled(4, Side.left))
+  judging = Judging.resume(listed, lineup, 1, answers, sides, none)
+  app = App.new(path, judging, listed, Renames.of([(copy old_name, copy listed[0].name)]))
+  var screen = Screen { app, session: ui.Session.new((80, 24)) }
+  (first, second, third) = ("w" + enter, "w" + down + enter, "w" + down + down + enter)
+  keys: List<Text> = [
+    "",
+    "s",
+    "a",
+    down + enter,
+    escape,
+    down,
+    "u",
+    "u",
+    left,
+    "u",
+    left,
+    left,
+    left,
+    third,
+    down,
+    down,
+    "w",
+    escape,
+    third,
+    "w" + down.repeat(3) + enter,
+    "u",
+    first,
+    second,
+    third,
+  ]
+  keys.map(key => screen.press(key))
+}
+
+test "every screen is drawn just as it is without soft hyphens, wherever they are" {
+  lines: List<Text> = [
+    "Rain | A quiet ghost story. Words: 12500",
+    "The Lighthouse Keeper's Son, Part 12",
+    " Salt |",
+    "Low Tide | {"and so on ".repeat(20)}",
+  ]
+
+  plain = tour_of("stories.txt", lines, "Slat")
+  for text in [
+    "Renamed “",
+    "You picked",
+    "Took back",
+    "Withdrew",
+    "Reinstated",
+    "Saved the",
+    "Still settled by",
+    "until you reinstate",
+    "Can't withdraw",
+    "by these answers",
+    "Lost to withdrawn",
+    "Salt (withdrawn)",
+  ] {
+    expect plain.any(shown => shown.contains(text))
+  }
+
+  var lots = random.new(each(0..30))
+  marked = lines.map(line => hyphenated(line, edit lots))
+  for at, shown in tour_of("sto\u{ad}ries.txt", marked, hyphenated("Slat", edit lots)) {
+    expect shown == plain[at]
+  }
 }
