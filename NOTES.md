@@ -30,6 +30,7 @@
 - The entries are read once, at the start of a sitting. One that's added during it isn't in that sitting's ranking or results.
 - Blank lines are skipped, and no line is a comment. The first `|` ends the name.
 - A file is refused if it has no entries, a note with no name, or two names that differ only in case or by zero-width spaces and byte-order marks. One entry goes straight to the ranking.
+- Every screen draws names, notes and the file's name as if their soft hyphens weren't there. The progress and the results keep them, and they count when names are compared.
 - If a change can't be saved, the screen says so and stays where it was.
 - If anything else changes the progress file during a sitting, such as an editor or a window that got past the lock, all changes are refused until the entries are opened again. If the file is removed, the next one saves it afresh.
 - The program doesn't start if it can't write beside the entries file, or if a link makes the progress file the same file as the entries.

@@ -164,7 +164,7 @@ Files:
 - The gauge's count and its bar. That includes its bound after late entries, and that for those that arrive partway through it's no worse than the first release's. Of the tables above, the tests sample the rows for 40 entries with no late ones or a finished ranking, and the figures themselves were measured by hand.
 - Returning to the same pair after a quit, a kill, a power cut or a failing disk, and after changes to notes or capitals.
 - That the three files' names differ from the entries file's and from each other, that the lock keeps other windows out, and that a window never saves over progress that was changed elsewhere.
-- Reading the entries, which names count as the same, drawing the screens, what each key does, which answers are marked as fixing a place, the wording of the results file, and that the screen agrees with it.
+- Reading the entries, which names count as the same, drawing the screens and leaving soft hyphens out of them, what each key does, which answers are marked as fixing a place, the wording of the results file, and that the screen agrees with it.
 
 ## What's checked as it runs
 

@@ -24,6 +24,14 @@ fn trim(text: Str) -> Str {
   unicode.trim_where(text, c => c.is_space() or is_zero_width(c))
 }
 
+// Terminals don't agree on a soft hyphen's width, so one can push the end of its line out of sight.
+pub fn without_soft_hyphens(text: Str) -> Text { text.replace("\u{ad}", "") }
+
+// The name and the note for the screen, which are as though the line had no soft hyphens.
+pub fn Entry.shown_name(self) -> Text { trim(without_soft_hyphens(@name)) }
+
+pub fn Entry.shown_note(self) -> Text { trim(without_soft_hyphens(@note)) }
+
 // Two names are the same if they differ only in case, or by marks that can't be seen.
 pub fn name_key(name: Str) -> Text {
   unicode.name_key(unicode.split_where(name, is_zero_width).join(""))

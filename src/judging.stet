@@ -401,6 +401,8 @@ pub fn Judging.is_withdrawn(self, entry: Size) -> Bool { @lineup.withdrawn.has(e
 
 pub fn Judging.name_of(self, entry: Size) -> Str { @entries[entry].name }
 
+pub fn Judging.shown_name_of(self, entry: Size) -> Text { @entries[entry].shown_name() }
+
 // An estimate, which for late entries is what halving takes on average.
 pub fn Judging.questions_left(self) -> Size {
   claim (result == 0) == (@stage is :ranked(_))

@@ -3,7 +3,7 @@
 import extra/term_ui as ui
 import extra/tui { Color, Run, Style }
 import ./app { App, Notice }
-import ./entries { Entry }
+import ./entries { Entry, without_soft_hyphens }
 import ./evidence { Evidence }
 import ./judging { Judging, Refusal }
 import ./merge_insertion { Pair }
@@ -58,9 +58,11 @@ fn contest_screen(edit app: App) {
 fn heading(text: Str, app: App) {
   ui.row(gap: 2, () => {
     ui.label(text, style: strong)
-    ui.label(app.entries_path.display(), style: muted, align: :right, width: :fill)
+    ui.label(shown_path(app.entries_path), style: muted, align: :right, width: :fill)
   })
 }
+
+fn shown_path(path: Path) -> Text { without_soft_hyphens(path.display()) }
 
 fn question_screen(edit app: App, pair: Pair) {
   heading("Which is better?", app)
@@ -91,10 +93,15 @@ fn question_screen(edit app: App, pair: Pair) {
 fn entry_card(title: Str, entry: Entry) {
   ui.panel(title, width: :fill, height: :fill, padding: (1, 0), () => {
     ui.scroll(title, takes_focus: false, () => ui.column(gap: 1, () => {
-      ui.text(entry.name, style: entry_name)
-      if not entry.note.is_empty() { ui.text(entry.note) }
+      ui.text(entry.shown_name(), style: entry_name)
+      show_note(entry)
     }))
   })
+}
+
+fn show_note(entry: Entry) {
+  note = entry.shown_note()
+  if not note.is_empty() { ui.text(note) }
 }
 
 fn scroll_cards(rows: Int) {
@@ -142,9 +149,9 @@ fn place_panel(judging: Judging, ranking: [Size], place: Size) {
   entry = judging.entries[ranking[place]]
   ui.panel("Why it's number {place + 1}", width: :fill, padding: (1, 0), () => {
     ui.scroll("why", () => ui.column(gap: 1, () => {
-      ui.text(entry.name, style: entry_name)
+      ui.text(entry.shown_name(), style: entry_name)
       evidence_list(judging, ranking, place)
-      if not entry.note.is_empty() { ui.text(entry.note) }
+      show_note(entry)
     }))
   })
 }
@@ -158,7 +165,7 @@ fn evidence_list(judging: Judging, ranking: [Size], place: Size) {
     for found in evidence.for_place(judging.answers.given, ranking, place) {
       evidence_row(found, match found.opponent_place {
         some(other) => describe_place(judging, ranking, other)
-        none => "withdrawn {judging.name_of(found.opponent)}"
+        none => "withdrawn {judging.shown_name_of(found.opponent)}"
       })
     }
   })
@@ -173,7 +180,7 @@ fn chain_to_neighbor(judging: Judging, ranking: [Size], place: Size, neighbor: S
   chain = evidence.chain_between(judging.answers.given, above, below) else return
   side = if place < neighbor { "Above" } else { "Below" }
   ui.column(() => {
-    ui.text("{side} {judging.name_of(ranking[neighbor])}, by these answers:")
+    ui.text("{side} {judging.shown_name_of(ranking[neighbor])}, by these answers:")
     for at in chain {
       ui.row(gap: 1, style: strong, () => {
         ui.label(decisive_mark)
@@ -225,7 +232,7 @@ fn entries_screen(edit app: App) {
   ui.panel("Entries", () => {
     app.chosen = ui.list("entries", app.file_order.size, app.chosen, row => {
       entry = app.file_order[row]
-      ui.text(app.judging.name_of(entry) + withdrawn_mark(app.judging, entry))
+      ui.text(app.judging.shown_name_of(entry) + withdrawn_mark(app.judging, entry))
     })
   })
 
@@ -258,19 +265,22 @@ fn key_line(keys: [(Str, Str)]) {
 fn notice_line(app: App) {
   notice = app.notice else return ui.label("")
   match notice {
-    :renamed(old_name, entry) =>
-      ui.text("Renamed “{old_name}” to “{app.judging.name_of(entry)}”", style: success)
+    :renamed(old_name, entry) => ui.text(
+      "Renamed “{without_soft_hyphens(old_name)}” to “{app.judging.shown_name_of(entry)}”",
+      style: success,
+    )
     :renamed_several(count) => ui.label("Renamed {count} entries", style: success)
     :picked(answer) => ui.label("You picked {describe_answer(app.judging, answer)}", style: muted)
     :took_back(answer) =>
       ui.label("Took back {describe_answer(app.judging, answer)}", style: caution)
-    :withdrew(entry) => ui.label("Withdrew “{app.judging.name_of(entry)}”", style: caution)
-    :reinstated(entry) => ui.label("Reinstated “{app.judging.name_of(entry)}”", style: caution)
+    :withdrew(entry) => ui.label("Withdrew “{app.judging.shown_name_of(entry)}”", style: caution)
+    :reinstated(entry) =>
+      ui.label("Reinstated “{app.judging.shown_name_of(entry)}”", style: caution)
     :nothing_to_take_back => ui.label("There's no answer to take back", style: caution)
     :no_answers_to_list => ui.label("There are no answers to list", style: caution)
     :refused(refusal) => ui.text(describe_refusal(app.judging, refusal), style: caution)
     :results_saved => ui.text(
-      "Saved the results in {storage.results_path(app.entries_path).display()}",
+      "Saved the results in {shown_path(storage.results_path(app.entries_path))}",
       style: success,
     )
     :results_not_saved(reason) => ui.text("The results couldn't be saved: {reason}", style: alarm)
@@ -285,10 +295,10 @@ fn describe_refusal(judging: Judging, refusal: Refusal) -> Text {
       "Can't take back {describe_answer(judging, answer)}: other answers still settle it"
     :about_withdrawn(answer) => {
       withdrawn = [answer.winner, answer.loser].filter(entry => judging.is_withdrawn(entry))
-      names = withdrawn.map(entry => "“{judging.name_of(entry)}”").join(" and ")
+      names = withdrawn.map(entry => "“{judging.shown_name_of(entry)}”").join(" and ")
       "Can't take back that answer until you reinstate the withdrawn {names}"
     }
     :last_remaining(entry) =>
-      "Can't withdraw “{judging.name_of(entry)}”: it's the last entry remaining"
+      "Can't withdraw “{judging.shown_name_of(entry)}”: it's the last entry remaining"
   }
 }
