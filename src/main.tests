@@ -723,3 +723,31 @@ test "its line can be removed only once it's reinstated" with scenarios {
     quit(second)
   })
 }
+
+test "Ctrl-H undoes, and the letters work with Caps Lock on" with scenarios {
+  with_stories(() => {
+    write_file("stories.txt", "Rain\nSalt")
+    program = open_stories()
+    pair = shown_pair(program)
+    for undo in ["\x08", "U"] {
+      press(program, left, "Ranked in 1 answer")
+      press(program, undo, "0 answered")
+      expect shown_pair(program) == pair
+    }
+
+    press(program, left + "S", "Saved the results")
+    press(program, "A", "Take back an answer")
+    press(program, "\x1b", "Ranked in 1 answer")
+    press(program, "W", "Withdraw or reinstate")
+
+    remove_file("stories.txt.ranking.txt")
+    (list, saved) = (screen(program), read_file("stories.txt.progress.json"))
+    program.type_text("\x08UAWS")
+    _ = tasks.sleep(1s)
+    expect screen(program) == list and read_file("stories.txt.progress.json") == saved
+    expect read_file("stories.txt.ranking.txt") is none
+
+    program.type_text("Q")
+    expect program.wait_for_exit(1s) == 0
+  })
+}
