@@ -601,3 +601,23 @@ test "every screen is drawn just as it is without soft hyphens, wherever they ar
     expect shown == plain[at]
   }
 }
+
+// Returns all that a key did: the screen, the files, and whether the program has quit.
+fn effect_of(key: Str, earlier_keys: Str) -> (Text, List<Text>, Bool) {
+  files: [Path; 2] = ["stories.txt.progress.json", "stories.txt.ranking.txt"]
+  for path in files { io.remove(path) }
+  var screen = screen_for(numbered_entries(3))
+  _ = screen.press(earlier_keys)
+  text = screen.press(key)
+  saved = files[..].map(path => if io.exists(path) { io.read_text(path) } else { "" })
+  (text, saved, screen.session.has_quit())
+}
+
+test "on every screen, a capital does what its small letter does, and Ctrl-H what Backspace does" {
+  earlier_keys = each(left, left.repeat(3)) + each("", "a", "w")
+  for letter in "abcdefghijklmnopqrstuvwxyz".chars {
+    expect effect_of("{letter}".upper_ascii(), earlier_keys) == effect_of("{letter}", earlier_keys)
+  }
+
+  expect effect_of("\x08", earlier_keys) == effect_of("\x7f", earlier_keys)
+}
