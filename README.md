@@ -21,7 +21,7 @@ Build it, list the entries in a UTF-8 text file, and open that. Each line has a 
 | w | List the entries, to withdraw or reinstate one | The same |
 | q | Quit | Quit |
 
-In either list, ↑ and ↓ choose, Enter makes the change, Esc goes back and `q` quits.
+In either list, ↑ and ↓ choose, Enter makes the change, Esc goes back and `q` quits. Capitals do what the small letters do, and Ctrl-H what Backspace does.
 
 It keeps three files beside the entries:
 

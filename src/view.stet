@@ -40,7 +40,7 @@ pub fn show(edit app: App) {
       none => contest_screen(edit app)
     }
 
-    if ui.is_pressed(:char('q')) { ui.quit() }
+    if is_letter_pressed('q') { ui.quit() }
   })
 }
 
@@ -50,9 +50,19 @@ fn contest_screen(edit app: App) {
     :ranked(ranking) => ranking_screen(edit app, ranking)
   }
 
-  if ui.is_pressed(:char('u')) or ui.is_pressed(:backspace) { app.take_back() }
-  if ui.is_pressed(:char('a')) { app.list_answers() }
-  if ui.is_pressed(:char('w')) { app.list_entries() }
+  if is_letter_pressed('u') or is_backspace_pressed() { app.take_back() }
+  if is_letter_pressed('a') { app.list_answers() }
+  if is_letter_pressed('w') { app.list_entries() }
+}
+
+// Caps Lock may be on.
+fn is_letter_pressed(small: Char) -> Bool {
+  ui.is_pressed(:char(small)) or ui.is_pressed(:char(small.upper_ascii()))
+}
+
+// Some terminals send it as Ctrl-H.
+fn is_backspace_pressed() -> Bool {
+  ui.is_pressed(:backspace) or ui.is_pressed(:char('h'), mods: :ctrl)
 }
 
 fn heading(text: Str, app: App) {
@@ -142,7 +152,7 @@ fn ranking_screen(edit app: App, ranking: [Size]) {
     ("u", "undo"),
     ("q", "quit"),
   ])
-  if ui.is_pressed(:char('s')) { app.save_results() }
+  if is_letter_pressed('s') { app.save_results() }
 }
 
 fn place_panel(judging: Judging, ranking: [Size], place: Size) {
