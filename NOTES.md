@@ -1,7 +1,7 @@
 # Notes
 
 ## Open questions about the spec
-- What should `--rename OLD NEW` do if the progress already has an entry called NEW, or if two renames give the same NEW? The ticket's three refusals don't cover these, but two entries would become one, which breaks rule 8. I refuse both with exit code 1, even if the other NEW has no answers. Should a NEW with no answers be dropped instead, as though its line had been removed?
+None.
 
 ## Rules that must always hold
 1. I'm never asked something that my standing answers already settle, directly or through a chain of them, even one through a withdrawn entry.
@@ -12,7 +12,7 @@
 6. Late or not, no entry is favored by its place in the file, or by the side that it's shown on.
 7. My entries file is never changed, and progress that can't be read is never overwritten.
 8. A renamed entry keeps all its answers, with their numbers and sides. From then on, I'm asked just what I would have been asked under its old name.
-9. If the program refuses to start, no rename has been made, and the progress is unchanged.
+9. If the program refuses to start, no rename has been made, and the progress is unchanged. The exception is that without `--rename`, a save that the disk failed may have recorded the changed entries. No answer is lost.
 10. Withdrawing and reinstating at once changes nothing that I'm asked afterwards: no pair, side or gauge, in any sitting.
 
 ## Other rules
@@ -23,6 +23,7 @@
 - A reinstated entry waits behind all the others, as a late one does, unless withdrawing it was my last change. A withdrawal that was reversed at once doesn't count as a change, so withdrawing A and B, and then reinstating B and A, puts everything back.
 - An entry with no standing answer that isn't withdrawn can be removed from the file. It's then forgotten, and is a new entry if its line comes back.
 - If I remove the lines of all the entries that aren't withdrawn, the program doesn't start until one is put back or added.
+- A rename is refused if NEW is already in the progress, even with no answers, or if two renames give the same NEW.
 - A rename doesn't count as a change between a withdrawal and its reinstatement. Nor does the entry lose its turn if other lines are added or removed meanwhile.
 - The notice of a rename spells OLD as I typed it, and stays until another takes its place or a list is opened.
 - `u` stops at an answer about a withdrawn entry, and doesn't skip to an older one.

@@ -666,6 +666,23 @@ test "it says so if the disk takes a rename, and then fails for good" with scena
   })
 }
 
+test "with no rename, a start whose save fails may record a new entry, but loses no answer"
+    with scenarios {
+  fault = each(DiskFault.full, :error, :error_after(1))
+  with_slat(() => {
+    quit(open_stories())
+    write_file("stories.txt", "Rain\nSlat\nTide\nFog\n")
+    set_disk_fault(fault)
+    outcome = run_command("stories.txt", has_terminal: true)
+    expect outcome.exit_code == 1 and outcome.stderr.contains("can't save progress")
+
+    set_disk_fault(:ok)
+    again = open_stories()
+    expect answered_on(again) == 2
+    quit(again)
+  })
+}
+
 // Slat was withdrawn before any answer, and then Rain beat Tide.
 fn with_slat_withdrawn(scene: fn()) {
   with_stories(() => {
