@@ -54,13 +54,26 @@ Either change upsets merge insertion's pairings, so from then on the program ask
 
 After a change at 20 to 30 answers, the gauge starts several too high, and a contest's worst reading is typically out by 7 to 9.
 
+An early correction or withdrawal costs a large contest more. With neither, 100 entries took 527 answers on average, and 200 took 1,249. These figures are from 200 simulated contests each.
+
+| Entries | Answers before the change | One slip corrected: answers at the end | Gauge out by | At worst | One entry withdrawn: answers at the end | Gauge out by | At worst |
+|-|-|-|-|-|-|-|-|
+| 100 | 25 | 542 | 5 | 26 | 535 | 5 | 27 |
+| 100 | 75 | 547 | 7 | 39 | 542 | 7 | 42 |
+| 100 | 150 | 538 | 5 | 29 | 531 | 5 | 29 |
+| 100 | 300 | 532 | 2 | 9 | 526 | 2 | 9 |
+| 200 | 50 | 1,288 | 12 | 48 | 1,281 | 13 | 49 |
+| 200 | 150 | 1,300 | 16 | 53 | 1,292 | 16 | 57 |
+| 200 | 300 | 1,280 | 14 | 55 | 1,273 | 14 | 58 |
+| 200 | 700 | 1,259 | 3 | 15 | 1,251 | 3 | 16 |
+
 ## Correcting a name
 
 Correct the entry's line yourself, and then open the entries once with `--rename OLD NEW`. Give it several times for several names.
 
     tmp/main tmp/stories.txt --rename Slat Salt --rename Tide "Low Tide"
 
-The entry keeps its answers, its turn and any withdrawal, and you're asked just what you would have been. That's saved before the first screen, so later sittings need no option, and `u` doesn't reverse it. Capitals don't matter in either name, and NEW is spelled as its line is. A change of capitals alone needs no rename.
+The entry keeps its answers, its turn and any withdrawal, and you're asked just what you would have been. That's saved before the first screen, so later sittings need no option, and `u` doesn't reverse it. Capitals don't matter in either name, and NEW is spelled as its line is. A change of capitals alone needs no rename, unless they're Turkish (see Limits).
 
 It's refused, with exit code 1, if the progress has no OLD, if the entries file still has OLD, or if the entries file has no NEW. It's also refused if two entries would be called NEW, because the progress already has one or another rename gives it. If the program refuses to start, none of the renames is made. A missing value, or the same OLD twice, exits with 2.
 
@@ -69,6 +82,10 @@ If NEW is in the progress only because you once opened the entries with both lin
 ## Limits
 
 - An entry that has been judged, or is withdrawn, has to keep its line. If it's removed, or its name is changed without `--rename`, the program refuses to start and names it. Any other counts as a new entry if its name is changed that way. To drop a withdrawn entry for good, if it hasn't been judged, reinstate it and then remove its line.
+- An early correction or withdrawal costs a large contest more: about 20 answers among 100 entries and 50 among 200, at the worst point that was measured. For the newest answer, `u` is cheaper than `a`, since it upsets no pairing. Taking back the 75th answer about 100 entries and giving it again ended at 527 by `u` and 546 by `a`, and the 150th about 200 at 1,249 and 1,299.
+- The gauge can wait at "about 1 to go" when late entries join the sort. With 17 added to 23 after 34 answers, it did so for more than three questions in 60 contests of 200, and for 10 at most.
+- Names that only look alike, as when one has a no-break space or a soft hyphen, are two entries.
+- Changing Turkish capitals, as from IŞIK to Işık, needs `--rename`.
 - Entries are known by name alone, so changed notes bring no warning. To reuse a file for a new contest, remove its progress.
 - Progress goes by the entries file's name. A file that's renamed, moved or opened through a link starts a new contest, and the old progress stays under the old name.
 - New progress and results files get the usual permissions, even if the entries file is private. The lock is its maker's alone, so another user of the same folder has to remove it to carry on.

@@ -1,5 +1,7 @@
 # Reviews
 
+Bugs 1 to 3 have since been fixed, and the owner has decided every question below. README.md and NOTES.md say what holds now.
+
 ## 2027-01-06, at 23817e0
 
 One bug, which costs questions and misleads the gauge. I saw no lost answer, wrong ranking or panic.

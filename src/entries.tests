@@ -89,3 +89,8 @@ test "what can't be seen makes no entry, no name and no difference between names
   again = "{name[..at]}{each(unseen[..3])}{name[at..]}"
   expect parse("{name}\n{again}") fails :repeated_name(2, 1)
 }
+
+test "names that only look alike, or differ in Turkish capitals, are two entries" {
+  lines = each("Low Tide\nLow\u{a0}Tide", "Lighthouse\nLight\u{ad}house", "IŞIK\nIşık")
+  expect parse(lines).size == 2
+}
