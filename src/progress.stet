@@ -544,6 +544,7 @@ fn still_listed(entries: [Entry], names: [Text]) -> List<Size> {
   number_of = numbers_by_name(entries.map(entry => copy entry.name))
   var numbers = List<Size>()
   for at, name in names {
+    // No name that has a line is left out.
     invariant every done in names[..at] {
       if number_of.get(name_key(done)) is some(number) { numbers.has(number) }
     }

@@ -59,7 +59,6 @@ proof fn only_the_last_goes(all: [Size], rest: [Size], last: Size, entry_count: 
   require are_listed_once(all, entry_count) and all == rest + [last]
   claim all.filter(other => other != last) == rest
 
-  prove all.count_of(last) == 1
   prove not rest.has(last)
 }
 
