@@ -16,7 +16,7 @@ Build it, list the entries in a UTF-8 text file, and open that. Each line has a 
 | ↑ ↓ | Scroll long names and notes | Choose an entry, and see the answers that put it there |
 | Tab | | Switch to those answers, to scroll them, and back |
 | s | | Save the results |
-| u or Backspace | Take back the last answer, as often as you like | The same |
+| u or Backspace | Take back the last answer, as often as you like, even from an earlier sitting | The same |
 | a | List every answer, to take one back | List the chosen entry's answers |
 | w | List the entries, to withdraw or reinstate one | The same |
 | q | Quit | Quit |
