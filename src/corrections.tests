@@ -1,11 +1,11 @@
 // Contests in which an earlier answer is taken back.
+import random
 import ./answers { Answer }
 import ./helpers {
   after_pick, better_side, errors_of, finish, gauge_readings, in_order_of_arrival,
   joined_when_finished, most_by_halving, most_questions_left, numbered_entries, ranked_names,
-  reopen, shown_names, sticks_at_one, three_after,
+  reopen, shown_names, sticks_at_one, three_after, to_the_end,
 }
-import random
 import ./judging { Judging }
 
 test "an answer that others would still settle is refused, with their chain" {
@@ -34,10 +34,11 @@ test "the new answer goes last, and only what's still open is asked" {
 
 // Gives up to this many answers, of which a drawn one is wrong, and then takes that one back.
 fn after_slip(start: Judging, answered: Size) -> Judging {
+  most = min(answered, most_by_halving(1, start.entries.size - 1))
   var lots = random.new(start.seed)
   loop {
     var judging = copy start
-    slip = lots.below(answered)
+    slip = lots.below(most)
     while judging.stage is :asking(_) and judging.answers.given.size < answered {
       is_slip = judging.answers.given.size == slip
       judging.pick(if (better_side(judging) is :left) != is_slip { :left } else { :right })
@@ -49,8 +50,6 @@ fn after_slip(start: Judging, answered: Size) -> Judging {
     }
   }
 }
-
-const at_the_end = 177
 
 fn check_cost_and_gauge(contests: [Judging]) {
   var total = 0, errors = List<Int>()
@@ -72,7 +71,7 @@ fn check_cost_and_gauge(contests: [Judging]) {
 
 test "forty entries with a slip corrected take 166 answers on average, as the gauge foretells" {
   set_time_limit(120s)
-  answered = each(1, 2, 20, 30, 60, 100, 140, at_the_end)
+  answered = each(1, 2, 20, 30, 60, 100, 140, to_the_end)
   check_cost_and_gauge(List.filled_by(60, seed => {
     after_slip(Judging.new(numbered_entries(40), u32(seed)), answered)
   }))
@@ -80,7 +79,7 @@ test "forty entries with a slip corrected take 166 answers on average, as the ga
 
 test "so do forty of which most were late" {
   set_time_limit(120s)
-  answered = each(20, 60, 140, at_the_end)
+  answered = each(20, 60, 140, to_the_end)
   check_cost_and_gauge(List.filled_by(60, seed => {
     after_slip(joined_when_finished(in_order_of_arrival(40, u32(seed)), 3, u32(seed)), answered)
   }))

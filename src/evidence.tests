@@ -1,5 +1,4 @@
-import ./helpers { finish, numbered_entries }
-import ./judging { Judging }
+import ./helpers { judged, numbered_entries, to_the_end }
 
 test "an entry's answers are listed by the opponent's place" {
   pairs: List<(Size, Size)> = [(3, 1), (2, 0), (3, 0), (2, 3), (0, 1)]
@@ -26,8 +25,8 @@ fn place_of(evidence: Evidence) -> Int { evidence.opponent_place else panic("non
 test "every place is fixed by answers against its neighbors, and no answer is left out" (
   seed: u32,
 ) {
-  var judging = Judging.new(numbered_entries(12), seed), listed = 0
-  finish(edit judging)
+  judging = judged(numbered_entries(12), seed, to_the_end)
+  var listed = 0
   :ranked(ranking) = judging.stage else panic("it has finished")
   for place in 0..12 {
     found = for_place(judging.answers.given, ranking, place)

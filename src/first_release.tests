@@ -1,9 +1,12 @@
 // Two contests that were judged with the first release, as it showed and saved them. The numbers
 // are those of the `numbered_entries`, and each pair has the left side first.
 import json
-import ./helpers { better_side, finish, numbered_entries, ranked_names, shown_names }
-import ./judging { Judging, shuffled }
-import ./progress { encode, restore }
+import ./helpers {
+  better_side, finish, in_order_of_arrival, joined_when_finished, numbered_entries, ranked_names,
+  shown_names,
+}
+import ./judging { Judging }
+import ./progress { restore }
 
 // All forty entries were there from the start.
 const unchanged_seed: u32 = 2771731517
@@ -148,10 +151,7 @@ test "any that joined a finished ranking, and weren't yet judged, are as late as
   joined: Joined,
   seed: u32,
 ) {
-  everyone = shuffled(numbered_entries(ranked + joined), ~seed)
-  var finished = Judging.new(everyone[..ranked], seed)
-  finish(edit finished)
-  var added_now = restore(encode(finished), everyone)
+  var added_now = joined_when_finished(in_order_of_arrival(ranked + joined, seed), ranked, seed)
   var upgraded = after_upgrade(added_now)
   while added_now.stage is :asking(_) {
     expect upgraded.stage == added_now.stage

@@ -19,8 +19,23 @@ pub fn better_side(judging: Judging) -> Side {
   if left < right { :left } else { :right }
 }
 
-pub fn finish(edit judging: Judging) {
-  while judging.stage is :asking(_) { judging.pick(better_side(judging)) }
+// More answers than any contest takes.
+pub const to_the_end = 1 << 40
+
+// Answers until this many answers stand, or the ranking is finished.
+pub fn judge_until(edit judging: Judging, answered: Size) {
+  while judging.stage is :asking(_) and judging.answers.given.size < answered {
+    judging.pick(better_side(judging))
+  }
+}
+
+pub fn finish(edit judging: Judging) { judge_until(edit judging, to_the_end) }
+
+// Returns a new contest that has been judged that far.
+pub fn judged(entries: [Entry], seed: u32, answered: Size) -> Judging {
+  var judging = Judging.new(entries, seed)
+  judge_until(edit judging, answered)
+  judging
 }
 
 pub fn ranked_names(judging: Judging) -> List<Text> {
@@ -40,8 +55,7 @@ pub fn in_order_of_arrival(count: Size, seed: u32) -> List<Entry> {
 
 // Ranks the first few of these entries, and comes back to a file with all of them.
 pub fn joined_when_finished(everyone: [Entry], ranked: Size, seed: u32) -> Judging {
-  var judging = Judging.new(everyone[..ranked], seed)
-  finish(edit judging)
+  var judging = judged(everyone[..ranked], seed, to_the_end)
   reopen(edit judging, everyone)
   judging
 }

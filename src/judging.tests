@@ -1,10 +1,9 @@
-import ./helpers { better_side, finish, numbered_entries, ranked_names, shown_names }
+import ./helpers { better_side, judged, numbered_entries, ranked_names, shown_names, to_the_end }
 
 type Step = pick(Side) | take_back
 
 test "the ranking is the order that the judge had in mind" (seed: u32) {
-  var judging = Judging.new(numbered_entries(40), seed)
-  finish(edit judging)
+  judging = judged(numbered_entries(40), seed, to_the_end)
   expect ranked_names(judging) == numbered_entries(40).map(entry => copy entry.name)
 }
 

@@ -2,8 +2,8 @@
 import ./entries { Entry }
 import ./helpers {
   after_pick, better_side, errors_of, finish, gauge_readings, in_order_of_arrival, is_judged,
-  joined_when_finished, most_by_halving, most_questions_left, numbered_entries, ranked_names,
-  reopen, shown_names, sticks_at_one,
+  joined_when_finished, judge_until, judged, most_by_halving, most_questions_left, numbered_entries,
+  ranked_names, reopen, shown_names, sticks_at_one, to_the_end,
 }
 import ./judging { Judging, Side }
 import ./lineup { Lineup }
@@ -172,16 +172,11 @@ test "so do any number that join any finished ranking" (
 // The file grows to `count` entries once there are `after` answers, or else a finished ranking.
 type Arrival { after: Size, count: Size }
 
-const once_finished = 1000
-
 fn questions_for_forty(at_first: Size, arrivals: [Arrival], seed: u32) -> Size {
   everyone = in_order_of_arrival(40, seed)
   var judging = Judging.new(everyone[..at_first], seed)
   for Arrival { after, count } in arrivals {
-    while judging.stage is :asking(_) and judging.answers.given.size < after {
-      judging.pick(better_side(judging))
-    }
-
+    judge_until(edit judging, after)
     reopen(edit judging, everyone[..count])
   }
 
@@ -196,12 +191,12 @@ fn totals_for_forty(at_first: Size, arrivals: [Arrival], samples: Size = 20) -> 
 
 test "forty entries that are each added to a finished ranking take 164 questions on average" {
   totals =
-    totals_for_forty(1, List.filled_by(39, at => Arrival { after: once_finished, count: at + 2 }))
+    totals_for_forty(1, List.filled_by(39, at => Arrival { after: to_the_end, count: at + 2 }))
   expect totals.all(total => total <= 177) and totals.sum() <= 164 * totals.size
 }
 
 test "so do forty of which some are added at once, at any point" {
-  (at_first, after) = (each(3, 10, 25, 35, 39), each(1, 20, 39, 60, 100, once_finished))
+  (at_first, after) = (each(3, 10, 25, 35, 39), each(1, 20, 39, 60, 100, to_the_end))
   totals = totals_for_forty(at_first, [Arrival { after, count: 40 }])
   expect totals.sum() <= 164 * totals.size
 }
@@ -281,11 +276,7 @@ test "for entries that arrive partway through, the gauge is no worse than it fir
   var errors = List<Int>(), first_errors = List<Int>()
   for seed in 0..200 {
     everyone = in_order_of_arrival(40, u32(seed))
-    var judging = Judging.new(everyone[..at_first], u32(seed))
-    for _ in 0..after {
-      if judging.stage is :asking(_) { judging.pick(better_side(judging)) }
-    }
-
+    var judging = judged(everyone[..at_first], u32(seed), after)
     reopen(edit judging, everyone)
     errors.append(errors_of(gauge_readings(judging)))
     first_errors.append(errors_of(gauge_readings(as_first_released(judging))))
@@ -302,8 +293,7 @@ test "a late entry's line doesn't decide its turn, and it's as often on one side
   late = late_lines.map(line => copy everyone[line])
   var openings = Map<(Text, Side), Int>()
   for seed in 0..600 {
-    var judging = Judging.new(everyone.filter(entry => not late.has(entry)), u32(seed))
-    finish(edit judging)
+    var judging = judged(everyone.filter(entry => not late.has(entry)), u32(seed), to_the_end)
     reopen(edit judging, everyone)
     (left, right) = shown_names(judging)
     is_on_left = late.any(entry => entry.name == left)

@@ -5,7 +5,7 @@ import server/scenarios {
   CommandResult, DiskFault, HostProcess, becomes_true, main_host, power_loss, read_file,
   remove_file, run_command, set_disk_fault, start_command, write_file,
 }
-import ./helpers { better_side, numbered_entries, three_after }
+import ./helpers { judged, numbered_entries, three_after }
 
 const left = "\x1b[D"
 const right = "\x1b[C"
@@ -436,11 +436,9 @@ fn with_slat(scene: fn()) {
 
 fn with_sixty_answers(scene: fn()) {
   listed = numbered_entries(40)
-  var judging = Judging.new(listed, 1)
-  for _ in 0..60 { judging.pick(better_side(judging)) }
   with_stories(() => {
     write_file("stories.txt", listed.map(entry => "{entry.name}\n").join(""))
-    write_file("stories.txt.progress.json", progress.encode(judging))
+    write_file("stories.txt.progress.json", progress.encode(judged(listed, 1, 60)))
     scene()
   })
 }

@@ -1,16 +1,7 @@
-import ./helpers { better_side, finish, numbered_entries, ranked_names, shown_names }
+import ./helpers { finish, judged, numbered_entries, ranked_names, shown_names, to_the_end }
 import ./judging { Side }
 
 const three = [Entry { name: "Rain" }, Entry { name: "Salt" }, Entry { name: "Tide" }]
-
-fn judged(entries: [Entry], seed: u32, answer_count: Size) -> Judging {
-  var judging = Judging.new(entries, seed)
-  for _ in 0..answer_count {
-    if judging.stage is :asking(_) { judging.pick(better_side(judging)) }
-  }
-
-  judging
-}
 
 // Returns progress on `three`, with these answers.
 fn saved_with(pairs: [(Str, Str)]) -> Text {
@@ -49,7 +40,7 @@ test "reordering the lines, or changing notes or capitals, changes no question" 
 }
 
 test "late entries are ranked too, for few extra questions" {
-  (seed, asked, late) = (u32(each(0..10)), each(10, 30, 80, 130, 200), each(1, 2, 10))
+  (seed, asked, late) = (u32(each(0..10)), each(10, 30, 80, 130, to_the_end), each(1, 2, 10))
   everyone = shuffled(numbered_entries(40), seed + 100)
   before = judged(everyone[late..], seed, asked)
   var after = restore(encode(before), everyone)

@@ -2,7 +2,8 @@
 import random
 import ./entries { Entry }
 import ./helpers {
-  better_side, errors_of, gauge_readings, in_order_of_arrival, reopen, shown_names, sticks_at_one,
+  errors_of, gauge_readings, in_order_of_arrival, judge_until, reopen, shown_names, sticks_at_one,
+  to_the_end,
 }
 import ./judging { Judging, Side }
 import ./progress
@@ -22,8 +23,8 @@ fn merit_of(name: Str) -> Int {
 // The names on the left and on the right, and what the gauge read.
 type Question { pair: (Text, Text), to_go: Size }
 
-// Answers by `merit_of` until this many answers stand, or else to the end.
-fn answer_until(edit judging: Judging, answered: Size = 1000) -> List<Question> {
+// Answers by `merit_of` until this many answers stand, and returns what was asked.
+fn judge_by_merit(edit judging: Judging, answered: Size = to_the_end) -> List<Question> {
   var asked = List<Question>()
   while judging.stage is :asking(_) and judging.answers.given.size < answered {
     (left, right) = shown_names(judging)
@@ -37,10 +38,10 @@ fn answer_until(edit judging: Judging, answered: Size = 1000) -> List<Question> 
 test "an entry that's added after a reinstatement wastes no answers, and the gauge doesn't stick" {
   var judging = drawn_as_listed(39)
   judging.withdraw(0)
-  _ = answer_until(edit judging, each(20, 50))
+  _ = judge_by_merit(edit judging, each(20, 50))
   judging.reinstate(0)
   reopen(edit judging, lettered(40))
-  asked = answer_until(edit judging)
+  asked = judge_by_merit(edit judging)
   expect judging.answers.given.size <= 165
   expect asked.count(question => question.to_go == 1) <= 6
 }
@@ -57,12 +58,6 @@ type Plan {
 
 // Averages over several contests, and the share of them in which the gauge stuck.
 type Outcome { answers: F64, gauge_error: F64, stuck: F64 }
-
-fn judge_until(edit judging: Judging, answered: Size) {
-  while judging.stage is :asking(_) and judging.answers.given.size < answered {
-    judging.pick(better_side(judging))
-  }
-}
 
 fn Plan.outcome(self, adds_first: Bool, samples: Size) -> Outcome {
   var answers = 0, errors = List<Int>(), stuck = 0
@@ -112,7 +107,7 @@ test "reinstating and adding cost about the same in either order, with as good a
 test "entries that are added as a reinstated one is dropped all join the sort" {
   var judging = drawn_as_listed(39)
   judging.withdraw(0)
-  _ = answer_until(edit judging, 20)
+  _ = judge_by_merit(edit judging, 20)
   judging.reinstate(0)
   reopen(edit judging, lettered(41)[1..])
   expect judging.lineup.together().size == 40
@@ -130,30 +125,30 @@ fn undo_until(edit judging: Judging, answered: Size) {
 
 test "after reinstating at once, a long run of undos brings the same questions as it would have" {
   var plain = drawn_as_listed(40)
-  expect answer_until(edit plain).size == 161
+  expect judge_by_merit(edit plain).size == 161
   var judging = copy plain
   withdraw_and_reinstate(edit judging, 0, each(false, true))
   undo_until(edit judging, 30)
   undo_until(edit plain, 30)
-  asked = answer_until(edit judging)
+  asked = judge_by_merit(edit judging)
   expect asked[1].to_go == 129 and judging.answers.given.size == 161
-  expect asked == answer_until(edit plain)
+  expect asked == judge_by_merit(edit plain)
 }
 
 test "so do entries that are added in a later sitting" {
   var plain = drawn_as_listed(3)
-  _ = answer_until(edit plain, 1)
+  _ = judge_by_merit(edit plain, 1)
   var judging = copy plain
   withdraw_and_reinstate(edit judging, 2, each(false, true))
   reopen(edit judging, lettered(40))
   reopen(edit plain, lettered(40))
-  asked = answer_until(edit judging)
-  expect judging.answers.given.size == 161 and asked == answer_until(edit plain)
+  asked = judge_by_merit(edit judging)
+  expect judging.answers.given.size == 161 and asked == judge_by_merit(edit plain)
 }
 
 test "several that are reinstated at once, the newest first, put everything back too" {
   var before = drawn_as_listed(12)
-  _ = answer_until(edit before, each(1, 6, 20, 30))
+  _ = judge_by_merit(edit before, each(1, 6, 20, 30))
   before.take_back()
   :asking(pair) = before.stage else panic("an answer was taken back")
   var judging = copy before
@@ -166,7 +161,7 @@ test "several that are reinstated at once, the newest first, put everything back
 test "later on, they wait in the order that they were reinstated" {
   var judging = drawn_as_listed(12)
   for entry in 0..3 { judging.withdraw(entry) }
-  _ = answer_until(edit judging, each(1, 30))
+  _ = judge_by_merit(edit judging, each(1, 30))
   order: [Size; 3] = each([0, 1, 2], [0, 2, 1], [1, 0, 2], [1, 2, 0], [2, 0, 1], [2, 1, 0])
   for entry in order { judging.reinstate(entry) }
   expect judging.lineup.late() == order[..]
@@ -175,8 +170,8 @@ test "later on, they wait in the order that they were reinstated" {
 // The last release left this mark when it reinstated an entry to a finished ranking.
 test "progress that was marked for mending opens at the same pair, and costs no more" {
   var plain = drawn_as_listed(40)
-  _ = answer_until(edit plain, 30)
+  _ = judge_by_merit(edit plain, 30)
   saved = progress.encode(plain).replace("merge_insertion", "mending_next")
   var judging = progress.restore(saved, lettered(40))
-  expect answer_until(edit judging) == answer_until(edit plain)
+  expect judge_by_merit(edit judging) == judge_by_merit(edit plain)
 }

@@ -1,5 +1,5 @@
 import ./helpers {
-  better_side, finish, numbered_entries, ranked_names, reopen, shown_names, three_after,
+  better_side, judged, numbered_entries, ranked_names, reopen, shown_names, three_after, to_the_end,
 }
 import ./judging { Judging }
 import ./progress
@@ -15,12 +15,6 @@ fn with_name(listed: [Entry], old_name: Str, name: Str) -> List<Entry> {
 
 fn ranked_three() -> Judging { three_after([("Rain", "Salt"), ("Salt", "Tide")]) }
 
-fn forty_after_sixty(seed: Int) -> Judging {
-  var judging = Judging.new(numbered_entries(40), u32(seed))
-  for _ in 0..60 { judging.pick(better_side(judging)) }
-  judging
-}
-
 test "names match whatever their capitals, and the new one is spelled as its line is" {
   (old_name, new_name) = each(("Salt", "Café"), ("sALT", "CAFE\u{301}"), (" Sa\u{200b}lt", "café "))
   after = reopened_with(ranked_three(), entries.parse("Tide\nCafé\nRain"), [(old_name, new_name)])
@@ -28,7 +22,7 @@ test "names match whatever their capitals, and the new one is spelled as its lin
 }
 
 test "the questions go on as they would have, even if entries are added in the same sitting" {
-  var plain = forty_after_sixty(each(0..5))
+  var plain = judged(numbered_entries(40), u32(each(0..5)), 60)
   listed = numbered_entries(each(40, 45))
   (on_left, _) = shown_names(plain)
   var renamed = reopened_with(plain, with_name(listed, on_left, "A"), [(on_left, "A")])
@@ -45,8 +39,7 @@ test "the questions go on as they would have, even if entries are added in the s
 }
 
 test "every entry can be renamed at once" {
-  var before = forty_after_sixty(1)
-  finish(edit before)
+  before = judged(numbered_entries(40), 1, to_the_end)
   pairs = before.entries.map(entry => (copy entry.name, "New {entry.name}"))
   after = reopened_with(before, pairs.map(((_, name)) => Entry { name }), pairs)
   expect ranked_names(after) == ranked_names(before).map(name => "New {name}")

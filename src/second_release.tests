@@ -3,8 +3,8 @@
 import random
 import ./entries { Entry }
 import ./helpers {
-  better_side, in_order_of_arrival, is_judged, joined_when_finished, numbered_entries, reopen,
-  shown_names,
+  better_side, in_order_of_arrival, is_judged, joined_when_finished, judge_until, numbered_entries,
+  reopen, shown_names,
 }
 import ./judging { Judging }
 import ./progress
@@ -17,7 +17,7 @@ fn hash_of(text: Str) -> u32 {
 
 test "its progress, 2 answers after five entries joined a finished 35, opens at the same pair" {
   var judging = joined_when_finished(in_order_of_arrival(40, 8), 35, 8)
-  for _ in 0..2 { judging.pick(better_side(judging)) }
+  judge_until(edit judging, judging.answers.given.size + 2)
   saved = progress.encode(judging).cut_text(",\n  \"deferred\"").0 + "\n}\n"
   expect hash_of(saved) == 1_466_677_635
 

@@ -3,7 +3,7 @@ import io
 import random
 import system { FakeDisk }
 import ./answers { Answer, Answers }
-import ./helpers { finish, numbered_entries, shown_names, three_after }
+import ./helpers { judged, numbered_entries, shown_names, three_after, to_the_end }
 import ./judging { Side }
 import ./lineup { Lineup }
 import ./renames { Renames }
@@ -28,11 +28,7 @@ fn screen_for(entries: [Entry], size: (Int, Int) = (80, 24)) -> Screen {
   screen_of(Judging.new(entries, 1), size)
 }
 
-fn finished_screen(entries: [Entry]) -> Screen {
-  var judging = Judging.new(entries, 1)
-  finish(edit judging)
-  screen_of(judging)
-}
+fn finished_screen(entries: [Entry]) -> Screen { screen_of(judged(entries, 1, to_the_end)) }
 
 // Types the keys, and returns the text that's then on the screen.
 fn Screen.press(edit self, keys: Str = "") -> Text {

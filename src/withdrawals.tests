@@ -2,25 +2,14 @@
 import random
 import ./entries
 import ./helpers {
-  better_side, errors_of, finish, gauge_readings, in_order_of_arrival, most_by_halving,
-  most_questions_left, numbered_entries, ranked_names, reopen, sticks_at_one,
+  better_side, errors_of, finish, gauge_readings, in_order_of_arrival, judged, most_by_halving,
+  most_questions_left, numbered_entries, ranked_names, reopen, sticks_at_one, to_the_end,
 }
 import ./judging { Judging }
 import ./progress
 
-const at_the_end = 1000
-
-fn judged(count: Size, seed: Int, answered: Size) -> Judging {
-  var judging = Judging.new(numbered_entries(count), u32(seed))
-  while judging.stage is :asking(_) and judging.answers.given.size < answered {
-    judging.pick(better_side(judging))
-  }
-
-  judging
-}
-
 test "one of forty is withdrawn partway, is never shown, and is placed by halving on its return" {
-  var judging = judged(40, each(0..10), 60)
+  var judging = judged(numbered_entries(40), u32(each(0..10)), 60)
   :asking(pair) = judging.stage else panic("it has only begun")
   withdrawn = pair.first
   judging.withdraw(withdrawn)
@@ -37,7 +26,7 @@ test "one of forty is withdrawn partway, is never shown, and is placed by halvin
 }
 
 test "reinstating straight away restores the pair, its sides and the gauge, even after a quit" {
-  var before = judged(12, 1, each(0, 1, 6, 20, at_the_end))
+  var before = judged(numbered_entries(12), 1, each(0, 1, 6, 20, to_the_end))
   if each(false, true) and not before.answers.given.is_empty() { before.take_back() }
   if each(false, true) { before.withdraw(11) }
   var judging = copy before
@@ -66,7 +55,7 @@ test "it does so even where that costs more than halving" {
 }
 
 test "an entry added to a finished 32, of which one is withdrawn, takes 5 questions at most" {
-  var judging = judged(32, 1, at_the_end)
+  var judging = judged(numbered_entries(32), 1, to_the_end)
   judging.withdraw(each(0..32))
   expect ranked_names(judging).size == 31
   reopen(edit judging, numbered_entries(33))
@@ -74,7 +63,7 @@ test "an entry added to a finished 32, of which one is withdrawn, takes 5 questi
 }
 
 test "two that are reinstated and one that's added take no more than halving, in any order" {
-  var judging = judged(6, 1, each(0, 1, 3, 6))
+  var judging = judged(numbered_entries(6), 1, each(0, 1, 3, 6))
   (one, other) = each((0, 1), (5, 0), (2, 4))
   judging.withdraw(one)
   judging.withdraw(other)
@@ -91,7 +80,7 @@ test "two that are reinstated and one that's added take no more than halving, in
 
 test "so does one whose withdrawal is what finished the ranking" {
   count = each(2..=13)
-  var judging = judged(count, each(0..5), 0)
+  var judging = judged(numbered_entries(count), u32(each(0..5)), 0)
   while judging.stage is :asking(_) {
     for entry in 0..count {
       var changed = copy judging
@@ -120,7 +109,7 @@ test "so do those whose lines replace that of a reinstated entry that was never 
 }
 
 test "the gauge doesn't stick after a later reinstatement, even where it would have before" {
-  var judging = judged(100, each(0..20), at_the_end)
+  var judging = judged(numbered_entries(100), u32(each(0..20)), to_the_end)
   for _ in 0..4 { judging.take_back() }
   :asking(pair) = judging.stage else panic("an answer was taken back")
   entry = each(pair.first, pair.second)
@@ -134,10 +123,10 @@ test "the gauge doesn't stick after a later reinstatement, even where it would h
 
 test "forty entries with one withdrawn take 163 answers on average, as the gauge foretells" {
   set_time_limit(120s)
-  answered = each(0, 1, 20, 30, 60, 100, 140, at_the_end)
+  answered = each(0, 1, 20, 30, 60, 100, 140, to_the_end)
   var totals = List<Size>(), errors = List<Int>(), lots = random.new(answered)
   for seed in 0..60 {
-    var judging = judged(40, seed, answered)
+    var judging = judged(numbered_entries(40), u32(seed), answered)
     judging.withdraw(lots.below(40))
     errors.append(errors_of(gauge_readings(judging)))
     finish(edit judging)
