@@ -1,11 +1,7 @@
+import ./helpers { answers_of }
+
 type Entry = Int where 0 <= it < 6
 type Step = add(Entry, Entry) | take_back
-
-fn answers_of(entry_count: Size, pairs: [(Size, Size)]) -> Answers {
-  var answers = Answers.new(entry_count)
-  for (winner, loser) in pairs { answers.add(Answer { winner, loser }) }
-  answers
-}
 
 // A slow, plain model: looks for a chain of answers that leads from one entry down to the other.
 fn leads_down(given: [Answer], from: Size, to: Size) -> Bool {

@@ -1,8 +1,7 @@
-import ./helpers { judged, numbered_entries, to_the_end }
+import ./helpers { given_of, judged, numbered_entries, to_the_end }
 
 test "an entry's answers are listed by the opponent's place" {
-  pairs: List<(Size, Size)> = [(3, 1), (2, 0), (3, 0), (2, 3), (0, 1)]
-  given = pairs.map(((winner, loser)) => Answer { winner, loser })
+  given = given_of([(3, 1), (2, 0), (3, 0), (2, 3), (0, 1)])
   expect for_place(given, [2, 3, 0, 1], 1) == [
     Evidence { number: 4, is_win: false, opponent: 2, opponent_place: 0, is_decisive: true },
     Evidence { number: 3, is_win: true, opponent: 0, opponent_place: 2, is_decisive: true },
@@ -11,8 +10,7 @@ test "an entry's answers are listed by the opponent's place" {
 }
 
 test "a withdrawn opponent has no place and comes last, and a chain through it joins neighbors" {
-  pairs: List<(Size, Size)> = [(0, 1), (1, 2), (2, 3)]
-  given = pairs.map(((winner, loser)) => Answer { winner, loser })
+  given = given_of([(0, 1), (1, 2), (2, 3)])
   expect for_place(given, [0, 2, 3], 1) == [
     Evidence { number: 3, is_win: true, opponent: 3, opponent_place: 2, is_decisive: true },
     Evidence { number: 2, is_win: false, opponent: 1, opponent_place: none, is_decisive: false },

@@ -2,8 +2,8 @@
 // are those of the `numbered_entries`, and each pair has the left side first.
 import json
 import ./helpers {
-  better_side, finish, in_order_of_arrival, joined_when_finished, numbered_entries, ranked_names,
-  shown_names,
+  better_side, finish, hash_of, in_order_of_arrival, joined_when_finished, numbered_entries,
+  ranked_names, shown_names,
 }
 import ./judging { Judging }
 import ./progress { restore }
@@ -177,15 +177,15 @@ test "an unchanged contest of any size goes on to the same questions, wherever i
 
 // The number is a hash of the questions that the first release asked, with their sides.
 test "contests of 2 to 70 unchanged entries are asked the same questions as ever" {
-  var hash: u32 = 0
+  var shown = ""
   for count in 2..=70 {
     var judging = Judging.new(numbered_entries(count), u32(count))
     while judging.stage is :asking(_) {
       (left, right) = shown_names(judging)
-      for byte in (left + right).bytes { hash = hash *% 31 +% u32(byte) }
+      shown.add(left + right)
       judging.pick(better_side(judging))
     }
   }
 
-  expect hash == 648_674_794
+  expect hash_of(shown) == 648_674_794
 }

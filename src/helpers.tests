@@ -1,7 +1,8 @@
 // The judge in these tests prefers whichever name comes first in alphabetical order.
-import json
+import ./answers { Answer, Answers }
 import ./entries { Entry }
 import ./judging { Judging, Side, shuffled }
+import ./lineup { Lineup }
 import ./progress
 
 pub fn numbered_entries(count: Size) -> List<Entry> {
@@ -107,19 +108,42 @@ pub fn errors_of(readings: [Size]) -> List<Int> {
   List.filled_by(readings.size, asked => (readings[asked] - (readings.size - asked)).abs())
 }
 
+// Each of these pairs has the winner's number, and then the loser's.
+pub fn given_of(pairs: [(Size, Size)]) -> List<Answer> {
+  pairs.map(((winner, loser)) => Answer { winner, loser })
+}
+
+pub fn answers_of(entry_count: Size, pairs: [(Size, Size)]) -> Answers {
+  var answers = Answers.new(entry_count)
+  for answer in given_of(pairs) { answers.add(answer) }
+  answers
+}
+
+// The entries are drawn as they're listed, with none late, and every winner was on this side.
+pub fn contest_of(entries: [Entry], pairs: [(Size, Size)], side: Side = :left) -> Judging {
+  lineup = Lineup.new(entries.size, on_time: entries.size)
+  answers = answers_of(entries.size, pairs)
+  Judging.resume(copy entries, lineup, 1, answers, List.filled(pairs.size, side), none)
+}
+
 // Rain, Salt and Tide are drawn in that order, and each of these winners was on the right.
 pub fn three_after(pairs: [(Str, Str)]) -> Judging {
-  named = pairs.map(((winner, loser)) => {
-    json.object().put("winner", winner).put("loser", loser).put("side", "right").finish()
+  names = ["Rain", "Salt", "Tide"]
+  numbered: List<(Size, Size)> = pairs.map(((winner, loser)) => {
+    (names.find(winner) else panic("no {winner}"), names.find(loser) else panic("no {loser}"))
   })
 
-  saved =
-    `{"seed":1,"order":["Rain","Salt","Tide"],"on_time":3,"answers":[` + named.join(",") + "]}"
-  progress.restore(saved, ["Rain", "Salt", "Tide"].map(name => Entry { name }))
+  contest_of(names.map(name => Entry { name }), numbered, :right)
 }
 
 pub fn is_judged(judging: Judging, name: Str) -> Bool {
   judging.answers.given.any(answer => {
     judging.name_of(answer.winner) == name or judging.name_of(answer.loser) == name
   })
+}
+
+pub fn hash_of(text: Str) -> u32 {
+  var hash: u32 = 0
+  for byte in text.bytes { hash = hash *% 31 +% u32(byte) }
+  hash
 }

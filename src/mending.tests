@@ -1,4 +1,5 @@
 import ./answers { Answer }
+import ./helpers { answers_of }
 
 type Entry = Int where 0 <= it < 6
 
@@ -6,9 +7,7 @@ const six: List<Size> = [0, 1, 2, 3, 4, 5]
 
 // The first `ranked` entries are in order, and the rest have had no answer.
 fn partly_ranked(ranked: Size, count: Size) -> Answers {
-  var answers = Answers.new(count)
-  for loser in 1..ranked { answers.add(Answer { winner: loser - 1, loser }) }
-  answers
+  answers_of(count, List.filled_by(ranked - 1, winner => (winner, winner + 1)))
 }
 
 test "the last entry to be placed takes no more than halving, wherever it belongs" {

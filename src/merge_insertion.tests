@@ -1,4 +1,5 @@
 import random
+import ./helpers { answers_of }
 
 // The most questions that merge insertion asks, from Knuth's Sorting and Searching, section 5.3.1.
 // Up to 15 entries, no method does better.
@@ -86,7 +87,5 @@ test "entries that are already in order, either way, take no more" {
 }
 
 test "answers to questions that it didn't ask are used too" {
-  var answers = Answers.new(4)
-  for (winner, loser) in [(3, 1), (1, 2), (2, 0)] { answers.add(Answer { winner, loser }) }
-  expect stage_of_all(answers) == :ranked([3, 1, 2, 0])
+  expect stage_of_all(answers_of(4, [(3, 1), (1, 2), (2, 0)])) == :ranked([3, 1, 2, 0])
 }

@@ -2,8 +2,8 @@
 import random
 import ./entries { Entry }
 import ./helpers {
-  errors_of, gauge_readings, in_order_of_arrival, judge_until, reopen, shown_names, sticks_at_one,
-  to_the_end,
+  contest_of, errors_of, gauge_readings, in_order_of_arrival, judge_until, reopen, shown_names,
+  sticks_at_one, to_the_end,
 }
 import ./judging { Judging, Side }
 import ./progress
@@ -11,10 +11,7 @@ import ./progress
 // E1, E2 and so on.
 fn lettered(count: Size) -> List<Entry> { List.filled_by(count, at => Entry { name: "E{at + 1}" }) }
 
-fn drawn_as_listed(count: Size) -> Judging {
-  order = lettered(count).map(entry => "\"{entry.name}\"").join(",")
-  progress.restore(`{"seed":1,"answers":[],"order":[` + order + "]}", lettered(count))
-}
+fn drawn_as_listed(count: Size) -> Judging { contest_of(lettered(count), []) }
 
 fn merit_of(name: Str) -> Int {
   -(17 * (name[1..].to_int() else panic("{name} has no number")) % 41)

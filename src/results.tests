@@ -1,14 +1,9 @@
-import ./answers { Answers }
 import ./entries
-import ./helpers { three_after }
-import ./lineup { Lineup }
+import ./helpers { contest_of, three_after }
 
 test "the report has the ranking with its notes, and then the answers" {
-  var answers = Answers.new(3)
-  for (winner, loser) in [(1, 0), (2, 0), (2, 1)] { answers.add(Answer { winner, loser }) }
   listed = entries.parse("Rain | Wet, but hopeful\nSalt\nTide")
-  judging =
-    Judging.resume(listed, Lineup.new(3, on_time: 3), 0, answers, [:left, :left, :left], none)
+  judging = contest_of(listed, [(1, 0), (2, 0), (2, 1)])
   :ranked(ranking) = judging.stage else panic("it has finished")
   expect report(judging, ranking) == """
     Ranking, best first

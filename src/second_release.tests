@@ -3,17 +3,11 @@
 import random
 import ./entries { Entry }
 import ./helpers {
-  better_side, in_order_of_arrival, is_judged, joined_when_finished, judge_until, numbered_entries,
-  reopen, shown_names,
+  better_side, hash_of, in_order_of_arrival, is_judged, joined_when_finished, judge_until,
+  numbered_entries, reopen, shown_names,
 }
 import ./judging { Judging }
 import ./progress
-
-fn hash_of(text: Str) -> u32 {
-  var hash: u32 = 0
-  for byte in text.bytes { hash = hash *% 31 +% u32(byte) }
-  hash
-}
 
 test "its progress, 2 answers after five entries joined a finished 35, opens at the same pair" {
   var judging = joined_when_finished(in_order_of_arrival(40, 8), 35, 8)

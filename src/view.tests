@@ -2,10 +2,7 @@
 import io
 import random
 import system { FakeDisk }
-import ./answers { Answer, Answers }
-import ./helpers { judged, numbered_entries, shown_names, three_after, to_the_end }
-import ./judging { Side }
-import ./lineup { Lineup }
+import ./helpers { contest_of, judged, numbered_entries, shown_names, three_after, to_the_end }
 import ./renames { Renames }
 
 const up = "\x1b[A"
@@ -270,11 +267,9 @@ test "while judging, a lists every answer, scrolls, and starts from the top each
 }
 
 test "a chain that's too long for the screen scrolls" {
-  var answers = Answers.new(30)
-  answers.add(Answer { winner: 0, loser: 29 })
-  for loser in 1..30 { answers.add(Answer { winner: loser - 1, loser }) }
-  (lineup, sides) = (Lineup.new(30, on_time: 30), List.filled(30, Side.left))
-  var screen = screen_of(Judging.resume(numbered_entries(30), lineup, 1, answers, sides, none))
+  var pairs: List<(Size, Size)> = [(0, 29)]
+  for loser in 1..30 { pairs.push((loser - 1, loser)) }
+  var screen = screen_of(contest_of(numbered_entries(30), pairs))
   expect not screen.press("a" + down + enter).contains("Story 029")
   expect screen.press("\t" + down.repeat(30)).contains("30. “Story 029” over “Story 030”")
   expect screen.press(escape).contains("Why it's number 1")
@@ -529,10 +524,7 @@ fn hyphenated(text: Str, edit lots: random.Rng) -> Text {
 // that has a name. Returns each screen on the way.
 fn tour_of(path: Path, lines: [Text], old_name: Str) -> List<Text> {
   listed = entries.parse(lines.join("\n"))
-  var answers = Answers.new(4)
-  for (winner, loser) in [(0, 2), (1, 2), (0, 1), (2, 3)] { answers.add(Answer { winner, loser }) }
-  (lineup, sides) = (Lineup.new(4, on_time: 4), List.filled(4, Side.left))
-  judging = Judging.resume(listed, lineup, 1, answers, sides, none)
+  judging = contest_of(listed, [(0, 2), (1, 2), (0, 1), (2, 3)])
   app = App.new(path, judging, listed, Renames.of([(copy old_name, copy listed[0].name)]))
   var screen = Screen { app, session: ui.Session.new((80, 24)) }
   (first, second, third) = ("w" + enter, "w" + down + enter, "w" + down + down + enter)
