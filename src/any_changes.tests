@@ -180,12 +180,16 @@ fn check_steps(count: Size, seed: u32, steps: [Step]) {
   }
 }
 
-test "any changes agree with the model" (count: Count, seed: u32, steps: Steps) {
+test "any mix of picks, undos, corrections, withdrawals and edits agrees with the model" (
+  count: Count,
+  seed: u32,
+  steps: Steps,
+) {
   check_steps(count, seed, steps)
 }
 
 // Generated lists seldom have enough picks to finish a ranking.
-test "so do long contests that are finished and reopened many times" {
+test "long contests that are finished and reopened many times agree with the model" {
   set_time_limit(120s)
   seed = each(0..300)
   var lots = random.new(seed)

@@ -8,14 +8,14 @@ import ./helpers {
 }
 import ./judging { Judging }
 
-test "an answer that others would still settle is refused, with their chain" {
+test "correcting an answer that others would still settle is refused, with their chain" {
   before = three_after([("Rain", "Tide"), ("Salt", "Tide"), ("Rain", "Salt")])
   var judging = copy before
   expect judging.correct(0) fails :still_settled(Answer { winner: 0, loser: 2 }, [2, 1])
   expect judging == before
 }
 
-test "the new answer goes last, and only what's still open is asked" {
+test "after a correction, the new answer goes last, and only what's still open is asked" {
   var judging = three_after([("Rain", "Salt"), ("Salt", "Tide")])
   judging.correct(0)
   expect shown_names(judging) == ("Salt", "Rain")
@@ -77,7 +77,7 @@ test "forty entries with a slip corrected take 166 answers on average, as the ga
   }))
 }
 
-test "so do forty of which most were late" {
+test "a slip corrected among forty mostly late entries takes 166 answers, as the gauge foretells" {
   set_time_limit(120s)
   answered = each(20, 60, 140, to_the_end)
   check_cost_and_gauge(List.filled_by(60, seed => {

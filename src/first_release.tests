@@ -74,7 +74,7 @@ fn saved_after(seed: u32, order: [Int], pairs: [(Int, Int)]) -> Text {
   "\{\"seed\":{seed},\"order\":{drawn},\"answers\":[{answers.join(",")}]}"
 }
 
-test "an unchanged contest opens at the same pair, and goes on to the same questions" {
+test "an unchanged first-release contest opens at the same pair, and asks the same questions" {
   answered = each(0, 1, 20, 60, 158)
   saved = saved_after(unchanged_seed, unchanged_order, unchanged_pairs[..answered])
   var judging = restore(saved, numbered_entries(40))
@@ -86,7 +86,7 @@ test "an unchanged contest opens at the same pair, and goes on to the same quest
   expect judging.stage is :ranked(_)
 }
 
-test "undos in that contest show each pair on its own sides, even if entries are added now" {
+test "undos in a first-release contest show each pair on its sides, even if entries are added now" {
   pairs = unchanged_pairs[..each(30, 60, 159)]
   saved = saved_after(unchanged_seed, unchanged_order, pairs)
   var judging = restore(saved, numbered_entries(each(40, 45)))
@@ -96,14 +96,14 @@ test "undos in that contest show each pair on its own sides, even if entries are
   }
 }
 
-test "entries that are added to its finished ranking are placed by halving" {
+test "entries that are added to a finished first-release ranking are placed by halving" {
   saved = saved_after(unchanged_seed, unchanged_order, unchanged_pairs)
   var judging = restore(saved, numbered_entries(43))
   finish(edit judging)
   expect judging.answers.given.size <= unchanged_pairs.size + 3 * 6
 }
 
-test "undos in a contest with a late entry show each pair, though perhaps on other sides" {
+test "undos in a first-release contest with a late entry show each pair, either way round" {
   var judging = restore(saved_after(late_seed, late_order, late_pairs), numbered_entries(40))
   for (a, b) in reverse late_pairs {
     judging.take_back()
@@ -111,7 +111,7 @@ test "undos in a contest with a late entry show each pair, though perhaps on oth
   }
 }
 
-test "a contest with a late entry opens with every answer, and can be finished" {
+test "a first-release contest with a late entry opens with every answer, and can be finished" {
   var judging = restore(saved_after(late_seed, late_order, late_pairs), numbered_entries(40))
   expect judging.answers.given.map(answer => {
     (copy judging.entries[answer.winner].name, copy judging.entries[answer.loser].name)
@@ -121,7 +121,7 @@ test "a contest with a late entry opens with every answer, and can be finished" 
   expect ranked_names(judging) == numbered_entries(40).map(entry => copy entry.name)
 }
 
-test "a late entry that was drawn but not yet judged is placed by halving, wherever it belongs" {
+test "a late entry that the first release drew but didn't ask about is placed by halving" {
   pairs = late_pairs[..late_pairs.size - 2]
   var judging = restore(saved_after(late_seed, late_order, pairs), numbered_entries(40))
   for _ in 0..6 {
@@ -146,7 +146,7 @@ fn after_upgrade(judging: Judging) -> Judging {
 type Ranked = Int where 3 <= it <= 40
 type Joined = Int where 1 <= it <= 20
 
-test "any that joined a finished ranking, and weren't yet judged, are as late as if added now" (
+test "unjudged entries behind a finished first-release ranking are as late as if added now" (
   ranked: Ranked,
   joined: Joined,
   seed: u32,
@@ -162,7 +162,7 @@ test "any that joined a finished ranking, and weren't yet judged, are as late as
 }
 
 // With 7, 11 or 23, all but one of the entries are ranked before that one is first shown.
-test "an unchanged contest of any size goes on to the same questions, wherever it was left" {
+test "an unchanged first-release contest of any size asks the same questions, wherever it was left" {
   var judging = Judging.new(numbered_entries(each(2..=24)), 1)
   var finished = copy judging
   finish(edit finished)
@@ -176,7 +176,7 @@ test "an unchanged contest of any size goes on to the same questions, wherever i
 }
 
 // The number is a hash of the questions that the first release asked, with their sides.
-test "contests of 2 to 70 unchanged entries are asked the same questions as ever" {
+test "contests of 2 to 70 unchanged entries are asked just what the first release asked" {
   var shown = ""
   for count in 2..=70 {
     var judging = Judging.new(numbered_entries(count), u32(count))

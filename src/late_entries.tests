@@ -86,7 +86,7 @@ test "an undo shows its own pair until it's answered, however the entries change
 }
 
 // A quick run has only a few generated lists.
-test "it does so wherever in a contest the entries are added or removed" {
+test "an undo shows its own pair, wherever in a contest the entries are added or removed" {
   change = each(Step.add(1), :add(9), :remove(1))
   (picks, undo) = (Step.pick(:left, each(1..=12)), Step.undo(1))
   check_undos(1, each(2..=7), [picks, change, :pick(:right, 2), undo, change, undo, :undo(12)])
@@ -160,7 +160,7 @@ test "many late entries take no more than halving, as the gauge foretells, with 
 
 type Many = Int where 1 <= it <= 40
 
-test "so do any number that join any finished ranking" (
+test "any number that join any finished ranking take no more than halving, as the gauge foretells" (
   ranked: Many,
   joined: Many,
   seed: u32,
@@ -195,13 +195,13 @@ test "forty entries that are each added to a finished ranking take 164 questions
   expect totals.all(total => total <= 177) and totals.sum() <= 164 * totals.size
 }
 
-test "so do forty of which some are added at once, at any point" {
+test "forty entries of which some are added at once, at any point, take 164 questions on average" {
   (at_first, after) = (each(3, 10, 25, 35, 39), each(1, 20, 39, 60, 100, to_the_end))
   totals = totals_for_forty(at_first, [Arrival { after, count: 40 }])
   expect totals.sum() <= 164 * totals.size
 }
 
-test "so do forty that keep arriving while they're judged" {
+test "forty entries that keep arriving while they're judged take 164 questions on average" {
   (batch, gap) = (each(1, 2, 6), each(1, 2, 3, 4))
   arrivals = List.filled_by(36 / batch, at => {
     Arrival { after: (at + 1) * batch * gap, count: 4 + (at + 1) * batch }
@@ -212,7 +212,7 @@ test "so do forty that keep arriving while they're judged" {
 }
 
 // These are the costliest ways that a search found, as each arrival upsets a sort that's under way.
-test "so do forty that arrive at the worst moments" {
+test "forty entries that arrive at the worst moments take 164 questions on average" {
   near_each_end: List<Arrival> =
     [(5, 9), (16, 17), (39, 40)].map(((after, count)) => Arrival { after, count })
   just_in_time = List.filled_by(35, at => Arrival { after: (3 * (at + 5) - 1) / 2, count: at + 6 })
@@ -225,7 +225,7 @@ test "entries that are there before the first answer aren't late" {
   expect totals.all(total => total <= 161)
 }
 
-test "nor are any, once every answer has been taken back" (seed: u32) {
+test "no entry is late once every answer has been taken back" (seed: u32) {
   var judging = joined_when_finished(in_order_of_arrival(40, seed), 5, seed)
   while not judging.answers.given.is_empty() { judging.take_back() }
   finish(edit judging)
@@ -269,7 +269,7 @@ fn as_first_released(judging: Judging) -> Judging {
   Judging.resume(everyone, lineup, judging.seed, judging.answers, judging.sides, none)
 }
 
-test "for entries that arrive partway through, the gauge is no worse than it first was" {
+test "for entries that arrive partway through, the gauge is no worse than the first release's" {
   set_time_limit(120s)
   (at_first, after) =
     each((3, 1), (8, 12), (10, 5), (10, 15), (14, 21), (20, 30), (25, 80), (35, 60), (39, 100))

@@ -116,7 +116,7 @@ test "the ranking says when the saved results are out of date, in later sittings
   })
 }
 
-test "it says so if the results can't be saved" with scenarios {
+test "the screen says so if the results can't be saved" with scenarios {
   with_stories(() => {
     program = open_stories()
     press(program, left.repeat(7), "Ranked in")
@@ -142,7 +142,7 @@ test "the terminal is put back after SIGTERM" with scenarios {
   })
 }
 
-test "a file that's missing or wrong is reported" with scenarios {
+test "an entries file that's missing or wrong is reported" with scenarios {
   with_stories(() => {
     write_file("twice.txt", "Rain\nrain")
     write_file("empty.txt", "\n")
@@ -180,7 +180,7 @@ test "a wrong command line exits with 2" with scenarios {
   })
 }
 
-test "it doesn't start if it can't read or write beside the entries" with scenarios {
+test "the program doesn't start if it can't read or write beside the entries" with scenarios {
   (denied, reason) = each(
     ("stories.txt.lock", "can't save progress"),
     ("stories.txt.progress.json", "can't read progress"),
@@ -197,7 +197,7 @@ test "it doesn't start if it can't read or write beside the entries" with scenar
   })
 }
 
-test "it doesn't start if the draw can't be saved" with scenarios {
+test "the program doesn't start if the draw can't be saved" with scenarios {
   with_stories(() => {
     quit(open_stories())
     set_disk_fault(:full)
@@ -206,14 +206,14 @@ test "it doesn't start if the draw can't be saved" with scenarios {
   })
 }
 
-test "it says so if there's no terminal" with scenarios {
+test "the program says so if there's no terminal" with scenarios {
   with_stories(() => {
     outcome = run_command("stories.txt")
     expect outcome.exit_code == 1 and outcome.stderr.contains("can't use the terminal")
   })
 }
 
-test "however it's stopped, the judge comes back to the same pair" with scenarios {
+test "however the program is stopped, the judge comes back to the same pair" with scenarios {
   (keys, count) = each(
     ("", "0 answered"),
     (left.repeat(3), "3 answered"),
@@ -586,7 +586,8 @@ test "a rename that's refused says why, and leaves the progress as it was" with 
   })
 }
 
-test "a missing value, or the same old name twice, is a wrong command line" with scenarios {
+test "a rename with a missing value, or the same old name twice, is a wrong command line"
+    with scenarios {
   options = each("--rename", "--rename Slat", "--rename Slat Salt --rename slat Sea")
   with_slat(() => {
     saved = read_file("stories.txt.progress.json")
@@ -649,7 +650,7 @@ test "a rename that can't be saved isn't made" with scenarios {
   })
 }
 
-test "it says so if the disk takes a rename, and then fails for good" with scenarios {
+test "the refusal says so if the disk takes a rename, and then fails for good" with scenarios {
   with_slat(() => {
     quit(open_stories())
     correct_line("Slat", "Salt")
@@ -718,7 +719,7 @@ test "a withdrawn entry that was never judged doesn't come back under a new name
   })
 }
 
-test "its line can be removed only once it's reinstated" with scenarios {
+test "a withdrawn entry's line can be removed only once it's reinstated" with scenarios {
   with_slat_withdrawn(() => {
     write_file("stories.txt", "Rain\nTide\n")
     expect_refusal_for_slat()

@@ -31,7 +31,7 @@ test "each late entry can have a place between any two of those before it" {
 
 fn open_pairs(answers: Answers) -> Int { six.sum(entry => answers.rivals_of(entry)) }
 
-test "from any answers it asks until none is open, and one choice is left only at the last" (
+test "from any answers, mending asks until no pair is open, with one choice left only at the last" (
   pairs: List<(Entry, Entry)>,
 ) {
   var answers = Answers.new(6)

@@ -81,11 +81,11 @@ test "forty entries take at most 161 questions" (seed: Int) {
   expect questions_to_rank(shuffled(40, seed)) <= 161
 }
 
-test "entries that are already in order, either way, take no more" {
+test "forty entries that are already in order, either way, take at most 161 questions" {
   order: List<Size> = List.filled_by(40, entry => entry)
   expect questions_to_rank(order) <= 161 and questions_to_rank(order.reversed()) <= 161
 }
 
-test "answers to questions that it didn't ask are used too" {
+test "the sort uses answers to questions that it didn't ask" {
   expect stage_of_all(answers_of(4, [(3, 1), (1, 2), (2, 0)])) == :ranked([3, 1, 2, 0])
 }

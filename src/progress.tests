@@ -19,7 +19,7 @@ test "judging is restored exactly, whatever the names" (text: Text, seed: u32, s
 }
 
 // If this changes, a judge who updates the program comes back to a different pair.
-test "a file from the first release comes back to the same pair" {
+test "progress from the first release comes back to the same pair" {
   saved = `{"seed":7,"order":["Tide","Rain","Salt"],"answers":[{"winner":"Rain","loser":"Tide"}]}`
   expect shown_names(restore(saved, three)) == ("Tide", "Salt")
 }
@@ -39,7 +39,7 @@ test "reordering the lines, or changing notes or capitals, changes no question" 
   expect after.entries.all(entry => entry.note == "new")
 }
 
-test "late entries are ranked too, for few extra questions" {
+test "late entries are ranked with the others, for few extra questions" {
   (seed, asked, late) = (u32(each(0..10)), each(10, 30, 80, 130, to_the_end), each(1, 2, 10))
   everyone = shuffled(numbered_entries(40), seed + 100)
   before = judged(everyone[late..], seed, asked)
@@ -79,7 +79,7 @@ test "an entry can be removed only if it hasn't been judged" {
   expect restore(saved, three[..2]) fails :missing_entry("Tide")
 }
 
-test "a file that has only withdrawn entries left is refused" {
+test "an entries file that has only withdrawn entries left is refused" {
   var judging = Judging.new(three, 1)
   judging.withdraw(0)
   expect restore(encode(judging), judging.entries[..1]) fails :all_withdrawn
@@ -99,7 +99,7 @@ test "answers that can't all be true are refused" {
   ) fails :impossible_answer(3)
 }
 
-test "a file that's empty, cut short or from a newer version is refused" {
+test "progress that's empty, cut short or from a newer version is refused" {
   saved = saved_with([])
   damaged = each("", saved[..saved.size - 1], saved.replace(`"seed"`, `"ties":[],"seed"`))
   expect restore(damaged, three) fails :unreadable(_)

@@ -83,7 +83,7 @@ fn Plan.outcome(self, adds_first: Bool, samples: Size) -> Outcome {
   }
 }
 
-test "nor does it with any draw, among forty or a hundred" {
+test "adding after a reinstatement wastes no answers with any draw, among forty or a hundred" {
   set_time_limit(120s)
   (count, back_after, most, samples) =
     each((40, 20, 162.0, 60), (40, 50, 162.0, 60), (100, 140, 530.0, 15))
@@ -132,7 +132,7 @@ test "after reinstating at once, a long run of undos brings the same questions a
   expect asked == judge_by_merit(edit plain)
 }
 
-test "so do entries that are added in a later sitting" {
+test "after reinstating at once, adding entries brings the same questions as it would have" {
   var plain = drawn_as_listed(3)
   _ = judge_by_merit(edit plain, 1)
   var judging = copy plain
@@ -143,7 +143,7 @@ test "so do entries that are added in a later sitting" {
   expect judging.answers.given.size == 161 and asked == judge_by_merit(edit plain)
 }
 
-test "several that are reinstated at once, the newest first, put everything back too" {
+test "several that are reinstated at once, the newest first, put everything back" {
   var before = drawn_as_listed(12)
   _ = judge_by_merit(edit before, each(1, 6, 20, 30))
   before.take_back()
@@ -155,7 +155,7 @@ test "several that are reinstated at once, the newest first, put everything back
   expect judging == before
 }
 
-test "later on, they wait in the order that they were reinstated" {
+test "entries that are reinstated later on wait in the order that they were reinstated" {
   var judging = drawn_as_listed(12)
   for entry in 0..3 { judging.withdraw(entry) }
   _ = judge_by_merit(edit judging, each(1, 30))

@@ -21,7 +21,7 @@ test "names match whatever their capitals, and the new one is spelled as its lin
   expect ranked_names(after) == ["Rain", "Café", "Tide"]
 }
 
-test "the questions go on as they would have, even if entries are added in the same sitting" {
+test "after a rename, the questions go on as they would have, even if entries are added with it" {
   var plain = judged(numbered_entries(40), u32(each(0..5)), 60)
   listed = numbered_entries(each(40, 45))
   (on_left, _) = shown_names(plain)
@@ -45,13 +45,13 @@ test "every entry can be renamed at once" {
   expect ranked_names(after) == ranked_names(before).map(name => "New {name}")
 }
 
-test "a name that only an answer has, after an edit by hand, can be renamed too" {
+test "a name that only an answer has, after an edit by hand, can be renamed" {
   saved = `{"seed":1,"order":["Rain"],"answers":[{"winner":"Rain","loser":"Slat"}]}`
   after = progress.restore(saved, entries.parse("Rain\nSalt"), Renames.of([("Slat", "Salt")]))
   expect ranked_names(after) == ["Rain", "Salt"]
 }
 
-test "so can one that's only among the withdrawn" {
+test "a name that's only among the withdrawn, after an edit by hand, can be renamed" {
   saved = `{"seed":1,"order":["Rain"],"answers":[],"withdrawn":["Slat"]}`
   after = progress.restore(saved, entries.parse("Rain\nSalt"), Renames.of([("Slat", "Salt")]))
   expect ranked_names(after) == ["Rain"]
@@ -68,7 +68,7 @@ test "a rename needs an old name that only the progress has, and a new one that 
   )
 }
 
-test "two entries never become one, whether or not they've been judged" {
+test "a rename never makes two entries one, whether or not they've been judged" {
   before = each(ranked_three(), three_after([("Rain", "Salt")]), three_after([]))
   expect reopened_with(before, entries.parse("Rain\nTide"), [("Salt", "tide")]) fails :taken("tide")
   expect reopened_with(before, entries.parse("Rain\nSea"), [

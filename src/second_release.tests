@@ -9,7 +9,7 @@ import ./helpers {
 import ./judging { Judging }
 import ./progress
 
-test "its progress, 2 answers after five entries joined a finished 35, opens at the same pair" {
+test "second-release progress, 2 answers after five joined a finished 35, opens at the same pair" {
   var judging = joined_when_finished(in_order_of_arrival(40, 8), 35, 8)
   judge_until(edit judging, judging.answers.given.size + 2)
   saved = progress.encode(judging).cut_text(",\n  \"deferred\"").0 + "\n}\n"
@@ -19,7 +19,7 @@ test "its progress, 2 answers after five entries joined a finished 35, opens at 
   expect shown_names(opened) == ("Story 026", "Story 030") and opened.questions_left() == 25
 }
 
-test "the questions and the gauge are the same, through undos and entries that come and go" {
+test "the questions and the gauge are the second release's, through undos and changes of entries" {
   var shown = ""
   for count in 2..=40 {
     var judging = Judging.new(numbered_entries(count), u32(count)), lots = random.new(count)

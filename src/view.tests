@@ -129,7 +129,7 @@ test "the last answer can be taken back from the ranking" {
   expect screen.press().contains("Ranked in") and screen.press("u").contains("Which is better?")
 }
 
-test "it says so if there's nothing to take back" {
+test "u says so if there's nothing to take back" {
   var screen = screen_for(numbered_entries(2))
   expect screen.press("u").contains("There's no answer to take back")
 }
@@ -239,7 +239,7 @@ fn rows_of(text: Str) -> List<Text> {
   rows.map(row => row.words().list().join(" ")).filter(row => not row.is_empty())
 }
 
-test "a lists the selected entry's answers, and takes back one that no others settle" {
+test "pressing a lists the selected entry's answers, and takes back one that no others settle" {
   var screen = screen_of(three_after([("Rain", "Tide"), ("Salt", "Tide"), ("Rain", "Salt")]))
   listed = rows_of(screen.press(down + down + "a"))
   expect listed == ["2. “Salt” over “Tide”", "1. “Rain” over “Tide”"]
@@ -257,7 +257,7 @@ test "a lists the selected entry's answers, and takes back one that no others se
     .ends_with("1. “Rain” over “Tide”\n2. “Rain” over “Salt”\n3. “Tide” over “Salt”\n")
 }
 
-test "while judging, a lists every answer, scrolls, and starts from the top each time" {
+test "while judging, pressing a lists every answer, scrolls, and starts from the top each time" {
   var screen = screen_for(numbered_entries(40))
   top = screen.press(left.repeat(60) + "a")
   expect rows_of(top)[0].starts_with("60. ")
@@ -275,7 +275,7 @@ test "a chain that's too long for the screen scrolls" {
   expect screen.press(escape).contains("Why it's number 1")
 }
 
-test "a says so if there are no answers" {
+test "pressing a says so if there are no answers" {
   var screen = screen_for(numbered_entries(2))
   expect screen.press("a").contains("There are no answers")
 }
@@ -428,7 +428,7 @@ test "what's on the screen agrees with a plain list of the judge's answers" (ste
 }
 
 // A quick run has only a few generated lists, which may never get as far as the ranking.
-test "it also agrees all the way to the ranking, and back" {
+test "the screen agrees with a plain list of answers all the way to the ranking, and back" {
   picks = List.filled_by(5, _ => each(Step.pick_left, :pick_right))
   check_against_plain_list(picks + [:reopen] + List.filled(6, Step.undo))
 }

@@ -37,7 +37,7 @@ test "reinstating straight away restores the pair, its sides and the gauge, even
   expect judging.stage == before.stage and judging.questions_left() == before.questions_left()
 }
 
-test "it does so even where that costs more than halving" {
+test "reinstating straight away restores the pair, even where that costs more than halving" {
   // Salt is still to be placed, and halving would start it in the middle of the other three.
   saved = """
     \{"seed":1,"order":["Rain","Tide","Wind","Salt"],"on_time":3,
@@ -78,7 +78,7 @@ test "two that are reinstated and one that's added take no more than halving, in
   expect most_questions_left(judging) <= most_by_halving(4, 3)
 }
 
-test "so does one whose withdrawal is what finished the ranking" {
+test "reinstating an entry whose withdrawal finished the ranking takes no more than halving" {
   count = each(2..=13)
   var judging = judged(numbered_entries(count), u32(each(0..5)), 0)
   while judging.stage is :asking(_) {
@@ -95,7 +95,7 @@ test "so does one whose withdrawal is what finished the ranking" {
   }
 }
 
-test "so do those whose lines replace that of a reinstated entry that was never judged" {
+test "entries that replace a reinstated one that was never judged take no more than halving" {
   (ranked, joined) = (each(2..=15), each(1, 2))
   var everyone = in_order_of_arrival(1 + ranked + joined, 1)
   var judging = Judging.new(everyone[..1 + ranked], 1)
