@@ -25,41 +25,51 @@ fn hyphenated(text: Str, edit lots: random.Rng) -> Text {
   marked + soft_hyphen.repeat(lots.below(2))
 }
 
-// Opens four ranked entries just after the first was renamed, and goes to every screen and notice
-// that has a name. Returns each screen on the way.
+// Withdraws or reinstates the entry on this line of the file, counting from 1.
+fn toggle_line(line: Size) -> Text { "w" + down.repeat(line - 1) + enter }
+
+// The way to every screen and notice that has a name. Each stop has its keys, and what they show.
+const tour: List<(Text, Text)> = [
+  // The ranking, and a correction that's refused.
+  ("", "Renamed “Slat” to “Rain”"),
+  ("s", "Saved the results"),
+  ("a", "Answers, newest first"),
+  (down + enter, "Still settled by"),
+  (escape, "Why it's number 1"),
+  (down, "Why it's number 2"),
+
+  // Every entry's card, on the way back from the ranking and to it again.
+  ("u", "Took back “Salt” over “Low Tide”"),
+  ("u", "Took back “Rain” over “The Lighthouse"),
+  (left, "You picked “Rain” over “The Lighthouse"),
+  ("u", "Took back “Rain” over “The Lighthouse"),
+  (left, "3 answered"),
+  (left, "You picked “Salt” over “Low Tide”"),
+  (left, "Ranked in 4 answers"),
+
+  // The places on both sides of a withdrawn entry.
+  (toggle_line(3), "Withdrew “Salt”"),
+  (down, "Above Low Tide, by these answers"),
+  (down, "Lost to withdrawn Salt"),
+  ("w", "Salt (withdrawn)"),
+  (escape, "Why it's number 3"),
+  (toggle_line(3), "Reinstated “Salt”"),
+
+  // What's refused because of withdrawals.
+  (toggle_line(4), "Withdrew “Low Tide”"),
+  ("u", "until you reinstate the withdrawn"),
+  (toggle_line(1), "Withdrew “Rain”"),
+  (toggle_line(2), "It's the only entry remaining"),
+  (toggle_line(3), "Can't withdraw “Salt”"),
+]
+
+// Opens four ranked entries just after the first was renamed, and returns the screen at each stop.
 fn tour_of(path: Path, lines: [Text], old_name: Str) -> List<Text> {
   listed = entries.parse(lines.join("\n"))
   judging = contest_of(listed, [(0, 2), (1, 2), (0, 1), (2, 3)])
   app = App.new(path, judging, listed, Renames.of([(copy old_name, copy listed[0].name)]))
   var screen = Screen { app, session: ui.Session.new((80, 24)) }
-  (first, second, third) = ("w" + enter, "w" + down + enter, "w" + down + down + enter)
-  keys: List<Text> = [
-    "",
-    "s",
-    "a",
-    down + enter,
-    escape,
-    down,
-    "u",
-    "u",
-    left,
-    "u",
-    left,
-    left,
-    left,
-    third,
-    down,
-    down,
-    "w",
-    escape,
-    third,
-    "w" + down.repeat(3) + enter,
-    "u",
-    first,
-    second,
-    third,
-  ]
-  keys.map(key => screen.press(key))
+  tour.map(((keys, _)) => screen.press(keys))
 }
 
 test "soft hyphens aren't drawn, but the progress and the results keep them" {
@@ -88,22 +98,7 @@ test "every screen is drawn just as it is without soft hyphens, wherever they ar
   ]
 
   plain = tour_of("stories.txt", lines, "Slat")
-  for text in [
-    "Renamed “",
-    "You picked",
-    "Took back",
-    "Withdrew",
-    "Reinstated",
-    "Saved the",
-    "Still settled by",
-    "until you reinstate",
-    "Can't withdraw",
-    "by these answers",
-    "Lost to withdrawn",
-    "Salt (withdrawn)",
-  ] {
-    expect plain.any(shown => shown.contains(text))
-  }
+  for at, (_, expected) in tour { expect plain[at].contains(expected) }
 
   var lots = random.new(each(0..30))
   marked = lines.map(line => hyphenated(line, edit lots))
