@@ -136,6 +136,13 @@ pub fn three_after(pairs: [(Str, Str)]) -> Judging {
   contest_of(names.map(name => Entry { name }), numbered, :right)
 }
 
+pub const four_lines = "Rain | Wet\nSalt | Dry\nTide\nWind\n"
+
+// Tide beat Wind, Rain beat Salt and Salt beat Tide, each from the left.
+pub fn ranked_four() -> Judging {
+  contest_of(entries.parse(four_lines), [(2, 3), (0, 1), (1, 2)])
+}
+
 pub fn is_judged(judging: Judging, name: Str) -> Bool {
   judging.answers.given.any(answer => {
     judging.name_of(answer.winner) == name or judging.name_of(answer.loser) == name

@@ -5,7 +5,7 @@ import extra/tui
 import server/scenarios {
   CommandResult, HostProcess, becomes_true, read_file, remove_file, start_command, write_file,
 }
-import ./helpers { three_after }
+import ./helpers { four_lines, ranked_four, three_after }
 import ./keystrokes { left }
 
 pub const stories = "Rain | Wet, but hopeful\nSalt\nTide\nFog\nMoss\n"
@@ -20,6 +20,14 @@ pub fn with_slat(scene: fn()) {
     saved = progress.encode(three_after([("Rain", "Salt"), ("Salt", "Tide")]))
     write_file("stories.txt", "Rain\nSlat\nTide\n")
     write_file("stories.txt.progress.json", saved.replace("Salt", "Slat"))
+    scene()
+  })
+}
+
+pub fn with_ranked_four(scene: fn()) {
+  with_stories(() => {
+    write_file("stories.txt", four_lines)
+    write_file("stories.txt.progress.json", progress.encode(ranked_four()))
     scene()
   })
 }

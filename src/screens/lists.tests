@@ -2,7 +2,9 @@
 import io
 import system { FakeDisk }
 import ../entries
-import ../helpers { contest_of, numbered_entries, three_after }
+import ../helpers {
+  contest_of, four_lines, numbered_entries, ranked_four, shown_names, three_after,
+}
 import ../keystrokes { down, enter, escape, left, right, up }
 import ../view { has_row, rows_of, screen_for, screen_of }
 
@@ -24,6 +26,19 @@ test "pressing a lists the selected entry's answers, and takes back one that no 
   expect rows_of(screen.press(left + "s")) == ["1. Rain", "2. Tide", "3. Salt"]
   expect io.read_text("stories.txt.ranking.txt")
     .ends_with("1. “Rain” over “Tide”\n2. “Rain” over “Salt”\n3. “Tide” over “Salt”\n")
+}
+
+test "Enter on any of an entry's answers brings back that pair, and the other answers stand" {
+  (to_row, on_left, on_right, newer, older) = each(
+    ("", "Salt", "Tide", "2. “Rain” over “Salt”", "1. “Tide” over “Wind”"),
+    (down, "Tide", "Wind", "2. “Salt” over “Tide”", "1. “Rain” over “Salt”"),
+  )
+  var screen = screen_of(ranked_four())
+  expect rows_of(screen.press(down + down + "a"))
+    == ["3. “Salt” over “Tide”", "1. “Tide” over “Wind”"]
+  _ = screen.press(to_row + enter)
+  expect shown_names(screen.app.judging) == (on_left, on_right)
+  expect rows_of(screen.press("a")) == [newer, older]
 }
 
 test "while judging, pressing a lists every answer, scrolls, and starts from the top each time" {
@@ -63,6 +78,21 @@ test "w lists the entries in the file's order, and Enter withdraws or reinstates
   after = screen.press(enter)
   expect after.contains("Reinstated “Story 040”")
   expect after.cut_text("to go").0 == before.cut_text("to go").0
+}
+
+test "a pair that an undo brought back outlasts a withdrawal only if that's reversed at once" {
+  var screen = screen_of(contest_of(entries.parse(four_lines), [(0, 3)]))
+  _ = screen.press("u")
+  expect shown_names(screen.app.judging) == ("Rain", "Wind")
+
+  toggle_rain = "w" + enter
+  if each(true, false) {
+    _ = screen.press(toggle_rain + toggle_rain)
+    expect shown_names(screen.app.judging) == ("Rain", "Wind")
+  } else {
+    expect has_row(screen.press(toggle_rain + left + toggle_rain), "1 answered", "about 4 to go")
+    expect shown_names(screen.app.judging) == ("Wind", "Tide")
+  }
 }
 
 test "the last entry remaining can't be withdrawn" {

@@ -2,8 +2,8 @@
 import io
 import system { FakeDisk }
 import ../entries { Entry }
-import ../helpers { numbered_entries, three_after }
-import ../keystrokes { down }
+import ../helpers { numbered_entries, ranked_four, three_after }
+import ../keystrokes { down, enter }
 import ../view { finished_screen, has_row, screen_for, screen_of }
 
 with Fs, Disk, FileInfo, FileControl = FakeDisk.new()
@@ -67,6 +67,21 @@ test "the panel shows the chain through a withdrawn entry, for the places on bot
   expect has_row(text, verb, "withdrawn Salt (answer {number})")
   expect text.contains("▸ 1. “Rain” over “Salt” (withdrawn)")
   expect text.contains("▸ 2. “Salt” (withdrawn) over “Tide”")
+}
+
+test "withdrawn entries are named in a refused undo, in the results and in the last one's panel" {
+  var screen = screen_of(ranked_four(), (100, 24))
+  _ = screen.press("w" + down.repeat(2) + enter + "w" + down + enter)
+  expect screen.press("u")
+    .contains("Can't take back that answer until you reinstate the withdrawn “Salt” and “Tide”")
+
+  _ = screen.press("s")
+  expect io.read_text("stories.txt.ranking.txt")
+    .starts_with("Ranking, best first\n1. Rain | Wet\n2. Wind\n\nWithdrawn\nTide\nSalt\n\n")
+
+  text = screen.press("w" + down.repeat(3) + enter)
+  expect text.contains("It's the only entry remaining.")
+  expect has_row(text, "Beat", "withdrawn Salt (answer 2)")
 }
 
 test "Tab moves to the answers, which scroll down to the note" {

@@ -4,10 +4,10 @@ import server/scenarios {
   DiskFault, power_loss, read_file, run_command, set_disk_fault, start_command, write_file,
 }
 import ../helpers { judged, numbered_entries }
-import ../keystrokes { down, enter, left, right }
+import ../keystrokes { down, enter, escape, left, right }
 import ../main {
   answered_on, correct_line, names_on, open_stories, press, quit, refusal, screen, shown_gauge,
-  with_slat, with_stories,
+  with_ranked_four, with_slat, with_stories,
 }
 import ../progress
 
@@ -61,6 +61,21 @@ test "a judged entry whose line was corrected is renamed, and keeps its answers"
     press(second, "uu", "There's no answer to take back")
     expect names_on(second) == ("Salt", "Rain")
     quit(second)
+  })
+}
+
+test "the notice of a rename stays while the ranking is browsed, until a list is opened"
+    with scenarios {
+  with_ranked_four(() => {
+    correct_line("Salt", "Sea")
+    program = open_stories("--rename Salt Sea")
+    press(program, down, "Why it's number 2")
+    expect screen(program).contains("Renamed “Salt” to “Sea”")
+    press(program, "w", "Withdraw or reinstate")
+    expect not screen(program).contains("Renamed")
+    press(program, escape, "Why it's number 2")
+    expect screen(program).contains("2. Sea") and not screen(program).contains("Renamed")
+    quit(program)
   })
 }
 

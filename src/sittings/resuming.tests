@@ -1,9 +1,11 @@
 // Coming back to a contest in a later sitting.
 import tasks
 import server/scenarios { power_loss, read_file, write_file }
+import ../helpers { four_lines }
 import ../keystrokes { down, enter, left }
 import ../main {
-  answered_on, open_stories, press, quit, screen, shown_gauge, shown_pair, stories, with_stories,
+  answered_on, names_on, open_stories, press, quit, screen, shown_gauge, shown_pair, stories,
+  with_ranked_four, with_stories,
 }
 
 test "however the program is stopped, the judge comes back to the same pair" with scenarios {
@@ -85,5 +87,21 @@ test "an undo after a late entry shows its own pair, which outlasts a kill" with
     press(third, left, "{answered} answered")
     expect (shown_pair(third), shown_gauge(third)) == before
     quit(third)
+  })
+}
+
+test "an entry that's added during a sitting waits for the next one" with scenarios {
+  with_ranked_four(() => {
+    first = open_stories()
+    write_file("stories.txt", "{four_lines}Moth\n")
+    press(first, "s", "Saved the results")
+    expect read_file("stories.txt.ranking.txt") is some(results) and not results.contains("Moth")
+    press(first, "w", "Withdraw or reinstate")
+    expect not screen(first).contains("Moth")
+    quit(first)
+
+    second = open_stories()
+    expect shown_pair(second).contains("Moth") and answered_on(second) == 3
+    quit(second)
   })
 }

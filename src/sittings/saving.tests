@@ -4,7 +4,10 @@ import server/scenarios {
   power_loss, read_file, remove_file, run_command, set_disk_fault, start_command,
 }
 import ../keystrokes { left, right }
-import ../main { answered_on, open_stories, press, quit, refusal, screen, shown_pair, with_stories }
+import ../main {
+  answered_on, names_on, open_stories, press, quit, refusal, screen, shown_pair, with_ranked_four,
+  with_stories,
+}
 
 test "an answer that can't be saved doesn't count, and can be given again" with scenarios {
   with_stories(() => {
@@ -43,6 +46,22 @@ test "a crash or a bad disk in the middle of a save loses no answer that was sho
     again = open_stories()
     expect answered_on(again) is some(kept) and shown <= kept <= min(shown + 1 + typed_ahead, 3)
     quit(again)
+  })
+}
+
+test "progress that's removed during a sitting is saved afresh by the next change" with scenarios {
+  with_ranked_four(() => {
+    first = open_stories()
+    remove_file("stories.txt.progress.json")
+    press(first, "u", "Took back “Salt” over “Tide”")
+    expect read_file("stories.txt.progress.json") is not none
+    quit(first)
+
+    second = open_stories()
+    expect names_on(second) == ("Salt", "Tide") and answered_on(second) == 2
+    press(second, "a", "2. “Rain” over “Salt”")
+    expect screen(second).contains("1. “Tide” over “Wind”")
+    quit(second)
   })
 }
 
