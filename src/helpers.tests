@@ -1,7 +1,8 @@
 // The judge in these tests prefers whichever name comes first in alphabetical order.
 import ./answers { Answer, Answers }
+import ./draw { shuffled }
 import ./entries { Entry }
-import ./judging { Judging, Side, shuffled }
+import ./judging { Judging, Side }
 import ./lineup { Lineup }
 import ./progress
 

@@ -1,8 +1,8 @@
 // One judge's work on one set of entries: the pair to show, or else the final ranking.
 import json { Json }
-import random
 import ./answers { Answer, Answers, chain_is_known, fits_answers, is_chain, nothing_else_is_kept }
 import ./chains
+import ./draw
 import ./entries { Entry }
 import ./lineup { Lineup, each_has_one_turn, keeps_turns, same_listing, together_in, turns_in }
 import ./mending
@@ -155,7 +155,7 @@ pub fn Judging.new(entries: [Entry], seed: u32) -> Judging {
   claim result.seed == seed
 
   lineup = Lineup.new(entries.size, on_time: entries.size)
-  Judging.resume(shuffled(entries, seed), lineup, seed, Answers.new(entries.size), [], none)
+  Judging.resume(draw.shuffled(entries, seed), lineup, seed, Answers.new(entries.size), [], none)
 }
 
 pub fn Judging.resume(
@@ -177,17 +177,6 @@ pub fn Judging.resume(
   Judging { entries, lineup, seed, answers, sides, reopened, stage }
 }
 
-// The entries' order in the file shouldn't decide who meets whom. A later draw says how many were
-// drawn before it, and gets lots of its own. With the first draw's lots, a late entry's line would
-// sway which of the earlier ones it meets. The streams above 0 are for the coin tosses.
-pub fn shuffled(entries: [Entry], seed: u32, drawn_before: Size = 0) -> List<Entry> {
-  claim is_permutation(result, entries)
-
-  var drawn = copy entries, lots = random.stream(seed, -drawn_before)
-  lots.shuffle(edit drawn)
-  drawn
-}
-
 fn stage_to_show(answers: Answers, lineup: Lineup, seed: u32, reopened: Pair?) -> Stage {
   claim if unless_withdrawn(reopened, lineup) is some(pair) { result == :asking(pair) }
 
@@ -201,7 +190,7 @@ fn stage_to_show(answers: Answers, lineup: Lineup, seed: u32, reopened: Pair?) -
   if unless_withdrawn(reopened, lineup) is some(pair) { return :asking(pair) }
 
   stage = next_stage(answers, lineup)
-  if stage is :asking(pair) and swaps_sides(answers, seed) {
+  if stage is :asking(pair) and draw.swaps_sides(seed, answers.given.size) {
     return :asking(Pair { first: pair.second, second: pair.first })
   }
 
@@ -229,18 +218,12 @@ fn next_stage(answers: Answers, lineup: Lineup) -> Stage {
   stage_after(answers, together, late)
 }
 
-// Each question has a coin toss of its own, which comes out the same if it's asked again.
-fn swaps_sides(answers: Answers, seed: u32) -> Bool {
-  var coin = random.stream(seed, answers.given.size + 1)
-  coin.below(2) == 1
-}
-
 // The first release didn't save sides, so this works out where it showed the next answer's winner.
 // If the entries had changed, the sort may not ask about that pair now, and the coin alone decides.
 pub fn side_of_winner(answers: Answers, lineup: Lineup, seed: u32, next: Answer) -> Side {
   was_first =
     next_stage(answers, lineup) == :asking(Pair { first: next.winner, second: next.loser })
-  if was_first != swaps_sides(answers, seed) { :left } else { :right }
+  if was_first != draw.swaps_sides(seed, answers.given.size) { :left } else { :right }
 }
 
 // All that has changed is one more answer, in which the entry on this side won.

@@ -4,9 +4,10 @@ part proofs/progress
 
 import json { Json }
 import ./answers { Answer, Answers, next_is_open }
+import ./draw { shuffled }
 import ./entries { Entry, has_distinct_names, name_key }
-import ./judging { Judging, Side, same_answers_same_pair, shuffled, side_of_winner }
-import ./lineup { Lineup, Method, are_listed_once, each_has_one_turn }
+import ./judging { Judging, Side, same_answers_same_pair, side_of_winner }
+import ./lineup { Lineup, Method, are_listed_once }
 import ./merge_insertion { Pair, can_join_sort, ranked_so_far }
 import ./renames { Renames }
 

@@ -2,7 +2,7 @@
 // changes only inside a handler.
 import extra/term_ui as ui
 import extra/tui { Color, Run, Style }
-import ./app { App, Notice }
+import ./app { App }
 import ./entries { Entry, without_soft_hyphens }
 import ./evidence { Evidence }
 import ./judging { Judging, Refusal }

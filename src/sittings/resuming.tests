@@ -4,7 +4,7 @@ import server/scenarios { power_loss, read_file, write_file }
 import ../helpers { four_lines }
 import ../keystrokes { down, enter, left }
 import ../main {
-  answered_on, names_on, open_stories, press, quit, screen, shown_gauge, shown_pair, stories,
+  answered_on, open_stories, press, quit, screen, shown_gauge, shown_pair, stories,
   with_ranked_four, with_stories,
 }
 
