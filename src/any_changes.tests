@@ -1,6 +1,7 @@
 // Makes every kind of change in any order, beside a plain model that knows entries by name.
 import random
 import ./entries { Entry }
+import ./gauge { questions_left }
 import ./helpers { is_judged, most_by_halving, numbered_entries, ranked_names, reopen, shown_names }
 import ./judging { Judging, Side }
 import ./progress
@@ -102,7 +103,7 @@ fn Model.rename(edit self, edit judging: Judging, line: Size, new_name: Str) {
   before = copy judging
   judging = progress.restore(progress.encode(before), @listed, Renames.of([(old_name, new_name)]))
   expect judging.stage == before.stage and judging.reopened == before.reopened
-  expect judging.lineup == before.lineup and judging.questions_left() == before.questions_left()
+  expect judging.lineup == before.lineup and questions_left(judging) == questions_left(before)
 }
 
 fn Model.apply(edit self, edit judging: Judging, step: Step, number: Int) {

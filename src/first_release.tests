@@ -1,6 +1,7 @@
 // Two contests that were judged with the first release, as it showed and saved them. The numbers
 // are those of the `numbered_entries`, and each pair has the left side first.
 import json
+import ./gauge { questions_left }
 import ./helpers {
   better_side, finish, hash_of, in_order_of_arrival, joined_when_finished, numbered_entries,
   ranked_names, shown_names,
@@ -155,7 +156,7 @@ test "unjudged entries behind a finished first-release ranking are as late as if
   var upgraded = after_upgrade(added_now)
   while added_now.stage is :asking(_) {
     expect upgraded.stage == added_now.stage
-    expect upgraded.questions_left() == added_now.questions_left()
+    expect questions_left(upgraded) == questions_left(added_now)
     upgraded.pick(better_side(upgraded))
     added_now.pick(better_side(added_now))
   }

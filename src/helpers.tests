@@ -2,6 +2,7 @@
 import ./answers { Answer, Answers }
 import ./draw { shuffled }
 import ./entries { Entry }
+import ./gauge { questions_left }
 import ./judging { Judging, Side }
 import ./lineup { Lineup }
 import ./progress
@@ -93,7 +94,7 @@ pub fn most_questions_left(judging: Judging) -> Int {
 pub fn gauge_readings(take judging: Judging) -> List<Size> {
   var readings = List<Size>()
   while judging.stage is :asking(_) {
-    readings.push(judging.questions_left())
+    readings.push(questions_left(judging))
     judging.pick(better_side(judging))
   }
 

@@ -385,47 +385,3 @@ pub fn Judging.is_withdrawn(self, entry: Size) -> Bool { @lineup.withdrawn.has(e
 pub fn Judging.name_of(self, entry: Size) -> Str { @entries[entry].name }
 
 pub fn Judging.shown_name_of(self, entry: Size) -> Text { @entries[entry].shown_name() }
-
-// An estimate, which for late entries is what halving takes on average.
-pub fn Judging.questions_left(self) -> Size {
-  claim (result == 0) == (@stage is :ranked(_))
-
-  :asking(pair) = @stage else return 0
-  left = if @lineup.is_as_drawn() {
-    @left_as_drawn(max(pair.first, pair.second))
-  } else {
-    mending.places_left(@answers, @lineup.together(), @lineup.late())
-      .sum(places => average_to_halve(places))
-  }
-
-  max(left.round().to_int() else panic("the estimate is finite"), 1)
-}
-
-// `newest` is whichever of the pair on the screen was drawn later.
-fn Judging.left_as_drawn(self, newest: Size) -> F64 {
-  on_time = @lineup.on_time
-  var left = if newest < on_time {
-    F64(max(fewest_to_sort(on_time) - @answers.given.size, 1))
-  } else {
-    average_to_halve(@answers.rivals_of(newest) + 1)
-  }
-
-  for waiting in max(newest + 1, on_time)..@entries.size { left += average_to_halve(waiting + 1) }
-  left
-}
-
-// Each answer about halves the number of rankings that are still possible, and there are n! of
-// those at the start.
-fn fewest_to_sort(count: Size) -> Int {
-  var halvings = 0.0
-  for factor in 2..=count { halvings += F64(factor).log2() }
-  halvings.ceil().to_int() else panic("the logarithm of n! is finite")
-}
-
-// Finding one of these places takes log2(places) questions, rounded up. Each place that's short of
-// a power of two lets one of the others be found a question sooner.
-fn average_to_halve(places: Int) -> F64 {
-  var questions = 0, reach = 1
-  while reach < places { (questions, reach) = (questions + 1, 2 * reach) }
-  F64(questions) - F64(reach - places) / F64(places)
-}

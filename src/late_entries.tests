@@ -1,5 +1,6 @@
 // Contests whose entries change between sittings.
 import ./entries { Entry }
+import ./gauge { questions_left }
 import ./helpers {
   after_pick, better_side, errors_of, finish, gauge_readings, in_order_of_arrival, is_judged,
   joined_when_finished, judge_until, judged, most_by_halving, most_questions_left, numbered_entries,
@@ -142,7 +143,7 @@ fn check_late_entries(ranked: Size, joined: Size, seed: u32, judge: Judge, quits
   everyone = in_order_of_arrival(ranked + joined, seed)
   var judging = joined_when_finished(everyone, ranked, seed), readings = List<Size>()
   while judging.stage is :asking(_) {
-    readings.push(judging.questions_left())
+    readings.push(questions_left(judging))
     judging.pick(judge.side(judging))
     if quits { reopen(edit judging, everyone) }
   }
@@ -249,7 +250,7 @@ fn check_gauge_to_the_end(judging: Judging, joined: Size, earlier: [Size]) {
     return
   }
 
-  readings = earlier + [judging.questions_left()]
+  readings = earlier + [questions_left(judging)]
   for side in Side.all {
     check_gauge_to_the_end(after_pick(judging, side), joined, readings)
   }
@@ -310,7 +311,7 @@ test "the gauge after late entries is as README.md gives it" {
   var costs = List<Size>()
   for seed in 0..20 {
     judging = joined_when_finished(in_order_of_arrival(40, u32(seed)), ranked, u32(seed))
-    expect judging.questions_left() == expected
+    expect questions_left(judging) == expected
     costs.push(gauge_readings(judging).size)
   }
 

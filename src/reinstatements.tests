@@ -1,6 +1,7 @@
 // What's asked after a reinstatement, once entries are added or answers are taken back.
 import random
 import ./entries { Entry }
+import ./gauge { questions_left }
 import ./helpers {
   contest_of, errors_of, gauge_readings, in_order_of_arrival, judge_until, reopen, shown_names,
   sticks_at_one, to_the_end,
@@ -25,7 +26,7 @@ fn judge_by_merit(edit judging: Judging, answered: Size = to_the_end) -> List<Qu
   var asked = List<Question>()
   while judging.stage is :asking(_) and judging.answers.given.size < answered {
     (left, right) = shown_names(judging)
-    asked.push(Question { pair: (left, right), to_go: judging.questions_left() })
+    asked.push(Question { pair: (left, right), to_go: questions_left(judging) })
     judging.pick(if merit_of(left) > merit_of(right) { Side.left } else { :right })
   }
 

@@ -1,3 +1,4 @@
+import ./gauge { questions_left }
 import ./helpers {
   better_side, judged, numbered_entries, ranked_names, reopen, shown_names, three_after, to_the_end,
 }
@@ -29,7 +30,7 @@ test "after a rename, the questions go on as they would have, even if entries ar
   reopen(edit plain, listed)
   expect renamed.entries == with_name(plain.entries, on_left, "A")
   while plain.stage is :asking(_) {
-    expect renamed.stage == plain.stage and renamed.questions_left() == plain.questions_left()
+    expect renamed.stage == plain.stage and questions_left(renamed) == questions_left(plain)
     side = better_side(plain)
     plain.pick(side)
     renamed.pick(side)

@@ -2,6 +2,7 @@
 // taken from that release.
 import random
 import ./entries { Entry }
+import ./gauge { questions_left }
 import ./helpers {
   better_side, hash_of, in_order_of_arrival, is_judged, joined_when_finished, judge_until,
   numbered_entries, reopen, shown_names,
@@ -16,7 +17,7 @@ test "second-release progress, 2 answers after five joined a finished 35, opens 
   expect hash_of(saved) == 1_466_677_635
 
   opened = progress.restore(saved, numbered_entries(40))
-  expect shown_names(opened) == ("Story 026", "Story 030") and opened.questions_left() == 25
+  expect shown_names(opened) == ("Story 026", "Story 030") and questions_left(opened) == 25
 }
 
 test "the questions and the gauge are the second release's, through undos and changes of entries" {
@@ -39,7 +40,7 @@ test "the questions and the gauge are the second release's, through undos and ch
       if judging.stage is :ranked(_) { continue }
 
       (left, right) = shown_names(judging)
-      shown.add("{left}{right}{judging.questions_left()}")
+      shown.add("{left}{right}{questions_left(judging)}")
     }
   }
 

@@ -5,6 +5,7 @@ import extra/tui { Color, Run, Style }
 import ./app { App }
 import ./entries { Entry, without_soft_hyphens }
 import ./evidence { Evidence }
+import ./gauge { questions_left }
 import ./judging { Judging, Refusal }
 import ./merge_insertion { Pair }
 import ./results { describe_answer, describe_numbered, describe_place, withdrawn_mark }
@@ -120,7 +121,7 @@ fn scroll_cards(rows: Int) {
 
 fn gauge(judging: Judging) {
   answered = judging.answers.given.size
-  left = judging.questions_left()
+  left = questions_left(judging)
   ui.row(gap: 2, () => {
     ui.label("{answered} answered")
     ui.progress_bar(answered, answered + left, style: success)

@@ -1,6 +1,7 @@
 // Contests in which entries are withdrawn and reinstated.
 import random
 import ./entries
+import ./gauge { questions_left }
 import ./helpers {
   better_side, errors_of, finish, gauge_readings, in_order_of_arrival, judged, most_by_halving,
   most_questions_left, numbered_entries, ranked_names, reopen, sticks_at_one, to_the_end,
@@ -34,7 +35,7 @@ test "reinstating straight away restores the pair, its sides and the gauge, even
   judging.withdraw(entry)
   reopen(edit judging, numbered_entries(12))
   judging.reinstate(entry)
-  expect judging.stage == before.stage and judging.questions_left() == before.questions_left()
+  expect judging.stage == before.stage and questions_left(judging) == questions_left(before)
 }
 
 test "reinstating straight away restores the pair, even where that costs more than halving" {
@@ -50,7 +51,7 @@ test "reinstating straight away restores the pair, even where that costs more th
   expect ranked_names(judging) == ["Rain", "Tide", "Wind"]
 
   judging.reinstate(3)
-  expect judging.stage == before.stage and judging.questions_left() == before.questions_left()
+  expect judging.stage == before.stage and questions_left(judging) == questions_left(before)
   expect most_questions_left(judging) > most_by_halving(3, 1)
 }
 
