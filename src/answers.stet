@@ -201,16 +201,11 @@ pub fn Answers.without(self, at: Size) -> Answers {
   require at < @given.size
   claim result.given == @given.without(at) and result.entry_count == @entry_count
 
+  // So the last answer can always be taken back.
+  claim if at == @given.size - 1 { result.is_open(@given[at].winner, @given[at].loser) }
+
   var others = copy @given, kept = Answers.new(@entry_count)
   _ = others.remove(at)
   for answer in others { kept.add(answer) }
   kept
-}
-
-pub fn Answers.take_back(edit self) {
-  require not @given.is_empty()
-  claim @given == (old @given)[..old @given.size - 1] and @entry_count == old @entry_count
-  claim (old @given).last() is some(answer) and @is_open(answer.winner, answer.loser)
-
-  self = @without(@given.size - 1)
 }

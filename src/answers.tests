@@ -26,9 +26,7 @@ test "an entry isn't open against itself, or against one that doesn't exist" {
 }
 
 test "taking an answer back leaves no trace of it" {
-  var answers = answers_of(4, [(0, 1), (2, 3), (1, 2)])
-  answers.take_back()
-  expect answers == answers_of(4, [(0, 1), (2, 3)])
+  expect answers_of(4, [(0, 1), (2, 3), (1, 2)]).without(2) == answers_of(4, [(0, 1), (2, 3)])
 }
 
 test "what's known is exactly what the standing answers lead to" (steps: List<Step>) {
@@ -39,7 +37,7 @@ test "what's known is exactly what the standing answers lead to" (steps: List<St
         answers.add(Answer { winner, loser })
         standing.push(Answer { winner, loser })
       }
-      :take_back => if standing.pop() is not none { answers.take_back() }
+      :take_back => if standing.pop() is not none { answers = answers.without(standing.size) }
     }
 
     expect answers.given == standing

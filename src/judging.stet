@@ -15,6 +15,8 @@ pub type Side = left | right
 
 pub Side is Json
 
+type Change = undo | correction
+
 // Why a change can't be made.
 pub type Refusal =
   // `chain` has the positions of other answers, which lead from its winner to its loser.
@@ -303,14 +305,7 @@ pub fn Judging.take_back(edit self) {
   claim if succeeds { is_undo(old self, self) } else { self == old self }
   claim fails == is_about_withdrawn(old self, old @answers.given.size - 1)
 
-  last = @answers.given.size - 1
-  @check_not_withdrawn(@answers.given[last])
-  @reopened = @pair_of(last)
-  @lineup.defer_withdrawn(@answers)
-  _ = @sides.remove(last)
-  @answers.take_back()
-  if @answers.given.is_empty() { @lineup.bring_together(@answers) }
-  @stage = stage_to_show(@answers, @lineup, @seed, @reopened)
+  @remove_answer(@answers.given.size - 1, :undo)
 }
 
 // Takes back the answer at this position, and lets the others stand.
@@ -327,8 +322,18 @@ pub fn Judging.correct(edit self, at: Size) {
       and not chain.has(at)
   }
 
+  @remove_answer(at, :correction)
+}
+
+// An undo leaves just the answers that the sort had a moment ago, so it can go on from there. A
+// correction can leave a gap anywhere among them, which upsets its pairings, so it starts mending.
+// That goes by the kind of change, even if the correction happens to be of the newest answer.
+fn Judging.remove_answer(edit self, at: Size, change: Change) {
   answer = @answers.given[at]
-  @check_not_withdrawn(answer)
+  if @is_withdrawn(answer.winner) or @is_withdrawn(answer.loser) {
+    fail Refusal.about_withdrawn(answer)
+  }
+
   others = @answers.without(at)
   if not others.is_open(answer.winner, answer.loser) {
     chain = chains.shortest(@answers.given, answer.winner, answer.loser, left_out: at)
@@ -336,17 +341,15 @@ pub fn Judging.correct(edit self, at: Size) {
   }
 
   @reopened = @pair_of(at)
+  match change {
+    :undo => @lineup.defer_withdrawn(@answers)
+    :correction => @lineup.start_mending(@answers)
+  }
+
   _ = @sides.remove(at)
-  @lineup.start_mending(@answers)
   @answers = others
   if @answers.given.is_empty() { @lineup.bring_together(@answers) }
   @stage = stage_to_show(@answers, @lineup, @seed, @reopened)
-}
-
-fn Judging.check_not_withdrawn(self, answer: Answer) {
-  if @is_withdrawn(answer.winner) or @is_withdrawn(answer.loser) {
-    fail Refusal.about_withdrawn(answer)
-  }
 }
 
 // Returns the pair of the answer at this position, on the sides where it was shown.
