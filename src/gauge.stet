@@ -39,7 +39,8 @@ fn by_counting_down(judging: Judging, newest: Size) -> F64 {
 }
 
 fn by_places_left(judging: Judging) -> F64 {
-  mending.places_left(judging.answers, judging.lineup.together(), judging.lineup.late())
+  turns = judging.lineup.turns()
+  mending.places_left(judging.answers, turns.together, turns.late)
     .sum(places => average_to_halve(places))
 }
 

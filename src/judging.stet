@@ -4,7 +4,9 @@ import ./answers { Answer, Answers, chain_is_known, fits_answers, is_chain, noth
 import ./chains
 import ./draw
 import ./entries { Entry }
-import ./lineup { Lineup, each_has_one_turn, keeps_turns, same_listing, together_in, turns_in }
+import ./lineup {
+  Change, Lineup, Turns, each_has_one_turn, keeps_turns, same_listing, together_in, turns_in,
+}
 import ./mending
 import ./merge_insertion { Pair, Stage, is_right_stage, stage_after }
 import ./proofs/halving {
@@ -14,8 +16,6 @@ import ./proofs/halving {
 pub type Side = left | right
 
 pub Side is Json
-
-type Change = undo | correction
 
 // Why a change can't be made.
 pub type Refusal =
@@ -47,6 +47,11 @@ pub type Judging {
   claim if @reopened is some(pair) { @answers.is_open(pair.first, pair.second) }
   claim @stage == stage_to_show(@answers, @lineup, @seed, @reopened)
   claim if @reopened is none { halves_if_late(@answers, @lineup, @stage) }
+
+  // No change can leave out `Lineup.follow`, which takes the turns of the withdrawn.
+  claim every method except [withdraw, reinstate] {
+    self == old self or every entry in @lineup.withdrawn { @lineup.deferred.has(entry) }
+  }
 
 // No chain of answers leads from one entry of the pair to the other.
 pub proof fn never_asks_what_is_settled(judging: Judging, chain: [Size]) {
@@ -210,12 +215,12 @@ fn next_stage(answers: Answers, lineup: Lineup) -> Stage {
     and halves_if_late(answers, lineup, result)
 
   proof each_has_one_turn(lineup)
-  together = lineup.together()
-  if lineup.needs_mending(answers) and mending.closest_pair(answers, together) is some(pair) {
+  Turns { together, late } = lineup.turns()
+  if lineup.method_in_use(answers) is :mending
+      and mending.closest_pair(answers, together) is some(pair) {
     return :asking(pair)
   }
 
-  late = lineup.late()
   proof same_listing(together + late, turns_in(lineup), lineup.entry_count)
   stage_after(answers, together, late)
 }
@@ -293,7 +298,7 @@ pub fn Judging.pick(edit self, side: Side) {
 
   :asking(Pair { first, second }) = @stage else panic("there's no pair to pick from")
   (winner, loser) = if side is :left { (first, second) } else { (second, first) }
-  @lineup.defer_withdrawn(@answers)
+  @lineup.follow(:pick, @answers)
   @answers.add(Answer { winner, loser })
   @sides.push(side)
   @reopened = none
@@ -329,6 +334,8 @@ pub fn Judging.correct(edit self, at: Size) {
 // correction can leave a gap anywhere among them, which upsets its pairings, so it starts mending.
 // That goes by the kind of change, even if the correction happens to be of the newest answer.
 fn Judging.remove_answer(edit self, at: Size, change: Change) {
+  proved require change is :undo | :correction
+
   answer = @answers.given[at]
   if @is_withdrawn(answer.winner) or @is_withdrawn(answer.loser) {
     fail Refusal.about_withdrawn(answer)
@@ -341,14 +348,9 @@ fn Judging.remove_answer(edit self, at: Size, change: Change) {
   }
 
   @reopened = @pair_of(at)
-  match change {
-    :undo => @lineup.defer_withdrawn(@answers)
-    :correction => @lineup.start_mending(@answers)
-  }
-
+  @lineup.follow(change, @answers)
   _ = @sides.remove(at)
   @answers = others
-  if @answers.given.is_empty() { @lineup.bring_together(@answers) }
   @stage = stage_to_show(@answers, @lineup, @seed, @reopened)
 }
 
@@ -370,7 +372,7 @@ pub fn Judging.withdraw(edit self, entry: Size) {
 
   if @lineup.remaining() == 1 { fail Refusal.last_remaining(entry) }
 
-  @lineup.withdraw(entry)
+  @lineup.follow(:withdrawal(entry), @answers)
   @stage = stage_to_show(@answers, @lineup, @seed, @reopened)
 }
 
@@ -379,7 +381,7 @@ pub fn Judging.reinstate(edit self, entry: Size) {
   claim only_withdraws(old self, self, (old @lineup.withdrawn).filter(other => other != entry))
 
   if not @lineup.is_last_withdrawn(entry) { @reopened = unless_withdrawn(@reopened, @lineup) }
-  @lineup.reinstate(entry, @answers)
+  @lineup.follow(:reinstatement(entry), @answers)
   @stage = stage_to_show(@answers, @lineup, @seed, @reopened)
 }
 

@@ -1,8 +1,5 @@
-// Which entries take part, and in what turn. Some are sorted together, and the rest are late, and
-// are then placed one at a time.
-//
-// Withdrawing only lists the entry, and reinstating the last one listed only takes it off, so the
-// two cancel out. Any other change starts by sending the withdrawn to the back of the line.
+// Which entries take part, and in what turn. `turns` reads that off the lineup, and `follow` has
+// what each change to the contest does to it.
 part proofs/lineup
 
 import json { Json }
@@ -16,6 +13,11 @@ pub type Method =
   | mending
 
 pub Method is Json
+
+// The entries in `together` are sorted first, and then the late ones are placed, one at a time.
+pub data Turns { together: List<Size>, late: List<Size> }
+
+pub type Change = pick | undo | correction | withdrawal(entry: Size) | reinstatement(entry: Size)
 
 pub type Lineup {
   pub readonly entry_count: Size,
@@ -75,23 +77,22 @@ pub fn Lineup.new(
   Lineup { entry_count, on_time, deferred, withdrawn, method }
 }
 
-pub fn Lineup.together(self) -> List<Size> {
-  claim result == together_in(self)
+// Whose turn it is. An entry keeps its turn in the draw unless it's deferred, which puts it behind
+// all that do, or withdrawn, which leaves it with none.
+pub fn Lineup.turns(self) -> Turns {
+  claim result.together == together_in(self) and result.late == late_in(self)
 
-  @keeping_turns(0, @on_time)
+  moved = @deferred + @withdrawn
+  Turns {
+    together: leave_out(numbers(0, @on_time), moved),
+    late: leave_out(numbers(@on_time, @entry_count), moved) + leave_out(@deferred, @withdrawn),
+  }
 }
 
-pub fn Lineup.late(self) -> List<Size> {
-  claim result == late_in(self)
+fn numbers(from: Size, to: Size) -> List<Size> {
+  claim result == range_list(from, to)
 
-  @keeping_turns(@on_time, @entry_count) + leave_out(@deferred, @withdrawn)
-}
-
-fn Lineup.keeping_turns(self, from: Size, to: Size) -> List<Size> {
-  claim result == drawn_in(self, from, to)
-
-  drawn: List<Size> = List.filled_by(to - from, at => from + at)
-  leave_out(drawn, @deferred + @withdrawn)
+  List.filled_by(to - from, at => from + at)
 }
 
 fn leave_out(entries: [Size], left_out: [Size]) -> List<Size> {
@@ -100,16 +101,16 @@ fn leave_out(entries: [Size], left_out: [Size]) -> List<Size> {
   entries.filter(entry => not left_out.has(entry))
 }
 
+// The method that chooses the next question. Taking an entry out of a sort that has begun upsets
+// its pairings, so that calls for mending even before `method` records it.
+pub fn Lineup.method_in_use(self, answers: Answers) -> Method {
+  has_lost_an_entry = @withdrawn.any(entry => entry < @on_time and not @deferred.has(entry))
+  if has_lost_an_entry and not answers.given.is_empty() { :mending } else { @method }
+}
+
 // Returns whether the draw alone decides every entry's turn and opponents.
 pub fn Lineup.is_as_drawn(self) -> Bool {
   @method is not :mending and @deferred.is_empty() and @withdrawn.is_empty()
-}
-
-// Taking an entry out of a sort that has begun upsets its pairings.
-pub fn Lineup.needs_mending(self, answers: Answers) -> Bool {
-  @method is :mending
-    or (not answers.given.is_empty()
-      and @withdrawn.any(entry => entry < @on_time and not @deferred.has(entry)))
 }
 
 pub fn Lineup.takes_part(self, entry: Size) -> Bool {
@@ -118,70 +119,65 @@ pub fn Lineup.takes_part(self, entry: Size) -> Bool {
 
 pub fn Lineup.remaining(self) -> Int { @entry_count - @withdrawn.size }
 
-pub fn Lineup.withdraw(edit self, entry: Size) {
-  require @takes_part(entry) and @remaining() > 1
-
-  @withdrawn.push(entry)
-}
-
 pub fn Lineup.is_last_withdrawn(self, entry: Size) -> Bool { @withdrawn.last() == entry }
 
-pub fn Lineup.reinstate(edit self, entry: Size, answers: Answers) {
-  claim @entry_count == old @entry_count and @on_time == old @on_time
-  claim @withdrawn == (old @withdrawn).filter(other => other != entry)
-
-  if @is_last_withdrawn(entry) {
-    _ = @withdrawn.pop()
-    proof only_the_last_goes(old @withdrawn, @withdrawn, entry, @entry_count)
-    return
+// Every change that the judge makes comes through here, with the answers as they were before it.
+pub fn Lineup.follow(edit self, change: Change, answers: Answers) {
+  proved require change is not :withdrawal(entry) or (@takes_part(entry) and @remaining() > 1)
+  proved require change is not :reinstatement(entry) or entry < @entry_count
+  claim if change is :pick or (change is :undo and answers.given.size != 1) {
+    keeps_turns(old self, self)
   }
 
-  // It goes behind all that are waiting, but ahead of those that are still withdrawn.
-  @defer_withdrawn(answers)
-  @withdrawn.retain(other => other != entry)
-  @defer_withdrawn(answers)
+  claim if change is :reinstatement(entry) {
+    @entry_count == old @entry_count
+      and @on_time == old @on_time
+      and @withdrawn == (old @withdrawn).filter(other => other != entry)
+  }
+
+  match change {
+    // These two touch nothing but the end of one list, so they cancel out exactly.
+    :withdrawal(entry) => return @withdrawn.push(entry)
+    :reinstatement(entry) if @is_last_withdrawn(entry) => {
+      _ = @withdrawn.pop()
+      proof only_the_last_goes(old @withdrawn, @withdrawn, entry, @entry_count)
+      return
+    }
+    :reinstatement(entry) => {
+      @method = @method_in_use(answers)
+      @withdrawn.retain(other => other != entry)
+      @defer([entry])
+    }
+    :pick | :undo => @method = @method_in_use(answers)
+    :correction => @start_mending(answers)
+  }
+
+  // After any other change it's too late to put a withdrawn entry back, so each loses its turn. The
+  // newest goes ahead of the rest, since reinstating that one won't move it.
+  @defer(@withdrawn.reversed())
+
+  leaves_no_answer = change is :undo | :correction and answers.given.size == 1
+  if leaves_no_answer { @start_over() }
 }
 
-// The last to be withdrawn goes first, as it's reinstated with no further move.
-pub fn Lineup.defer_withdrawn(edit self, answers: Answers) {
-  claim keeps_turns(old self, self)
+// Sends these entries behind all the others, in this order.
+pub fn Lineup.defer(edit self, entries: [Size]) {
+  proved require are_listed_once(entries, @entry_count)
+  claim if is_permutation(entries, old @withdrawn) { keeps_turns(old self, self) }
 
-  if @needs_mending(answers) { @method = :mending }
-  newest_first = @withdrawn.reversed()
-  proof moved_to_the_back(@deferred, @withdrawn, newest_first, @entry_count)
-  @deferred = leave_out(@deferred, @withdrawn) + newest_first
-  proof same_left_out(range_list(0, @on_time), old @deferred + @withdrawn, @deferred + @withdrawn)
-  proof same_left_out(
-    range_list(@on_time, @entry_count),
-    old @deferred + @withdrawn,
-    @deferred + @withdrawn,
-  )
-}
-
-// Sends the entry behind all the others.
-pub fn Lineup.defer(edit self, entry: Size) {
-  require entry < @entry_count
-
-  @deferred = leave_out(@deferred, [entry]) + [entry]
-}
-
-// Has the late entries join the sort. With no answers, merge insertion can start again too.
-//
-// Merge insertion pairs entries off in the order of the draw. So an entry that it began without
-// stays late, or all those after it would get new opponents.
-pub fn Lineup.bring_together(edit self, answers: Answers) {
-  has_pairings = @method is not :mending and not answers.given.is_empty()
-  @deferred =
-    @deferred.filter(entry => @withdrawn.has(entry) or (has_pairings and entry < @on_time))
-  @on_time = @entry_count
-  if answers.given.is_empty() { @method = :merge_insertion }
+  proof moved_to_the_back(@deferred, entries, @entry_count)
+  @deferred = leave_out(@deferred, entries) + entries
+  prove if is_permutation(entries, @withdrawn) { keeps_turns(old self, self) } by {
+    deferring_the_withdrawn_moves_nobody(old self, self, entries)
+  }
 }
 
 // A correction can unsettle any entry that these answers have placed, so those are mended together.
 // The late entries that are still to be placed keep their turns.
-pub fn Lineup.start_mending(edit self, answers: Answers) {
-  var earlier = @together(), waiting = List<Size>()
-  for entry in @late() {
+fn Lineup.start_mending(edit self, answers: Answers) {
+  Turns { together, late } = @turns()
+  var earlier = together, waiting = List<Size>()
+  for entry in late {
     if earlier.any(other => answers.is_open(entry, other)) { waiting.push_unique(entry) }
     earlier.push(entry)
   }
@@ -189,5 +185,20 @@ pub fn Lineup.start_mending(edit self, answers: Answers) {
   @on_time = @entry_count
   @deferred = waiting
   @method = :mending
-  @defer_withdrawn(answers)
+}
+
+// Has the late entries join a sort that has begun. Merge insertion pairs entries off in the order
+// of the draw. So one that it began without stays late, or all after it would get new opponents.
+pub fn Lineup.join_sort(edit self) {
+  has_pairings = @method is not :mending
+  @deferred =
+    @deferred.filter(entry => @withdrawn.has(entry) or (has_pairings and entry < @on_time))
+  @on_time = @entry_count
+}
+
+// With no answers, none is late, and merge insertion can start again.
+pub fn Lineup.start_over(edit self) {
+  @deferred = @deferred.filter(entry => @withdrawn.has(entry))
+  @on_time = @entry_count
+  @method = :merge_insertion
 }

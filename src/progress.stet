@@ -472,8 +472,8 @@ fn lineup_now(
   }
 
   has_grown = entries.size > progress.order.size
-  if has_grown and (answers.given.is_empty() or can_join_sort(answers, if_late.together())) {
-    lineup.bring_together(answers)
+  if has_grown and (answers.given.is_empty() or can_join_sort(answers, if_late.turns().together)) {
+    if answers.given.is_empty() { lineup.start_over() } else { lineup.join_sort() }
     return lineup
   }
 
@@ -481,12 +481,13 @@ fn lineup_now(
 }
 
 fn defer_new_entries(edit lineup: Lineup, progress: Progress, entries: [Entry]) {
+  require lineup.entry_count == entries.size
   claim lineup.entry_count == old lineup.entry_count and lineup.withdrawn == old lineup.withdrawn
   claim if has_order_of(entries, progress) { lineup == old lineup }
 
   position_of = numbers_by_name(progress.order)
   for number, entry in entries {
-    if not position_of.has(name_key(entry.name)) { lineup.defer(number) }
+    if not position_of.has(name_key(entry.name)) { lineup.defer([number]) }
   }
 }
 

@@ -63,7 +63,7 @@ fn Plan.outcome(self, adds_first: Bool, samples: Size) -> Outcome {
     everyone = in_order_of_arrival(@count, u32(seed))
     var judging = Judging.new(everyone[@added..], u32(seed)), lots = random.new(seed)
     judge_until(edit judging, @out_after)
-    var chosen = judging.lineup.together()
+    var chosen = judging.lineup.turns().together
     lots.shuffle(edit chosen)
     for entry in chosen[..@withdrawn] { judging.withdraw(entry) }
     judge_until(edit judging, @back_after)
@@ -108,7 +108,7 @@ test "entries that are added as a reinstated one is dropped all join the sort" {
   _ = judge_by_merit(edit judging, 20)
   judging.reinstate(0)
   reopen(edit judging, lettered(41)[1..])
-  expect judging.lineup.together().size == 40
+  expect judging.lineup.turns().together.size == 40
 }
 
 fn withdraw_and_reinstate(edit judging: Judging, entry: Size, is_killed_between: Bool) {
@@ -162,7 +162,7 @@ test "entries that are reinstated later on wait in the order that they were rein
   _ = judge_by_merit(edit judging, each(1, 30))
   order: [Size; 3] = each([0, 1, 2], [0, 2, 1], [1, 0, 2], [1, 2, 0], [2, 0, 1], [2, 1, 0])
   for entry in order { judging.reinstate(entry) }
-  expect judging.lineup.late() == order[..]
+  expect judging.lineup.turns().late == order[..]
 }
 
 // The last release left this mark when it reinstated an entry to a finished ranking.

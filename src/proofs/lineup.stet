@@ -45,14 +45,29 @@ proof fn same_left_out(entries: [Int], one: [Int], other: [Int]) {
   claim apart_from(entries, one) == apart_from(entries, other)
 }
 
-proof fn moved_to_the_back(entries: [Int], moved: [Int], back: [Int], entry_count: Size) {
+proof fn moved_to_the_back(entries: [Int], moved: [Int], entry_count: Size) {
   require are_listed_once(entries, entry_count) and are_listed_once(moved, entry_count)
-  require is_permutation(back, moved)
-  claim are_listed_once(apart_from(entries, moved) + back, entry_count)
-  claim apart_from(apart_from(entries, moved) + back, moved) == apart_from(entries, moved)
+  claim are_listed_once(apart_from(entries, moved) + moved, entry_count)
 
   rest = apart_from(entries, moved)
-  prove every entry in rest + back { (rest + back).count_of(entry) == 1 }
+  prove every entry in rest + moved { (rest + moved).count_of(entry) == 1 }
+}
+
+proof fn deferring_the_withdrawn_moves_nobody(was: Lineup, now: Lineup, moved: [Int]) {
+  require is_permutation(moved, was.withdrawn) and now.withdrawn == was.withdrawn
+  require now.entry_count == was.entry_count and now.on_time == was.on_time
+  require now.deferred == apart_from(was.deferred, moved) + moved
+  claim keeps_turns(was, now)
+
+  prove every entry: Int { moved.has(entry) == has(was.withdrawn, entry) }
+
+  spec was_out = was.deferred + was.withdrawn
+  spec now_out = now.deferred + now.withdrawn
+  same_left_out(range_list(0, was.on_time), was_out, now_out)
+  same_left_out(range_list(was.on_time, was.entry_count), was_out, now_out)
+  same_left_out(was.deferred, moved, was.withdrawn)
+  prove apart_from(moved, was.withdrawn).size == 0
+  prove apart_from(now.deferred, was.withdrawn) == apart_from(was.deferred, was.withdrawn)
 }
 
 proof fn only_the_last_goes(all: [Size], rest: [Size], last: Size, entry_count: Size) {
