@@ -1,9 +1,10 @@
 // The state of the interface, and what the judge can do to it.
 import ./answers { Answer }
-import ./entries { Entry, name_key }
+import ./entries { Entry }
 import ./judging {
   Judging, Refusal, Side, is_about_withdrawn, is_correction, is_pick, is_undo, only_withdraws,
 }
+import ./name_index { NameIndex }
 import ./progress
 import ./renames { Renames }
 import ./results
@@ -70,20 +71,18 @@ pub fn App.new(
 ) -> App {
   claim result.entries_path == entries_path and result.judging == judging
 
-  var number_of = Map<Text, Size>()
-  for number, entry in judging.entries { number_of[entry.name] = number }
-  file_order = listed.map(entry => number_of[entry.name])
-  notice = notice_of(renames, judging)
+  index = NameIndex.of(judging.entries)
+  file_order = listed.map(entry => index.find(entry.name) else panic("every entry is in the draw"))
+  notice = notice_of(renames, index)
   App { entries_path, file_order, notice, own_versions: [progress.encode(judging)], judging }
 }
 
-fn notice_of(renames: Renames, judging: Judging) -> Notice? {
+fn notice_of(renames: Renames, index: NameIndex) -> Notice? {
   match renames.by_old_key.values() {
     [] => none
     [rename] => {
-      key = name_key(rename.new_name)
-      entry = judging.entries.find_where(entry => name_key(entry.name) == key)
-      :renamed(rename.old_name, entry else panic("a new name is always listed"))
+      entry = index.find(rename.new_name) else panic("a new name is always listed")
+      :renamed(rename.old_name, entry)
     }
     else => :renamed_several(renames.by_old_key.size)
   }

@@ -34,6 +34,9 @@ pub fn Entry.shown_note(self) -> Text { trim(without_soft_hyphens(@note)) }
 
 // Two names are the same if they differ only in case, or by marks that can't be seen.
 pub fn name_key(name: Str) -> Text {
+  // Most names can't have those marks, and looking for them is the slow part.
+  if name.is_ascii() { return unicode.name_key(name) }
+
   unicode.name_key(unicode.split_where(name, is_zero_width).join(""))
 }
 

@@ -9,6 +9,7 @@ import ./entries { Entry, has_distinct_names, name_key }
 import ./judging { Judging, Side, same_answers_same_pair, side_of_winner }
 import ./lineup { Lineup, Method, are_listed_once }
 import ./merge_insertion { Pair, can_join_sort, ranked_so_far }
+import ./name_index { NameIndex, are_named, is_named }
 import ./renames { Renames }
 
 // `order` has the entries as they were drawn, and `answers` has the oldest first.
@@ -76,10 +77,6 @@ spec fn has_order_of(entries: [Entry], progress: Progress) -> Bool {
     and every number, name in progress.order { is_named(entries, number, name) }
 }
 
-spec fn is_named(entries: [Entry], number: Int, name: Str) -> Bool {
-  0 <= number < entries.size and name_key(entries[number].name) == name_key(name)
-}
-
 // The progress was saved with this draw, and the file still lists just those entries.
 spec fn is_draw_of(drawn: [Entry], progress: Progress, listed: [Entry]) -> Bool {
   has_order_of(drawn, progress) and is_permutation(drawn, listed) and has_distinct_names(listed)
@@ -113,10 +110,6 @@ spec fn shows_reopened_pair(judging: Judging, progress: Progress) -> Bool {
           or judging.is_withdrawn(pair.second))
     }
   }
-}
-
-spec fn are_named(entries: [Entry], numbers: [Size], names: [Text]) -> Bool {
-  numbers.size == names.size and every at, name in names { is_named(entries, numbers[at], name) }
 }
 
 spec fn has_lineup_of(judging: Judging, progress: Progress) -> Bool {
@@ -373,13 +366,14 @@ fn carry_on(progress: Progress, listed: [Entry]) -> Judging {
   entries = in_drawn_order(listed, progress)
   proof permutation_distinct(entries, listed, entry => name_key(entry.name))
 
-  withdrawn = find_withdrawn(progress, entries)
+  index = NameIndex.of(entries)
+  withdrawn = find_withdrawn(progress, entries, index)
 
   // If an entry was removed before it was judged, the next in the draw takes its turn.
   were_on_time = min(progress.on_time else progress.order.size, entries.size)
-  (answers, sides) = replay(progress, entries, were_on_time)
-  lineup = lineup_now(progress, entries, answers, were_on_time, withdrawn)
-  reopened = reopened_pair(progress, entries, answers)
+  (answers, sides) = replay(progress, entries, index, were_on_time)
+  lineup = lineup_now(progress, entries, index, answers, were_on_time, withdrawn)
+  reopened = reopened_pair(progress, entries, index, answers)
   judging = Judging.resume(entries, lineup, progress.seed, answers, sides, reopened)
   prove every was: Judging {
     if is_saved_from(was, progress, listed) { judging == was }
@@ -391,7 +385,13 @@ fn carry_on(progress: Progress, listed: [Entry]) -> Judging {
 }
 
 // Gives the saved answers again. Returns them, and the side that won each.
-fn replay(progress: Progress, entries: [Entry], on_time: Size) -> (Answers, List<Side>) {
+fn replay(
+  progress: Progress,
+  entries: [Entry],
+  index: NameIndex,
+  on_time: Size,
+) -> (Answers, List<Side>) {
+  proved require index.is_of(entries)
   require on_time <= entries.size
   claim if succeeds {
     result.0.entry_count == entries.size
@@ -405,14 +405,15 @@ fn replay(progress: Progress, entries: [Entry], on_time: Size) -> (Answers, List
     if was.entries == entries and is_saved_from(was, progress, entries) { succeeds }
   }
 
-  number_of = numbers_by_name(entries.map(entry => copy entry.name))
   as_drawn = Lineup.new(entries.size, on_time)
   var answers = Answers.new(entries.size), sides = List<Side>()
   for at, named in progress.answers {
     invariant answers.entry_count == entries.size and answers.given.size == at
     invariant are_first_answers(entries, answers.given, progress)
 
-    answer = Answer { winner: find(number_of, named.winner), loser: find(number_of, named.loser) }
+    winner = index.find(named.winner) else fail ProgressError.missing_entry(named.winner)
+    loser = index.find(named.loser) else fail ProgressError.missing_entry(named.loser)
+    answer = Answer { winner, loser }
     prove every was: Judging {
       if was.entries == entries and is_saved_from(was, progress, entries) {
         answers.is_open(answer.winner, answer.loser)
@@ -436,12 +437,13 @@ fn replay(progress: Progress, entries: [Entry], on_time: Size) -> (Answers, List
 fn lineup_now(
   progress: Progress,
   entries: [Entry],
+  index: NameIndex,
   answers: Answers,
   were_on_time: Size,
   withdrawn: [Size],
 ) -> Lineup {
   require answers.entry_count == entries.size and answers.given.size == progress.answers.size
-  proved require are_listed_once(withdrawn, entries.size)
+  proved require index.is_of(entries) and are_listed_once(withdrawn, entries.size)
   claim if succeeds { result.withdrawn == withdrawn }
   claim every was: Judging {
     if was.entries == entries
@@ -459,7 +461,7 @@ fn lineup_now(
   var lineup = Lineup.new(
     entries.size,
     on_time_now(progress, answers, were_on_time),
-    still_listed(entries, progress.deferred),
+    still_listed(entries, index, progress.deferred),
     withdrawn,
     progress.method,
   )
@@ -485,9 +487,9 @@ fn defer_new_entries(edit lineup: Lineup, progress: Progress, entries: [Entry]) 
   claim lineup.entry_count == old lineup.entry_count and lineup.withdrawn == old lineup.withdrawn
   claim if has_order_of(entries, progress) { lineup == old lineup }
 
-  position_of = numbers_by_name(progress.order)
+  saved = NameIndex.of_names(progress.order)
   for number, entry in entries {
-    if not position_of.has(name_key(entry.name)) { lineup.defer([number]) }
+    if saved.find(entry.name) is none { lineup.defer([number]) }
   }
 }
 
@@ -503,7 +505,8 @@ fn on_time_now(progress: Progress, answers: Answers, were_on_time: Size) -> Size
 
 // A withdrawn entry has to keep its line, judged or not, since a corrected line looks like a new
 // entry.
-fn find_withdrawn(progress: Progress, entries: [Entry]) -> List<Size> {
+fn find_withdrawn(progress: Progress, entries: [Entry], index: NameIndex) -> List<Size> {
+  proved require index.is_of(entries)
   claim if succeeds {
     are_listed_once(result, entries.size) and are_withdrawals_of(progress, entries, result)
   }
@@ -514,16 +517,16 @@ fn find_withdrawn(progress: Progress, entries: [Entry]) -> List<Size> {
     }
   }
 
-  number_of = numbers_by_name(entries.map(entry => copy entry.name))
   for name in progress.withdrawn {
-    if not number_of.has(name_key(name)) { fail ProgressError.missing_withdrawn(name) }
+    if index.find(name) is none { fail ProgressError.missing_withdrawn(name) }
   }
 
-  still_listed(entries, progress.withdrawn)
+  still_listed(entries, index, progress.withdrawn)
 }
 
 // Returns the numbers of these entries, leaving out any that were removed before they were judged.
-fn still_listed(entries: [Entry], names: [Text]) -> List<Size> {
+fn still_listed(entries: [Entry], index: NameIndex, names: [Text]) -> List<Size> {
+  proved require index.is_of(entries)
   claim are_listed_once(result, entries.size)
   claim every number in result {
     any name in names { is_named(entries, number, name) }
@@ -543,12 +546,11 @@ fn still_listed(entries: [Entry], names: [Text]) -> List<Size> {
     }
   }
 
-  number_of = numbers_by_name(entries.map(entry => copy entry.name))
   var numbers = List<Size>()
   for at, name in names {
     // No name that has a line is left out.
     invariant every done in names[..at] {
-      if number_of.get(name_key(done)) is some(number) { numbers.has(number) }
+      if index.find(done) is some(number) { numbers.has(number) }
     }
 
     invariant every saved: List<Size> {
@@ -559,7 +561,7 @@ fn still_listed(entries: [Entry], names: [Text]) -> List<Size> {
       }
     }
 
-    found = number_of.get(name_key(name))
+    found = index.find(name)
     prove every number: Size {
       if has_distinct_names(entries) and is_named(entries, number, name) { found == number }
     }
@@ -575,7 +577,13 @@ fn still_listed(entries: [Entry], names: [Text]) -> List<Size> {
 }
 
 // An entry whose only answer was taken back may have been removed since, and its pair goes with it.
-fn reopened_pair(progress: Progress, entries: [Entry], answers: Answers) -> Pair? {
+fn reopened_pair(
+  progress: Progress,
+  entries: [Entry],
+  index: NameIndex,
+  answers: Answers,
+) -> Pair? {
+  proved require index.is_of(entries)
   claim if result is some(pair) {
     progress.reopened is not none and answers.is_open(pair.first, pair.second)
   }
@@ -587,9 +595,8 @@ fn reopened_pair(progress: Progress, entries: [Entry], answers: Answers) -> Pair
   }
 
   named = try progress.reopened
-  (left, right) = (name_key(named.left), name_key(named.right))
-  first = try entries.find_where(entry => name_key(entry.name) == left)
-  second = try entries.find_where(entry => name_key(entry.name) == right)
+  first = try index.find(named.left)
+  second = try index.find(named.right)
   if answers.is_open(first, second) { Pair { first, second } } else { none }
 }
 
@@ -600,35 +607,15 @@ fn in_drawn_order(listed: [Entry], progress: Progress) -> List<Entry> {
     if is_draw_of(drawn, progress, listed) { result == drawn }
   }
 
-  position_of = numbers_by_name(progress.order)
-  ordered = shuffled(listed, progress.seed, progress.order.size).sorted_by(entry => {
-    position_of.get(name_key(entry.name)) else progress.order.size
-  })
+  saved = NameIndex.of_names(progress.order)
+  ordered = shuffled(listed, progress.seed, progress.order.size)
+    .sorted_by(entry => { saved.find(entry.name) else progress.order.size })
 
   prove every drawn: List<Entry> {
     if is_draw_of(drawn, progress, listed) { ordered == drawn }
   } by {
-    sorting_finds_the_draw(drawn, ordered, progress, listed, position_of)
+    sorting_finds_the_draw(drawn, ordered, progress, listed, saved)
   }
 
   ordered
-}
-
-// Each of these names, and no other, leads to a position where it's listed.
-spec fn is_numbering(number_of: Map<Text, Size>, names: [Text]) -> Bool {
-  (every name in names { number_of.has(name_key(name)) })
-    and every key, number in number_of { number < names.size and name_key(names[number]) == key }
-}
-
-fn numbers_by_name(names: [Text]) -> Map<Text, Size> {
-  claim is_numbering(result, names)
-
-  var number_of = Map<Text, Size>()
-  for number, name in names { number_of[name_key(name)] = number }
-
-  number_of
-}
-
-fn find(number_of: Map<Text, Size>, name: Str) -> Size {
-  number_of.get(name_key(name)) else fail ProgressError.missing_entry(name)
 }

@@ -61,8 +61,8 @@ proof fn renaming_keeps_all(
   prove are_named(now.entries, now.lineup.withdrawn, renamed_to.withdrawn)
 }
 
-spec fn position(entry: Entry, position_of: Map<Text, Size>, progress: Progress) -> Int {
-  position_of.get(name_key(entry.name)) else progress.order.size
+spec fn position(entry: Entry, saved: NameIndex, progress: Progress) -> Int {
+  saved.find(entry.name) else progress.order.size
 }
 
 proof fn sorting_finds_the_draw(
@@ -70,18 +70,16 @@ proof fn sorting_finds_the_draw(
   ordered: [Entry],
   progress: Progress,
   listed: [Entry],
-  position_of: Map<Text, Size>,
+  saved: NameIndex,
 ) {
   require is_draw_of(drawn, progress, listed) and is_permutation(ordered, listed)
-  require is_numbering(position_of, progress.order)
-  require ordered.sorted(
-    (a, b) => position(a, position_of, progress) < position(b, position_of, progress)
-  )
+  require saved.is_of_names(progress.order)
+  require ordered.sorted((a, b) => position(a, saved, progress) < position(b, saved, progress))
   claim ordered == drawn
 
   permutation_distinct(drawn, listed, entry => name_key(entry.name))
-  prove every at in 0..drawn.size { position(drawn[at], position_of, progress) == at }
-  sorted_by_position(ordered, drawn, entry => position(entry, position_of, progress))
+  prove every at in 0..drawn.size { position(drawn[at], saved, progress) == at }
+  sorted_by_position(ordered, drawn, entry => position(entry, saved, progress))
 }
 
 proof fn sorted_by_position<T: Exact>(ordered: [T], drawn: [T], key: fn(T) -> Int) {
