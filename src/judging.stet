@@ -225,14 +225,6 @@ fn next_stage(answers: Answers, lineup: Lineup) -> Stage {
   stage_after(answers, together, late)
 }
 
-// The first release didn't save sides, so this works out where it showed the next answer's winner.
-// If the entries had changed, the sort may not ask about that pair now, and the coin alone decides.
-pub fn side_of_winner(answers: Answers, lineup: Lineup, seed: u32, next: Answer) -> Side {
-  was_first =
-    next_stage(answers, lineup) == :asking(Pair { first: next.winner, second: next.loser })
-  if was_first != draw.swaps_sides(seed, answers.given.size) { :left } else { :right }
-}
-
 // All that has changed is one more answer, in which the entry on this side won.
 pub spec fn is_pick(was: Judging, now: Judging, side: Side) -> Bool {
   now.entries == was.entries

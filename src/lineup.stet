@@ -2,17 +2,10 @@
 // what each change to the contest does to it.
 part proofs/lineup
 
-import json { Json }
 import ./answers { Answers }
 
 // What chooses the questions for the entries that are sorted together.
-pub type Method =
-  | merge_insertion
-  // Only earlier releases saved this. It's the same as merge insertion.
-  | mending_next
-  | mending
-
-pub Method is Json
+pub type Method = merge_insertion | mending
 
 // The entries in `together` are sorted first, and then the late ones are placed, one at a time.
 pub data Turns { together: List<Size>, late: List<Size> }

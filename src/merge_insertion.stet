@@ -74,20 +74,6 @@ pub fn can_join_sort(answers: Answers, together: [Size]) -> Bool {
   false
 }
 
-// Returns the length of the draw up to the last entry that's been judged, if that much is ranked.
-pub fn ranked_so_far(answers: Answers) -> Size? {
-  last = try answers.given.map(answer => max(answer.winner, answer.loser)).max()
-  _ = sort_first(answers, last + 1) catch _ { return none }
-  last + 1
-}
-
-fn sort_first(answers: Answers, count: Size) -> List<Size> fails Pair {
-  proved require count <= answers.entry_count
-
-  entries: List<Size> = List.filled_by(count, entry => entry)
-  sort(answers, entries)
-}
-
 // Fails with the first pair that it needs an answer for.
 fn sort(answers: Answers, entries: [Size]) -> List<Size> fails Pair {
   proved require are_entries(answers, entries)

@@ -6,30 +6,34 @@ import json { Json }
 import ./answers { Answer, Answers, next_is_open }
 import ./draw { shuffled }
 import ./entries { Entry, has_distinct_names, name_key }
-import ./judging { Judging, Side, same_answers_same_pair, side_of_winner }
+import ./judging { Judging, Side, same_answers_same_pair }
 import ./lineup { Lineup, Method, are_listed_once }
-import ./merge_insertion { Pair, can_join_sort, ranked_so_far }
+import ./merge_insertion { Pair, can_join_sort }
 import ./name_index { NameIndex, are_named, is_named }
 import ./renames { Renames }
+import ./upgrade
 
 // `order` has the entries as they were drawn, and `answers` has the oldest first.
-data Progress {
+pub data Progress {
   seed: u32,
   order: List<Text>,
-  // The first release didn't save this, and sorted all of the entries together.
+  // The first release didn't save this.
   on_time: Size? = none,
   answers: List<NamedAnswer>,
   reopened: NamedPair? = none,
   deferred: List<Text> = [],
   withdrawn: List<Text> = [],
-  method: Method = :merge_insertion,
+  method: SavedMethod = :merge_insertion,
 }
 
 // `side` is the winner's. The first release didn't save it.
-data NamedAnswer { winner: Text, loser: Text, side: Side? = none }
-data NamedPair { left: Text, right: Text }
+pub data NamedAnswer { winner: Text, loser: Text, side: Side? = none }
+pub data NamedPair { left: Text, right: Text }
 
-Progress is Json { is_saved = true }
+// Only an earlier release saved `mending_next`.
+pub type SavedMethod = merge_insertion | mending_next | mending
+
+pub Progress is Json { is_saved = true }
 
 pub type ProgressError =
   | unreadable(json.Error)
@@ -112,9 +116,16 @@ spec fn shows_reopened_pair(judging: Judging, progress: Progress) -> Bool {
   }
 }
 
+pub spec fn is_saved_as(method: Method, saved: SavedMethod) -> Bool {
+  match method {
+    :merge_insertion => saved is :merge_insertion
+    :mending => saved is :mending
+  }
+}
+
 spec fn has_lineup_of(judging: Judging, progress: Progress) -> Bool {
   progress.on_time == judging.lineup.on_time
-    and progress.method == judging.lineup.method
+    and is_saved_as(judging.lineup.method, progress.method)
     and are_named(judging.entries, judging.lineup.deferred, progress.deferred)
     and are_named(judging.entries, judging.lineup.withdrawn, progress.withdrawn)
 }
@@ -203,7 +214,10 @@ pub fn encode(judging: Judging) -> Text {
     }),
     deferred: judging.lineup.deferred.map(entry => copy judging.entries[entry].name),
     withdrawn: judging.lineup.withdrawn.map(entry => copy judging.entries[entry].name),
-    method: judging.lineup.method,
+    method: match judging.lineup.method {
+      :merge_insertion => :merge_insertion
+      :mending => :mending
+    },
   }
 
   json.pretty(json.encode(progress)) + "\n"
@@ -368,11 +382,8 @@ fn carry_on(progress: Progress, listed: [Entry]) -> Judging {
 
   index = NameIndex.of(entries)
   withdrawn = find_withdrawn(progress, entries, index)
-
-  // If an entry was removed before it was judged, the next in the draw takes its turn.
-  were_on_time = min(progress.on_time else progress.order.size, entries.size)
-  (answers, sides) = replay(progress, entries, index, were_on_time)
-  lineup = lineup_now(progress, entries, index, answers, were_on_time, withdrawn)
+  (answers, sides) = replay(progress, entries, index)
+  lineup = lineup_now(progress, entries, index, answers, withdrawn)
   reopened = reopened_pair(progress, entries, index, answers)
   judging = Judging.resume(entries, lineup, progress.seed, answers, sides, reopened)
   prove every was: Judging {
@@ -385,14 +396,8 @@ fn carry_on(progress: Progress, listed: [Entry]) -> Judging {
 }
 
 // Gives the saved answers again. Returns them, and the side that won each.
-fn replay(
-  progress: Progress,
-  entries: [Entry],
-  index: NameIndex,
-  on_time: Size,
-) -> (Answers, List<Side>) {
+fn replay(progress: Progress, entries: [Entry], index: NameIndex) -> (Answers, List<Side>) {
   proved require index.is_of(entries)
-  require on_time <= entries.size
   claim if succeeds {
     result.0.entry_count == entries.size
       and result.0.given.size == progress.answers.size
@@ -405,7 +410,6 @@ fn replay(
     if was.entries == entries and is_saved_from(was, progress, entries) { succeeds }
   }
 
-  as_drawn = Lineup.new(entries.size, on_time)
   var answers = Answers.new(entries.size), sides = List<Side>()
   for at, named in progress.answers {
     invariant answers.entry_count == entries.size and answers.given.size == at
@@ -426,7 +430,7 @@ fn replay(
       fail ProgressError.impossible_answer(at + 1)
     }
 
-    sides.push(named.side else side_of_winner(answers, as_drawn, progress.seed, answer))
+    sides.push(upgrade.side_of(progress, answers, answer))
     answers.add(answer)
   }
 
@@ -439,7 +443,6 @@ fn lineup_now(
   entries: [Entry],
   index: NameIndex,
   answers: Answers,
-  were_on_time: Size,
   withdrawn: [Size],
 ) -> Lineup {
   require answers.entry_count == entries.size and answers.given.size == progress.answers.size
@@ -448,7 +451,6 @@ fn lineup_now(
   claim every was: Judging {
     if was.entries == entries
         and is_saved_from(was, progress, entries)
-        and were_on_time == was.lineup.on_time
         and withdrawn == was.lineup.withdrawn {
       succeeds and result == was.lineup
     }
@@ -458,12 +460,14 @@ fn lineup_now(
     fail ProgressError.all_withdrawn
   }
 
+  // If an entry was removed before it was judged, the next in the draw takes its turn.
+  were_on_time = upgrade.on_time_of(progress, answers)
   var lineup = Lineup.new(
     entries.size,
-    on_time_now(progress, answers, were_on_time),
+    if answers.given.is_empty() { entries.size } else { min(were_on_time, entries.size) },
     still_listed(entries, index, progress.deferred),
     withdrawn,
-    progress.method,
+    upgrade.method_of(progress),
   )
 
   // Last in the draw would put them ahead of a deferred entry, or in the turn of one whose line has
@@ -491,16 +495,6 @@ fn defer_new_entries(edit lineup: Lineup, progress: Progress, entries: [Entry]) 
   for number, entry in entries {
     if saved.find(entry.name) is none { lineup.defer([number]) }
   }
-}
-
-fn on_time_now(progress: Progress, answers: Answers, were_on_time: Size) -> Size {
-  // The first release didn't say which were late, but any that wait unjudged behind a finished
-  // ranking are. Two ranked entries don't show that, since every contest begins so.
-  if progress.on_time is none and ranked_so_far(answers) is some(count) and count > 2 {
-    return count
-  }
-
-  if answers.given.is_empty() { answers.entry_count } else { were_on_time }
 }
 
 // A withdrawn entry has to keep its line, judged or not, since a corrected line looks like a new

@@ -165,7 +165,7 @@ test "entries that are reinstated later on wait in the order that they were rein
   expect judging.lineup.turns().late == order[..]
 }
 
-// The last release left this mark when it reinstated an entry to a finished ranking.
+// An earlier release left this mark when it reinstated an entry to a finished ranking.
 test "progress that was marked for mending opens at the same pair, and costs no more" {
   var plain = drawn_as_listed(40)
   _ = judge_by_merit(edit plain, 30)
