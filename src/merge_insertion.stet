@@ -28,7 +28,7 @@ pub spec fn is_right_stage(answers: Answers, entries: [Int], stage: Stage) -> Bo
 }
 
 // These are entries that exist, and none is listed twice.
-spec fn are_entries(answers: Answers, entries: [Size]) -> Bool {
+pub spec fn are_entries(answers: Answers, entries: [Size]) -> Bool {
   every entry in entries { entry < answers.entry_count and entries.count_of(entry) == 1 }
 }
 
@@ -56,22 +56,6 @@ pub fn stage_after(answers: Answers, together: [Size], late: [Size] = []) -> Sta
   }
 
   :ranked(ranking)
-}
-
-// Returns whether entries that arrive now should join the sort, and not wait for it. Its first
-// answers only pair entries off, and serve a larger sort as well as a smaller one. Later ones are
-// partly wasted. In simulated contests, waiting for halving became the better choice, for the cost
-// and for the gauge, at about one and a half answers for each entry in the sort. But halving's
-// total is harder to foretell, by the square root of the entries, so a large batch may join later.
-pub fn can_join_sort(answers: Answers, together: [Size]) -> Bool {
-  proved require are_entries(answers, together)
-
-  answered = answers.given.size
-  _ = sort(answers, together) catch _ {
-    return 2 * answered < 3 * together.size or answered <= (10 * answers.entry_count).isqrt()
-  }
-
-  false
 }
 
 // Fails with the first pair that it needs an answer for.

@@ -4,11 +4,11 @@ part proofs/progress
 
 import json { Json }
 import ./answers { Answer, Answers, next_is_open }
-import ./draw { shuffled }
+import ./arrivals
 import ./entries { Entry, has_distinct_names, name_key }
 import ./judging { Judging, Side, same_answers_same_pair }
 import ./lineup { Lineup, Method, are_listed_once }
-import ./merge_insertion { Pair, can_join_sort }
+import ./merge_insertion { Pair }
 import ./name_index { NameIndex, are_named, is_named }
 import ./renames { Renames }
 import ./upgrade
@@ -76,13 +76,13 @@ spec fn are_first_answers(entries: [Entry], given: [Answer], progress: Progress)
 }
 
 // These entries are the ones that the progress lists, in the same order.
-spec fn has_order_of(entries: [Entry], progress: Progress) -> Bool {
+pub spec fn has_order_of(entries: [Entry], progress: Progress) -> Bool {
   entries.size == progress.order.size
     and every number, name in progress.order { is_named(entries, number, name) }
 }
 
 // The progress was saved with this draw, and the file still lists just those entries.
-spec fn is_draw_of(drawn: [Entry], progress: Progress, listed: [Entry]) -> Bool {
+pub spec fn is_draw_of(drawn: [Entry], progress: Progress, listed: [Entry]) -> Bool {
   has_order_of(drawn, progress) and is_permutation(drawn, listed) and has_distinct_names(listed)
 }
 
@@ -377,7 +377,7 @@ fn carry_on(progress: Progress, listed: [Entry]) -> Judging {
     if is_saved_from(was, progress, listed) { succeeds and result == was }
   }
 
-  entries = in_drawn_order(listed, progress)
+  entries = arrivals.in_drawn_order(listed, progress)
   proof permutation_distinct(entries, listed, entry => name_key(entry.name))
 
   index = NameIndex.of(entries)
@@ -437,7 +437,7 @@ fn replay(progress: Progress, entries: [Entry], index: NameIndex) -> (Answers, L
   (answers, sides)
 }
 
-// New entries are late, unless nothing has been answered or they can still join the sort.
+// Returns the saved lineup, with any new entries in it.
 fn lineup_now(
   progress: Progress,
   entries: [Entry],
@@ -460,41 +460,16 @@ fn lineup_now(
     fail ProgressError.all_withdrawn
   }
 
-  // If an entry was removed before it was judged, the next in the draw takes its turn.
-  were_on_time = upgrade.on_time_of(progress, answers)
   var lineup = Lineup.new(
     entries.size,
-    if answers.given.is_empty() { entries.size } else { min(were_on_time, entries.size) },
+    arrivals.on_time_now(upgrade.on_time_of(progress, answers), answers),
     still_listed(entries, index, progress.deferred),
     withdrawn,
     upgrade.method_of(progress),
   )
 
-  // Last in the draw would put them ahead of a deferred entry, or in the turn of one whose line has
-  // gone.
-  var if_late = copy lineup
-  if not progress.deferred.is_empty() and not answers.given.is_empty() {
-    defer_new_entries(edit if_late, progress, entries)
-  }
-
-  has_grown = entries.size > progress.order.size
-  if has_grown and (answers.given.is_empty() or can_join_sort(answers, if_late.turns().together)) {
-    if answers.given.is_empty() { lineup.start_over() } else { lineup.join_sort() }
-    return lineup
-  }
-
-  if_late
-}
-
-fn defer_new_entries(edit lineup: Lineup, progress: Progress, entries: [Entry]) {
-  require lineup.entry_count == entries.size
-  claim lineup.entry_count == old lineup.entry_count and lineup.withdrawn == old lineup.withdrawn
-  claim if has_order_of(entries, progress) { lineup == old lineup }
-
-  saved = NameIndex.of_names(progress.order)
-  for number, entry in entries {
-    if saved.find(entry.name) is none { lineup.defer([number]) }
-  }
+  arrivals.admit(edit lineup, progress, entries, answers)
+  lineup
 }
 
 // A withdrawn entry has to keep its line, judged or not, since a corrected line looks like a new
@@ -592,24 +567,4 @@ fn reopened_pair(
   first = try index.find(named.left)
   second = try index.find(named.right)
   if answers.is_open(first, second) { Pair { first, second } } else { none }
-}
-
-// New entries go last, so that the others keep the opponents that they've already met.
-fn in_drawn_order(listed: [Entry], progress: Progress) -> List<Entry> {
-  claim is_permutation(result, listed)
-  claim every drawn: List<Entry> {
-    if is_draw_of(drawn, progress, listed) { result == drawn }
-  }
-
-  saved = NameIndex.of_names(progress.order)
-  ordered = shuffled(listed, progress.seed, progress.order.size)
-    .sorted_by(entry => { saved.find(entry.name) else progress.order.size })
-
-  prove every drawn: List<Entry> {
-    if is_draw_of(drawn, progress, listed) { ordered == drawn }
-  } by {
-    sorting_finds_the_draw(drawn, ordered, progress, listed, saved)
-  }
-
-  ordered
 }

@@ -1,3 +1,4 @@
+import ./draw { shuffled }
 import ./helpers { finish, judged, numbered_entries, ranked_names, shown_names, to_the_end }
 import ./judging { Side }
 
