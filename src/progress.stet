@@ -10,7 +10,7 @@ import ./judging { Judging, Side, same_answers_same_pair }
 import ./lineup { Lineup, Method, are_listed_once }
 import ./merge_insertion { Pair }
 import ./name_index { NameIndex, are_named, is_named }
-import ./renames { Renames }
+import ./renames { Renames, has_new_names, is_renaming, names_in, renamed }
 import ./upgrade
 
 // `order` has the entries as they were drawn, and `answers` has the oldest first.
@@ -154,44 +154,6 @@ spec fn is_saved_from(was: Judging, progress: Progress, listed: [Entry]) -> Bool
     and is_draw_of(was.entries, progress, listed)
 }
 
-// Each entry has the name that the renames give it, and nothing else is different.
-spec fn is_renaming(was: Judging, now: Judging, renames: Renames) -> Bool {
-  now.seed == was.seed
-    and now.lineup == was.lineup
-    and now.answers == was.answers
-    and now.sides == was.sides
-    and now.reopened == was.reopened
-    and now.entries.size == was.entries.size
-    and every number, entry in was.entries {
-      renames.turns_into(entry.name, now.entries[number].name)
-    }
-}
-
-spec fn are_new_names(was: [Text], now: [Text], renames: Renames) -> Bool {
-  now.size == was.size and every at, name in was { renames.turns_into(name, now[at]) }
-}
-
-spec fn has_new_names(was: Progress, now: Progress, renames: Renames) -> Bool {
-  now.seed == was.seed
-    and now.on_time == was.on_time
-    and now.method == was.method
-    and are_new_names(was.order, now.order, renames)
-    and are_new_names(was.deferred, now.deferred, renames)
-    and are_new_names(was.withdrawn, now.withdrawn, renames)
-    and now.answers.size == was.answers.size
-    and (every at, named in was.answers {
-      renames.turns_into(named.winner, now.answers[at].winner)
-        and renames.turns_into(named.loser, now.answers[at].loser)
-        and now.answers[at].side == named.side
-    })
-    and match was.reopened {
-      some(named) => now.reopened is some(pair)
-        and renames.turns_into(named.left, pair.left)
-        and renames.turns_into(named.right, pair.right)
-      none => now.reopened is none
-    }
-}
-
 pub fn encode(judging: Judging) -> Text {
   claim has_answers_of(judging, json.decode_saved<Progress>(result))
   claim has_order_of(judging.entries, json.decode_saved<Progress>(result))
@@ -328,39 +290,6 @@ fn carry_on_renamed(progress: Progress, listed: [Entry], renames: Renames) -> Ju
   }
 
   carry_on(with_new_names, listed)
-}
-
-// The draw has every name, unless the file has been edited by hand.
-fn names_in(progress: Progress) -> List<Text> {
-  progress.order
-    + progress.answers.map(named => copy named.winner)
-    + progress.answers.map(named => copy named.loser)
-    + progress.withdrawn
-}
-
-fn renamed(progress: Progress, renames: Renames) -> Progress {
-  claim if renames.is_empty() { identical(result, progress) }
-  claim has_new_names(progress, result, renames)
-
-  if renames.is_empty() { return progress }
-
-  Progress {
-    seed: progress.seed,
-    order: progress.order.map(name => renames.name_after(name)),
-    on_time: progress.on_time,
-    answers: progress.answers.map(named => NamedAnswer {
-      winner: renames.name_after(named.winner),
-      loser: renames.name_after(named.loser),
-      side: named.side,
-    }),
-    reopened: progress.reopened.map(named => NamedPair {
-      left: renames.name_after(named.left),
-      right: renames.name_after(named.right),
-    }),
-    deferred: progress.deferred.map(name => renames.name_after(name)),
-    withdrawn: progress.withdrawn.map(name => renames.name_after(name)),
-    method: progress.method,
-  }
 }
 
 fn carry_on(progress: Progress, listed: [Entry]) -> Judging {

@@ -1,5 +1,7 @@
 // Corrections to the names of entries, which are made to the progress as a sitting starts.
 import ./entries { Entry, name_key }
+import ./judging { Judging }
+import ./progress { NamedAnswer, NamedPair, Progress }
 
 pub data Rename { old_name: Text, new_name: Text }
 
@@ -112,4 +114,75 @@ pub fn Renames.check(self, in_progress: [Text], listed: [Entry]) {
 
     old_key_of[new_key] = key
   }
+}
+
+// The draw has every name, unless the file has been edited by hand.
+pub fn names_in(progress: Progress) -> List<Text> {
+  progress.order
+    + progress.answers.map(named => copy named.winner)
+    + progress.answers.map(named => copy named.loser)
+    + progress.withdrawn
+}
+
+pub fn renamed(progress: Progress, renames: Renames) -> Progress {
+  claim if renames.is_empty() { identical(result, progress) }
+  claim has_new_names(progress, result, renames)
+
+  if renames.is_empty() { return progress }
+
+  Progress {
+    seed: progress.seed,
+    order: progress.order.map(name => renames.name_after(name)),
+    on_time: progress.on_time,
+    answers: progress.answers.map(named => NamedAnswer {
+      winner: renames.name_after(named.winner),
+      loser: renames.name_after(named.loser),
+      side: named.side,
+    }),
+    reopened: progress.reopened.map(named => NamedPair {
+      left: renames.name_after(named.left),
+      right: renames.name_after(named.right),
+    }),
+    deferred: progress.deferred.map(name => renames.name_after(name)),
+    withdrawn: progress.withdrawn.map(name => renames.name_after(name)),
+    method: progress.method,
+  }
+}
+
+pub spec fn has_new_names(was: Progress, now: Progress, renames: Renames) -> Bool {
+  now.seed == was.seed
+    and now.on_time == was.on_time
+    and now.method == was.method
+    and are_new_names(was.order, now.order, renames)
+    and are_new_names(was.deferred, now.deferred, renames)
+    and are_new_names(was.withdrawn, now.withdrawn, renames)
+    and now.answers.size == was.answers.size
+    and (every at, named in was.answers {
+      renames.turns_into(named.winner, now.answers[at].winner)
+        and renames.turns_into(named.loser, now.answers[at].loser)
+        and now.answers[at].side == named.side
+    })
+    and match was.reopened {
+      some(named) => now.reopened is some(pair)
+        and renames.turns_into(named.left, pair.left)
+        and renames.turns_into(named.right, pair.right)
+      none => now.reopened is none
+    }
+}
+
+spec fn are_new_names(was: [Text], now: [Text], renames: Renames) -> Bool {
+  now.size == was.size and every at, name in was { renames.turns_into(name, now[at]) }
+}
+
+// Each entry has the name that the renames give it, and nothing else is different.
+pub spec fn is_renaming(was: Judging, now: Judging, renames: Renames) -> Bool {
+  now.seed == was.seed
+    and now.lineup == was.lineup
+    and now.answers == was.answers
+    and now.sides == was.sides
+    and now.reopened == was.reopened
+    and now.entries.size == was.entries.size
+    and every number, entry in was.entries {
+      renames.turns_into(entry.name, now.entries[number].name)
+    }
 }

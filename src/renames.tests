@@ -2,8 +2,6 @@ import ./gauge { questions_left }
 import ./helpers {
   better_side, judged, numbered_entries, ranked_names, reopen, shown_names, three_after, to_the_end,
 }
-import ./judging { Judging }
-import ./progress
 
 // Quits, and comes back to a file that lists these entries, with these renames.
 fn reopened_with(judging: Judging, listed: [Entry], pairs: [(Text, Text)]) -> Judging {
