@@ -6,6 +6,7 @@ import ./helpers { is_judged, most_by_halving, numbered_entries, ranked_names, r
 import ./judging { Judging, Side }
 import ./progress
 import ./renames { Renames }
+import ./restoring
 
 type Step =
   | pick(Side)
@@ -101,7 +102,7 @@ fn Model.rename(edit self, edit judging: Judging, line: Size, new_name: Str) {
   if @just_withdrawn.find(old_name) is some(at) { @just_withdrawn[at] = new_name }
 
   before = copy judging
-  judging = progress.restore(progress.encode(before), @listed, Renames.of([(old_name, new_name)]))
+  judging = restoring.restore(progress.encode(before), @listed, Renames.of([(old_name, new_name)]))
   expect judging.stage == before.stage and judging.reopened == before.reopened
   expect judging.lineup == before.lineup and questions_left(judging) == questions_left(before)
 }
@@ -130,7 +131,7 @@ fn Model.apply(edit self, edit judging: Judging, step: Step, number: Int) {
       name = copy @listed[nth % @listed.size].name
       others = @listed.filter(entry => entry.name != name)
       if @withdrawn.has(name) {
-        expect progress.restore(progress.encode(judging), others) fails :missing_withdrawn(_)
+        expect restoring.restore(progress.encode(judging), others) fails :missing_withdrawn(_)
         return
       }
 

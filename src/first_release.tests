@@ -7,7 +7,7 @@ import ./helpers {
   ranked_names, shown_names,
 }
 import ./judging { Judging }
-import ./progress { restore }
+import ./restoring { restore }
 
 // All forty entries were there from the start.
 const unchanged_seed: u32 = 2771731517

@@ -6,6 +6,7 @@ import ./gauge { questions_left }
 import ./judging { Judging, Side }
 import ./lineup { Lineup }
 import ./progress
+import ./restoring
 
 pub fn numbered_entries(count: Size) -> List<Entry> {
   List.filled_by(count, at => Entry { name: "Story {(at + 1).zero_pad(3)}" })
@@ -48,7 +49,7 @@ pub fn ranked_names(judging: Judging) -> List<Text> {
 
 // Quits, and comes back to a file that lists these entries.
 pub fn reopen(edit judging: Judging, listed: [Entry]) {
-  judging = progress.restore(progress.encode(judging), listed)
+  judging = restoring.restore(progress.encode(judging), listed)
 }
 
 // Which entries are late has nothing to do with their merit, or with the contest's own draw.

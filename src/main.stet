@@ -10,8 +10,8 @@ import extra/term_ui as ui
 import ./app { App }
 import ./entries { EntriesError, Entry }
 import ./judging { Judging }
-import ./progress { ProgressError }
 import ./renames { RenameError, Renames }
+import ./restoring { ProgressError }
 import ./storage
 import ./view
 

@@ -7,6 +7,7 @@ import server/scenarios {
 }
 import ./helpers { four_lines, ranked_four, three_after }
 import ./keystrokes { left }
+import ./progress
 
 pub const stories = "Rain | Wet, but hopeful\nSalt\nTide\nFog\nMoss\n"
 

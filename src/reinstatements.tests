@@ -8,6 +8,7 @@ import ./helpers {
 }
 import ./judging { Judging, Side }
 import ./progress
+import ./restoring
 
 // E1, E2 and so on.
 fn lettered(count: Size) -> List<Entry> { List.filled_by(count, at => Entry { name: "E{at + 1}" }) }
@@ -170,6 +171,6 @@ test "progress that was marked for mending opens at the same pair, and costs no 
   var plain = drawn_as_listed(40)
   _ = judge_by_merit(edit plain, 30)
   saved = progress.encode(plain).replace("merge_insertion", "mending_next")
-  var judging = progress.restore(saved, lettered(40))
+  var judging = restoring.restore(saved, lettered(40))
   expect judge_by_merit(edit judging) == judge_by_merit(edit plain)
 }

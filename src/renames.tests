@@ -2,10 +2,11 @@ import ./gauge { questions_left }
 import ./helpers {
   better_side, judged, numbered_entries, ranked_names, reopen, shown_names, three_after, to_the_end,
 }
+import ./restoring
 
 // Quits, and comes back to a file that lists these entries, with these renames.
 fn reopened_with(judging: Judging, listed: [Entry], pairs: [(Text, Text)]) -> Judging {
-  progress.restore(progress.encode(judging), listed, Renames.of(pairs))
+  restoring.restore(progress.encode(judging), listed, Renames.of(pairs))
 }
 
 fn with_name(listed: [Entry], old_name: Str, name: Str) -> List<Entry> {
@@ -46,13 +47,13 @@ test "every entry can be renamed at once" {
 
 test "a name that only an answer has, after an edit by hand, can be renamed" {
   saved = `{"seed":1,"order":["Rain"],"answers":[{"winner":"Rain","loser":"Slat"}]}`
-  after = progress.restore(saved, entries.parse("Rain\nSalt"), Renames.of([("Slat", "Salt")]))
+  after = restoring.restore(saved, entries.parse("Rain\nSalt"), Renames.of([("Slat", "Salt")]))
   expect ranked_names(after) == ["Rain", "Salt"]
 }
 
 test "a name that's only among the withdrawn, after an edit by hand, can be renamed" {
   saved = `{"seed":1,"order":["Rain"],"answers":[],"withdrawn":["Slat"]}`
-  after = progress.restore(saved, entries.parse("Rain\nSalt"), Renames.of([("Slat", "Salt")]))
+  after = restoring.restore(saved, entries.parse("Rain\nSalt"), Renames.of([("Slat", "Salt")]))
   expect ranked_names(after) == ["Rain"]
 }
 

@@ -9,6 +9,7 @@ import ./helpers {
 }
 import ./judging { Judging }
 import ./progress
+import ./restoring
 
 test "second-release progress, 2 answers after five joined a finished 35, opens at the same pair" {
   var judging = joined_when_finished(in_order_of_arrival(40, 8), 35, 8)
@@ -16,7 +17,7 @@ test "second-release progress, 2 answers after five joined a finished 35, opens 
   saved = progress.encode(judging).cut_text(",\n  \"deferred\"").0 + "\n}\n"
   expect hash_of(saved) == 1_466_677_635
 
-  opened = progress.restore(saved, numbered_entries(40))
+  opened = restoring.restore(saved, numbered_entries(40))
   expect shown_names(opened) == ("Story 026", "Story 030") and questions_left(opened) == 25
 }
 

@@ -5,6 +5,7 @@ import ./entries { Entry }
 import ./judging { Judging }
 import ./progress
 import ./renames { Renames }
+import ./restoring
 
 // A save failed, and the progress file may hold it all the same.
 pub data NotPutBack { cause: io.Error }
@@ -45,7 +46,7 @@ pub fn load_progress(
 
   // It starts afresh only if the file isn't there, and then from a seed that nobody chose.
   claim if succeeds {
-    (any io.read(_, _) returned saved { result == progress.restore(saved, listed, renames) })
+    (any io.read(_, _) returned saved { result == restoring.restore(saved, listed, renames) })
       or (io.read failed io.Error { reason: :missing, .. }
         and renames.is_empty()
         and any Random.below(seeds) returned seed {
@@ -56,18 +57,18 @@ pub fn load_progress(
   // It turns the judge away only if the file can't be read or restored. A missing file counts only
   // if there's something to rename.
   claim if fails {
-    (io.read failed or progress.restore failed)
+    (io.read failed or restoring.restore failed)
       and (io.read never failed io.Error { reason: :missing, .. } or not renames.is_empty())
   }
 
-  claim before progress.restore(saved, entries, _) { io.read returned saved and entries == listed }
+  claim before restoring.restore(saved, entries, _) { io.read returned saved and entries == listed }
 
   saved = io.read(progress_path(entries_path)) catch io.Error { reason: :missing, .. } {
     renames.check(in_progress: [], listed: listed)
     return Judging.new(listed, u32(Random.below(1 << 32)))
   }
 
-  progress.restore(saved, listed, renames)
+  restoring.restore(saved, listed, renames)
 }
 
 // The lock can be removed, and doesn't keep an editor out. So this fails with `changed` if the

@@ -7,7 +7,7 @@ import ./helpers {
   most_questions_left, numbered_entries, ranked_names, reopen, sticks_at_one, to_the_end,
 }
 import ./judging { Judging }
-import ./progress
+import ./restoring
 
 test "one of forty is withdrawn partway, is never shown, and is placed by halving on its return" {
   var judging = judged(numbered_entries(40), u32(each(0..10)), 60)
@@ -45,7 +45,7 @@ test "reinstating straight away restores the pair, even where that costs more th
     "answers":[\{"winner":"Rain","loser":"Tide"},\{"winner":"Tide","loser":"Wind"}],
     "reopened":\{"left":"Salt","right":"Rain"}}
     """
-  before = progress.restore(saved, entries.parse("Rain\nSalt\nTide\nWind"))
+  before = restoring.restore(saved, entries.parse("Rain\nSalt\nTide\nWind"))
   var judging = copy before
   judging.withdraw(3)
   expect ranked_names(judging) == ["Rain", "Tide", "Wind"]

@@ -1,5 +1,5 @@
 // Lemmas for the claim that saved progress comes back the same.
-part of progress
+part of restoring
 
 // Since names are distinct, the saved names can stand for no answers but the ones that were saved.
 proof fn names_fix_answers(was: Judging, progress: Progress, listed: [Entry], given: [Answer]) {

@@ -1,6 +1,6 @@
 import ./draw { shuffled }
 import ./helpers { finish, judged, numbered_entries, ranked_names, shown_names, to_the_end }
-import ./judging { Side }
+import ./progress { NamedAnswer }
 
 const three = [Entry { name: "Rain" }, Entry { name: "Salt" }, Entry { name: "Tide" }]
 
