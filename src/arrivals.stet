@@ -3,17 +3,17 @@ part proofs/arrivals
 
 import ./answers { Answers }
 import ./draw
-import ./entries { Entry, name_key }
+import ./entries { Entry, lists_just, name_key }
 import ./lineup { Lineup, are_listed_once, each_has_one_turn }
 import ./merge_insertion { are_entries, stage_after }
 import ./name_index { NameIndex }
-import ./progress { Progress, has_order_of, is_draw_of }
+import ./progress { Progress, has_order_of }
 
 // New entries go last, so that the others keep the opponents that they've already met.
 pub fn in_drawn_order(listed: [Entry], progress: Progress) -> List<Entry> {
   claim is_permutation(result, listed)
   claim every drawn: List<Entry> {
-    if is_draw_of(drawn, progress, listed) { result == drawn }
+    if has_order_of(drawn, progress) and lists_just(listed, drawn) { result == drawn }
   }
 
   saved = NameIndex.of_names(progress.order)
@@ -21,7 +21,7 @@ pub fn in_drawn_order(listed: [Entry], progress: Progress) -> List<Entry> {
     .sorted_by(entry => saved.find(entry.name) else progress.order.size)
 
   prove every drawn: List<Entry> {
-    if is_draw_of(drawn, progress, listed) { ordered == drawn }
+    if has_order_of(drawn, progress) and lists_just(listed, drawn) { ordered == drawn }
   } by {
     sorting_finds_the_draw(drawn, ordered, progress, listed, saved)
   }

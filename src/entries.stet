@@ -45,6 +45,11 @@ pub spec fn has_distinct_names(entries: [Entry]) -> Bool {
   entries.all_distinct(entry => name_key(entry.name))
 }
 
+// The file lists these entries and no others, in any order.
+pub spec fn lists_just(listed: [Entry], entries: [Entry]) -> Bool {
+  is_permutation(entries, listed) and has_distinct_names(listed)
+}
+
 pub fn parse(text: Str) -> List<Entry> {
   claim if succeeds { not result.is_empty() and has_distinct_names(result) }
 

@@ -1,7 +1,7 @@
 // Finds an entry's number by its name. Names match as `name_key` says, so capitals don't count.
 import ./entries { Entry, name_key }
 
-pub type NameIndex { number_by_key: Map<Text, Size> }
+pub type NameIndex { pub readonly number_by_key: Map<Text, Size> }
 
 pub spec fn is_named(entries: [Entry], number: Int, name: Str) -> Bool {
   0 <= number < entries.size and name_key(entries[number].name) == name_key(name)

@@ -33,10 +33,7 @@ pub type SavedMethod = merge_insertion | mending_next | mending
 pub Progress is Json { is_saved = true }
 
 pub fn encode(judging: Judging) -> Text {
-  claim has_answers_of(judging, json.decode_saved<Progress>(result))
-  claim has_order_of(judging.entries, json.decode_saved<Progress>(result))
-  claim has_undos_of(judging, json.decode_saved<Progress>(result))
-  claim has_lineup_of(judging, json.decode_saved<Progress>(result))
+  claim is_saved_from(judging, json.decode_saved<Progress>(result))
 
   given = judging.answers.given
   progress = Progress {

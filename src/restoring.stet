@@ -4,14 +4,14 @@ part proofs/restoring
 import json
 import ./answers { Answer, Answers, next_is_open }
 import ./arrivals
-import ./entries { Entry, has_distinct_names, name_key }
+import ./entries { Entry, has_distinct_names, lists_just, name_key }
 import ./judging { Judging, Side, same_answers_same_pair }
 import ./lineup { Lineup, are_listed_once }
 import ./merge_insertion { Pair }
 import ./name_index { NameIndex, are_named, is_named }
 import ./progress {
-  Progress, are_first_answers, are_first_sides, are_withdrawals_of, encode, has_answers_of,
-  has_order_of, has_undos_of, holds_all_of, is_reopened, is_saved_from, shows_reopened_pair,
+  Progress, are_first_answers, are_first_sides, are_withdrawals_of, carries_on_from, encode,
+  has_answers_of, has_order_of, has_undos_of, is_reopened, is_saved_from, shows_reopened_pair,
 }
 import ./renames { Renames, has_new_names, is_renaming, names_in, renamed }
 import ./upgrade
@@ -35,23 +35,10 @@ pub ProgressError is Shown {
   }
 }
 
+// Reads the progress, makes any renames if all are allowed, and rebuilds the judging from it.
 pub fn restore(saved: [u8], listed: [Entry], renames: Renames = Renames.new()) -> Judging {
   claim if succeeds {
-    is_permutation(result.entries, listed)
-      and has_answers_of(result, renamed(json.decode_saved<Progress>(saved), renames))
-  }
-
-  claim if succeeds and has_distinct_names(listed) {
-    shows_reopened_pair(result, renamed(json.decode_saved<Progress>(saved), renames))
-  }
-
-  // Whatever has been done to their lines, the withdrawn stay out.
-  claim if succeeds {
-    are_withdrawals_of(
-      renamed(json.decode_saved<Progress>(saved), renames),
-      result.entries,
-      result.lineup.withdrawn,
-    )
+    carries_on_from(result, renamed(json.decode_saved<Progress>(saved), renames), listed)
   }
 
   claim if succeeds {
@@ -64,8 +51,7 @@ pub fn restore(saved: [u8], listed: [Entry], renames: Renames = Renames.new()) -
     if encode(was) returns text
         and text.bytes == saved
         and renames.is_empty()
-        and is_permutation(was.entries, listed)
-        and has_distinct_names(listed) {
+        and lists_just(listed, was.entries) {
       succeeds and result == was
     }
   }
@@ -76,8 +62,7 @@ pub fn restore(saved: [u8], listed: [Entry], renames: Renames = Renames.new()) -
       if encode(was) returns text
           and text.bytes == saved
           and is_renaming(was, now, renames)
-          and is_permutation(now.entries, listed)
-          and has_distinct_names(listed) {
+          and lists_just(listed, now.entries) {
         if succeeds {
           result == now and result.stage == was.stage
         } else {
@@ -89,70 +74,31 @@ pub fn restore(saved: [u8], listed: [Entry], renames: Renames = Renames.new()) -
 
   progress = json.decode_saved<Progress>(saved) catch e { fail ProgressError.unreadable(e) }
   prove every was: Judging {
-    if encode(was) returns text and text.bytes == saved { holds_all_of(was, progress) }
+    if encode(was) returns text and text.bytes == saved { is_saved_from(was, progress) }
   }
 
   if not renames.is_empty() { renames.check(names_in(progress), listed) }
-  carry_on_renamed(progress, listed, renames)
-}
-
-fn carry_on_renamed(progress: Progress, listed: [Entry], renames: Renames) -> Judging {
-  claim if succeeds {
-    is_permutation(result.entries, listed) and has_answers_of(result, renamed(progress, renames))
-  }
-
-  claim if succeeds and has_distinct_names(listed) {
-    shows_reopened_pair(result, renamed(progress, renames))
-  }
-
-  claim if succeeds {
-    are_withdrawals_of(renamed(progress, renames), result.entries, result.lineup.withdrawn)
-  }
-
-  claim every was: Judging {
-    if renames.is_empty() and is_saved_from(was, progress, listed) { succeeds and result == was }
-  }
-
-  claim every was: Judging {
-    every now: Judging {
-      if holds_all_of(was, progress)
-          and is_renaming(was, now, renames)
-          and is_permutation(now.entries, listed)
-          and has_distinct_names(listed) {
-        succeeds and result == now and result.stage == was.stage
-      }
-    }
-  }
-
   with_new_names = renamed(progress, renames)
   prove every was: Judging {
     every now: Judging {
-      if holds_all_of(was, progress)
-          and is_renaming(was, now, renames)
-          and is_permutation(now.entries, listed)
-          and has_distinct_names(listed) {
-        is_saved_from(now, with_new_names, listed) and now.stage == was.stage
+      if is_saved_from(was, progress) and is_renaming(was, now, renames) {
+        is_saved_from(now, with_new_names) and now.stage == was.stage
       }
     }
   } by {
     renaming_keeps_all(was, now, progress, with_new_names, renames)
   }
 
-  carry_on(with_new_names, listed)
+  rebuild(with_new_names, listed)
 }
 
-fn carry_on(progress: Progress, listed: [Entry]) -> Judging {
-  claim if succeeds {
-    is_permutation(result.entries, listed) and has_answers_of(result, progress)
-  }
-
-  claim if succeeds and has_distinct_names(listed) { shows_reopened_pair(result, progress) }
-  claim if succeeds {
-    are_withdrawals_of(progress, result.entries, result.lineup.withdrawn)
-  }
-
+// Finds the entry that each saved name stands for, and gives any new entries their turns.
+fn rebuild(progress: Progress, listed: [Entry]) -> Judging {
+  claim if succeeds { carries_on_from(result, progress, listed) }
   claim every was: Judging {
-    if is_saved_from(was, progress, listed) { succeeds and result == was }
+    if is_saved_from(was, progress) and lists_just(listed, was.entries) {
+      succeeds and result == was
+    }
   }
 
   entries = arrivals.in_drawn_order(listed, progress)
@@ -165,12 +111,17 @@ fn carry_on(progress: Progress, listed: [Entry]) -> Judging {
   reopened = reopened_pair(progress, entries, index, answers)
   judging = Judging.resume(entries, lineup, progress.seed, answers, sides, reopened)
   prove every was: Judging {
-    if is_saved_from(was, progress, listed) { judging == was }
+    if is_saved_from(was, progress) and lists_just(listed, was.entries) { judging == was }
   } by {
-    saved_judging_is_unique(was, judging, progress, listed)
+    saved_judging_is_unique(was, judging, progress)
   }
 
   judging
+}
+
+// The progress was saved from this judging, and these are still its entries.
+spec fn is_unchanged(was: Judging, progress: Progress, entries: [Entry]) -> Bool {
+  is_saved_from(was, progress) and was.entries == entries and has_distinct_names(entries)
 }
 
 // Gives the saved answers again. Returns them, and the side that won each.
@@ -185,7 +136,7 @@ fn replay(progress: Progress, entries: [Entry], index: NameIndex) -> (Answers, L
   }
 
   claim every was: Judging {
-    if was.entries == entries and is_saved_from(was, progress, entries) { succeeds }
+    if is_unchanged(was, progress, entries) { succeeds }
   }
 
   var answers = Answers.new(entries.size), sides = List<Side>()
@@ -197,11 +148,9 @@ fn replay(progress: Progress, entries: [Entry], index: NameIndex) -> (Answers, L
     loser = index.find(named.loser) else fail ProgressError.missing_entry(named.loser)
     answer = Answer { winner, loser }
     prove every was: Judging {
-      if was.entries == entries and is_saved_from(was, progress, entries) {
-        answers.is_open(answer.winner, answer.loser)
-      }
+      if is_unchanged(was, progress, entries) { answers.is_open(answer.winner, answer.loser) }
     } by {
-      saved_answer_is_open(was, progress, entries, answers, answer)
+      saved_answer_is_open(was, progress, answers, answer)
     }
 
     if not answers.is_open(answer.winner, answer.loser) {
@@ -227,9 +176,7 @@ fn lineup_now(
   proved require index.is_of(entries) and are_listed_once(withdrawn, entries.size)
   claim if succeeds { result.withdrawn == withdrawn }
   claim every was: Judging {
-    if was.entries == entries
-        and is_saved_from(was, progress, entries)
-        and withdrawn == was.lineup.withdrawn {
+    if is_unchanged(was, progress, entries) and withdrawn == was.lineup.withdrawn {
       succeeds and result == was.lineup
     }
   }
@@ -259,9 +206,7 @@ fn find_withdrawn(progress: Progress, entries: [Entry], index: NameIndex) -> Lis
   }
 
   claim every was: Judging {
-    if was.entries == entries and is_saved_from(was, progress, entries) {
-      succeeds and result == was.lineup.withdrawn
-    }
+    if is_unchanged(was, progress, entries) { succeeds and result == was.lineup.withdrawn }
   }
 
   for name in progress.withdrawn {

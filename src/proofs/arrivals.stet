@@ -2,7 +2,7 @@
 part of arrivals
 
 spec fn position(entry: Entry, saved: NameIndex, progress: Progress) -> Int {
-  saved.find(entry.name) else progress.order.size
+  saved.number_by_key.get(name_key(entry.name)) else progress.order.size
 }
 
 proof fn sorting_finds_the_draw(
@@ -12,7 +12,9 @@ proof fn sorting_finds_the_draw(
   listed: [Entry],
   saved: NameIndex,
 ) {
-  require is_draw_of(drawn, progress, listed) and is_permutation(ordered, listed)
+  require has_order_of(drawn, progress)
+    and lists_just(listed, drawn)
+    and is_permutation(ordered, listed)
   require saved.is_of_names(progress.order)
   require ordered.sorted((a, b) => position(a, saved, progress) < position(b, saved, progress))
   claim ordered == drawn

@@ -1,6 +1,23 @@
 // What it means for progress to record a judging.
 part of progress
 
+// The progress records all of this judging, apart from its entries' notes and capitals.
+pub spec fn is_saved_from(judging: Judging, progress: Progress) -> Bool {
+  has_answers_of(judging, progress)
+    and has_undos_of(judging, progress)
+    and has_lineup_of(judging, progress)
+    and has_order_of(judging.entries, progress)
+}
+
+// The judging has what has to come back from this progress, whatever has changed in the entries:
+// every answer, the withdrawals, and any pair that an undo or a correction reopened.
+pub spec fn carries_on_from(judging: Judging, progress: Progress, listed: [Entry]) -> Bool {
+  is_permutation(judging.entries, listed)
+    and has_answers_of(judging, progress)
+    and are_withdrawals_of(progress, judging.entries, judging.lineup.withdrawn)
+    and if has_distinct_names(listed) { shows_reopened_pair(judging, progress) }
+}
+
 // The judging has this progress's seed and all of its answers, in order, and no others.
 pub spec fn has_answers_of(judging: Judging, progress: Progress) -> Bool {
   judging.seed == progress.seed
@@ -26,11 +43,6 @@ pub spec fn are_first_answers(entries: [Entry], given: [Answer], progress: Progr
 pub spec fn has_order_of(entries: [Entry], progress: Progress) -> Bool {
   entries.size == progress.order.size
     and every number, name in progress.order { is_named(entries, number, name) }
-}
-
-// The progress was saved with this draw, and the file still lists just those entries.
-pub spec fn is_draw_of(drawn: [Entry], progress: Progress, listed: [Entry]) -> Bool {
-  has_order_of(drawn, progress) and is_permutation(drawn, listed) and has_distinct_names(listed)
 }
 
 spec fn is_named_pair(entries: [Entry], pair: Pair, named: NamedPair) -> Bool {
@@ -90,18 +102,4 @@ pub spec fn are_withdrawals_of(progress: Progress, entries: [Entry], withdrawn: 
     and every number in withdrawn {
       any name in progress.withdrawn { is_named(entries, number, name) }
     }
-}
-
-pub spec fn holds_all_of(judging: Judging, progress: Progress) -> Bool {
-  has_answers_of(judging, progress)
-    and has_undos_of(judging, progress)
-    and has_lineup_of(judging, progress)
-    and has_order_of(judging.entries, progress)
-}
-
-pub spec fn is_saved_from(was: Judging, progress: Progress, listed: [Entry]) -> Bool {
-  has_answers_of(was, progress)
-    and has_undos_of(was, progress)
-    and has_lineup_of(was, progress)
-    and is_draw_of(was.entries, progress, listed)
 }
