@@ -4,7 +4,7 @@ part proofs/arrivals
 import ./answers { Answers }
 import ./draw
 import ./entries { Entry, lists_just, name_key }
-import ./lineup { Lineup, are_listed_once, each_has_one_turn }
+import ./lineup { Lineup, are_listed_once }
 import ./merge_insertion { are_entries, stage_after }
 import ./name_index { NameIndex }
 import ./progress { Progress, has_order_of }
@@ -71,7 +71,6 @@ pub fn admit(edit lineup: Lineup, progress: Progress, entries: [Entry], answers:
 fn in_sort_so_far(lineup: Lineup, to_defer: [Size]) -> List<Size> {
   claim are_listed_once(result, lineup.entry_count)
 
-  proof each_has_one_turn(lineup)
   lineup.turns().together.filter(entry => not to_defer.has(entry))
 }
 

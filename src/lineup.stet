@@ -158,7 +158,6 @@ pub fn Lineup.defer(edit self, entries: [Size]) {
   proved require are_listed_once(entries, @entry_count)
   claim if is_permutation(entries, old @withdrawn) { keeps_turns(old self, self) }
 
-  proof moved_to_the_back(@deferred, entries, @entry_count)
   @deferred = leave_out(@deferred, entries) + entries
   prove if is_permutation(entries, @withdrawn) { keeps_turns(old self, self) } by {
     deferring_the_withdrawn_moves_nobody(old self, self, entries)

@@ -45,21 +45,11 @@ proof fn same_left_out(entries: [Int], one: [Int], other: [Int]) {
   claim apart_from(entries, one) == apart_from(entries, other)
 }
 
-proof fn moved_to_the_back(entries: [Int], moved: [Int], entry_count: Size) {
-  require are_listed_once(entries, entry_count) and are_listed_once(moved, entry_count)
-  claim are_listed_once(apart_from(entries, moved) + moved, entry_count)
-
-  rest = apart_from(entries, moved)
-  prove every entry in rest + moved { (rest + moved).count_of(entry) == 1 }
-}
-
 proof fn deferring_the_withdrawn_moves_nobody(was: Lineup, now: Lineup, moved: [Int]) {
   require is_permutation(moved, was.withdrawn) and now.withdrawn == was.withdrawn
   require now.entry_count == was.entry_count and now.on_time == was.on_time
   require now.deferred == apart_from(was.deferred, moved) + moved
   claim keeps_turns(was, now)
-
-  prove every entry: Int { moved.has(entry) == has(was.withdrawn, entry) }
 
   spec was_out = was.deferred + was.withdrawn
   spec now_out = now.deferred + now.withdrawn
@@ -73,8 +63,6 @@ proof fn deferring_the_withdrawn_moves_nobody(was: Lineup, now: Lineup, moved: [
 proof fn only_the_last_goes(all: [Size], rest: [Size], last: Size, entry_count: Size) {
   require are_listed_once(all, entry_count) and all == rest + [last]
   claim all.filter(other => other != last) == rest
-
-  prove not rest.has(last)
 }
 
 proof fn range_has_each_once(from: Int, to: Int) {
