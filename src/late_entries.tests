@@ -304,8 +304,8 @@ test "a late entry's line doesn't decide its turn, and it's as often on one side
   expect openings.size == 6 and openings.all((_, count) => 64 <= count <= 136)
 }
 
-// The ranges are those in README.md: for nine contests in ten, and the widest that was seen.
-test "the gauge after late entries is as README.md gives it" {
+// The ranges are those in MEASUREMENTS.md: for nine contests in ten, and the widest that was seen.
+test "the gauge after late entries is as MEASUREMENTS.md gives it" {
   (ranked, expected, usual, widest) =
     each((39, 5, (5, 6), (5, 6)), (35, 27, (25, 28), (25, 30)), (25, 76, (74, 78), (72, 81)))
   var costs = List<Size>()
