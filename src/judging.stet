@@ -34,8 +34,8 @@ pub type Judging {
   // For each answer, the side that its winner was on.
   pub readonly sides: List<Side>,
   // The pair of the answer that was just taken back. It comes before whatever the sort would ask,
-  // which can change with the entries. If one of them is withdrawn, it's hidden, and lasts until
-  // the withdrawn are sent to the back of the line.
+  // which can change with the entries. If one of them is withdrawn, it's hidden, and comes back
+  // only if that one is reinstated at once.
   pub readonly reopened: Pair?,
   // The first of a pair is shown on the left.
   pub readonly stage: Stage,
